@@ -1,0 +1,24 @@
+# Notes
+
+## Open questions about the spec
+- **What if traffic can't be moved back?** The spec says that a cutover is never half-done, but a
+  step can fail after some traffic has moved, and the request to move it back can fail too. The
+  library then keeps both paths reserved and asks again until the controller applies it. So the call
+  can last as long as the outage does.
+- **Does a release wait for an answer?** No. The hop that timed out is unlikely to answer a release
+  either, and waiting for it would hold back the report of which hop failed. The controller takes
+  each release on, and has to see it through.
+- **Can a request that timed out arrive after the one that undoes it?** The library assumes not. The
+  controller has to deliver a flow's requests to each device in the order that they were made.
+- **Can a cutover change the flow's bandwidth?** No. The spec only moves a flow, so it holds the same
+  bandwidth on each link before and after.
+
+## What must always hold
+1. No traffic moves to the new path, and the old path isn't released, until every hop of the new
+   path has confirmed.
+2. A link that both paths share is charged the flow's bandwidth once, and is never released.
+3. No link is asked for more than its spare capacity plus what the flow already holds there.
+4. The weights on the two paths always add up to the whole flow.
+5. Every cutover ends committed or rolled back, with all of the traffic on one path and nothing left
+   reserved on the other. A rollback names the hop or the step that failed.
+6. No link is released while it may be carrying the flow's traffic.
