@@ -1,1 +1,53 @@
 // Moves a flow to a new path, which is built before the old one is released.
+
+import ./paths { Bandwidth, Hop, LinkId, first_full_hop, has_no_repeats, links_of }
+import ./progress { Cause, Cutover, Plan }
+import ./signalling { FlowId }
+
+// How a cutover ended.
+pub type Outcome =
+  | committed           // All of the traffic is on the new path, and the old one is released.
+  | rolled_back(Cause)  // All of the traffic is on the old path, and the new one is released.
+
+// A flow, and the path that it's on. A cutover has it to itself, so two can't overlap.
+pub type Flow { id: FlowId, bandwidth: Bandwidth, links: List<LinkId> }
+
+// Describes a flow that's already up, and holds `bandwidth` on each link of `path`.
+export fn Flow.new(id: FlowId, bandwidth: Bandwidth, path: [LinkId]) -> Flow {
+  require not path.is_empty(), "the path has no links"
+  require has_no_repeats(path), "the path repeats a link"
+
+  Flow { id, bandwidth, links: copy path }
+}
+
+// Returns the path that carries the flow's traffic.
+export fn Flow.path(self) -> List<LinkId> { @links }
+
+// Moves the flow to the proposed path, or else leaves it where it was and says why.
+//
+// The controller has `deadline` to answer each request.
+export fn Flow.cut_over(edit self, proposed: [Hop], deadline: Duration) waits -> Outcome {
+  require not proposed.is_empty(), "the proposed path has no hops"
+  require has_no_repeats(links_of(proposed)), "the proposed path repeats a link"
+  require deadline > 0s, "the deadline must be positive"
+
+  if first_full_hop(proposed, @links, @bandwidth) is some(hop) {
+    return :rolled_back(:no_room(hop.link, hop.spare))
+  }
+
+  new_path = links_of(proposed)
+  var cutover =
+    Cutover.begin(Plan { flow: @id, bandwidth: @bandwidth, old_path: @links, new_path, deadline })
+
+  {
+    cutover.reserve_new_path()
+    cutover.shift_traffic(100)
+  } catch cause {
+    cutover.roll_back()
+    return :rolled_back(cause)
+  }
+
+  cutover.commit()
+  @links = new_path
+  :committed
+}

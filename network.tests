@@ -1,0 +1,78 @@
+// A network for the tests to move one flow across. It fails the test as soon as a packet could
+// drop.
+
+import sim
+import ./paths { Bandwidth, Hop, LinkId }
+import ./signalling { FlowId, Percent, Signalling, Split }
+
+pub const flow_id = FlowId(7)
+pub const bandwidth: Bandwidth = 10
+
+pub fn path(ids: [u64]) -> List<LinkId> { ids.map(id => LinkId(id)) }
+
+// Hops that have just enough room for the flow.
+pub fn hops(ids: [u64]) -> List<Hop> { ids.map(id => Hop { link: LinkId(id), spare: bandwidth }) }
+
+// How a device takes a request. A slow one acts on it, but answers after any test's deadline.
+pub type Reply = prompt | refuse | slow | garbled
+
+pub shared type Network {
+  // The links on which the flow has a reservation.
+  pub reserved: Set<LinkId>,
+
+  // The paths that have some of the traffic.
+  pub carrying: List<List<LinkId>>,
+
+  // Each request so far, as in "reserve 3".
+  pub log: List<Text> = [],
+
+  // The replies to the next requests. Those after them are prompt.
+  pub replies: Deque<Reply> = Deque(),
+}
+
+pub fn Network.new(ids: [u64]) -> Network {
+  Network { reserved: Set.of(path(ids)), carrying: [path(ids)] }
+}
+
+// Whether the flow is wholly on this path, and holds nothing anywhere else.
+pub fn Network.is_only_on(self, links: [LinkId]) -> Bool {
+  @carrying == [copy links] and @reserved == Set.of(links)
+}
+
+fn Network.expect_no_loss(self) {
+  expect @carrying.all(links => links.all(link => @reserved.has(link)))
+}
+
+pub Network is Signalling {
+  fn reserve(edit self, flow: FlowId, link: LinkId, amount: Bandwidth) -> Signalling.reserve {
+    expect flow == flow_id and amount == bandwidth
+    @log.push("reserve {u64(link)}")
+    reply = @replies.pop_front() else :prompt
+    if reply is :refuse { return :refused("no") }
+
+    @reserved.add(link)
+    if reply is :slow { Sim.delay(60_000) }
+    if reply is :garbled { :malformed } else { :confirmed(link) }
+  }
+
+  fn shift(edit self, flow: FlowId, split: Split) -> Signalling.shift {
+    expect flow == flow_id and split.old_percent + split.new_percent == 100
+    @log.push("shift {split.new_percent}")
+    reply = @replies.pop_front() else :prompt
+    if reply is :refuse { return :refused("no") }
+
+    @carrying = []
+    if split.old_percent > 0 { @carrying.push(split.old_path) }
+    if split.new_percent > 0 { @carrying.push(split.new_path) }
+    @expect_no_loss()
+    if reply is :slow { Sim.delay(60_000) }
+    if reply is :garbled { :malformed } else { :applied }
+  }
+
+  fn release(edit self, flow: FlowId, link: LinkId) {
+    expect flow == flow_id
+    @log.push("release {u64(link)}")
+    _ = @reserved.swap_remove(link)
+    @expect_no_loss()
+  }
+}
