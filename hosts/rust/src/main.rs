@@ -1,0 +1,23 @@
+//! Moves a flow once, and then tries a path with a hop that never answers.
+
+use controller::Controller;
+use stet_cutover::stet::{block_on, CallError, Micros};
+use stet_cutover::Outcome;
+
+fn main() -> Result<(), CallError> {
+    let controller = Controller::new(100);
+    controller.silence(5);
+
+    // The flow leaves only 20 to spare on link 1, which both proposed paths share.
+    let mut flow = controller.add_flow(7, 80, &[1, 2])?;
+    let deadline = Micros(200_000);
+
+    for path in [[1, 3], [1, 5]] {
+        match block_on(flow.cut_over(&controller.hops(&path), deadline, &controller))? {
+            Outcome::Committed => println!("{path:?}: committed"),
+            Outcome::RolledBack(cause) => println!("{path:?}: rolled back, {cause:?}"),
+        }
+        println!("  {}", controller.take_log().join(", "));
+    }
+    Ok(())
+}

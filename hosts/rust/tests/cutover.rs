@@ -1,0 +1,83 @@
+use std::sync::Barrier;
+use std::thread;
+
+use controller::Controller;
+use stet_cutover::stet::{block_on, CallError, ErrorKind, Micros};
+use stet_cutover::{Cause, Fault, Flow, FlowId, Hop, LinkId, Outcome};
+
+const DEADLINE: Micros = Micros(500_000);
+
+fn cut_over(flow: &mut Flow, hops: &[Hop], controller: &Controller) -> Result<Outcome, CallError> {
+    block_on(flow.cut_over(hops, DEADLINE, controller))
+}
+
+#[test]
+fn a_flow_that_fills_a_shared_link_can_move() {
+    let controller = Controller::new(100);
+    let mut flow = controller.add_flow(7, 100, &[1, 2]).unwrap();
+    let outcome = cut_over(&mut flow, &controller.hops(&[1, 3]), &controller).unwrap();
+    assert_eq!(outcome, Outcome::Committed);
+    assert_eq!(flow.path().unwrap(), [LinkId(1), LinkId(3)]);
+    assert_eq!([1, 2, 3].map(|link| controller.reserved(link)), [100, 0, 100]);
+}
+
+#[test]
+fn a_silent_hop_times_out_and_is_released() {
+    let controller = Controller::new(100);
+    controller.silence(4);
+    let mut flow = controller.add_flow(7, 60, &[1, 2]).unwrap();
+    let outcome = cut_over(&mut flow, &controller.hops(&[1, 3, 4]), &controller).unwrap();
+    let cause = Cause::HopFailed { link: LinkId(4), fault: Fault::TimedOut };
+    assert_eq!(outcome, Outcome::RolledBack(cause));
+    assert_eq!(flow.path().unwrap(), [LinkId(1), LinkId(2)]);
+    assert_eq!([1, 2, 3, 4].map(|link| controller.reserved(link)), [60, 60, 0, 0]);
+}
+
+#[test]
+fn of_several_flows_that_race_for_a_link_only_one_gets_it() {
+    let controller = &Controller::new(100);
+    let start = &Barrier::new(4);
+    let outcomes = thread::scope(|scope| {
+        let racers = [1, 2, 3, 4].map(|id| {
+            scope.spawn(move || {
+                let mut flow = controller.add_flow(id, 60, &[id]).unwrap();
+                let hops = controller.hops(&[10 + id, 20]);
+                start.wait(); // Each has now seen room on link 20.
+                (id, cut_over(&mut flow, &hops, controller).unwrap())
+            })
+        });
+        racers.map(|racer| racer.join().unwrap())
+    });
+
+    let fault = Fault::Refused("the link is full".into());
+    let refused = Outcome::RolledBack(Cause::HopFailed { link: LinkId(20), fault });
+    assert_eq!(outcomes.iter().filter(|(_, outcome)| *outcome == refused).count(), 3);
+    assert_eq!(controller.reserved(20), 60);
+    for (id, outcome) in outcomes {
+        let expected = if outcome == Outcome::Committed { [0, 60] } else { [60, 0] };
+        assert_eq!([id, 10 + id].map(|link| controller.reserved(link)), expected);
+    }
+}
+
+#[test]
+fn bad_arguments_are_rejected_before_anything_is_signalled() {
+    fn assert_rejected<T: std::fmt::Debug>(result: Result<T, CallError>, why: &str) {
+        let error = result.unwrap_err();
+        assert_eq!(error.kind, ErrorKind::InvalidArgument);
+        assert!(error.to_string().contains(why), "{error}");
+    }
+
+    assert_rejected(Flow::new(FlowId(7), 60, &[]), "no links");
+    assert_rejected(Flow::new(FlowId(7), 60, &[LinkId(1), LinkId(1)]), "repeats a link");
+
+    let controller = Controller::new(100);
+    let mut flow = controller.add_flow(7, 60, &[1]).unwrap();
+    let mut attempt = |path: &[u64], deadline| {
+        block_on(flow.cut_over(&controller.hops(path), deadline, &controller))
+    };
+    assert_rejected(attempt(&[], DEADLINE), "no hops");
+    assert_rejected(attempt(&[2, 3, 2], DEADLINE), "repeats a link");
+    assert_rejected(attempt(&[2], Micros(0)), "must be positive");
+    assert!(controller.take_log().is_empty());
+    assert_eq!(attempt(&[2], DEADLINE).unwrap(), Outcome::Committed);
+}
