@@ -2,7 +2,7 @@
 
 import ./paths { Bandwidth, Hop, LinkId, first_full_hop, has_no_repeats, links_of }
 import ./progress { Cause, Cutover, Plan }
-import ./signalling { FlowId }
+import ./signalling { FlowId, Percent }
 
 // How a cutover ended.
 pub type Outcome =
@@ -25,10 +25,17 @@ export fn Flow.path(self) -> List<LinkId> { @links }
 
 // Moves the flow to the proposed path, or else leaves it where it was and says why.
 //
-// The controller has `deadline` to answer each request.
-export fn Flow.cut_over(edit self, proposed: [Hop], deadline: Duration) waits -> Outcome {
+// Each of `steps` is the new path's total share of the traffic after that step, as in
+// `[10, 50, 100]`. The controller has `deadline` to answer each request.
+export fn Flow.cut_over(
+  edit self,
+  proposed: [Hop],
+  steps: [Percent],
+  deadline: Duration,
+) waits -> Outcome {
   require not proposed.is_empty(), "the proposed path has no hops"
   require has_no_repeats(links_of(proposed)), "the proposed path repeats a link"
+  require steps.last() == 100, "the last step must be 100"
   require deadline > 0s, "the deadline must be positive"
 
   if first_full_hop(proposed, @links, @bandwidth) is some(hop) {
@@ -36,12 +43,18 @@ export fn Flow.cut_over(edit self, proposed: [Hop], deadline: Duration) waits ->
   }
 
   new_path = links_of(proposed)
-  var cutover =
-    Cutover.begin(Plan { flow: @id, bandwidth: @bandwidth, old_path: @links, new_path, deadline })
+  var cutover = Cutover.begin(Plan {
+    flow: @id,
+    bandwidth: @bandwidth,
+    old_path: @links,
+    new_path,
+    steps,
+    deadline,
+  })
 
   {
     cutover.reserve_new_path()
-    cutover.shift_traffic(100)
+    cutover.shift_traffic()
   } catch cause {
     cutover.roll_back()
     return :rolled_back(cause)

@@ -20,7 +20,7 @@ fn is_on(flow: Flow, ids: [u64]) -> Bool {
 
 test "the new path is reserved, then traffic moves, and then the old path is released" {
   var flow = new_flow()
-  expect flow.cut_over(hops([3, 4]), 1s) == :committed
+  expect flow.cut_over(hops([3, 4]), [100], 1s) == :committed
   expect requests() == "reserve 3, reserve 4, shift 100, release 1, release 2"
   expect is_on(flow, [3, 4])
 }
@@ -28,7 +28,7 @@ test "the new path is reserved, then traffic moves, and then the old path is rel
 test "a shared link that looks full confirms, and keeps its reservation" {
   var flow = new_flow()
   proposed = [Hop { link: LinkId(1), spare: 0 }, Hop { link: LinkId(3), spare: bandwidth }]
-  expect flow.cut_over(proposed, 1s) == :committed
+  expect flow.cut_over(proposed, [100], 1s) == :committed
   expect requests() == "reserve 1, reserve 3, shift 100, release 2"
   expect is_on(flow, [1, 3])
 }
@@ -36,7 +36,7 @@ test "a shared link that looks full confirms, and keeps its reservation" {
 test "nothing is signalled if a link is full" {
   var flow = new_flow()
   proposed = [Hop { link: LinkId(3), spare: 10 }, Hop { link: LinkId(4), spare: 9 }]
-  expect flow.cut_over(proposed, 1s) == :rolled_back(:no_room(LinkId(4), 9))
+  expect flow.cut_over(proposed, [100], 1s) == :rolled_back(:no_room(LinkId(4), 9))
   expect requests() == ""
   expect is_on(flow, [1, 2])
 }
@@ -49,7 +49,7 @@ test "a hop that fails is named, and only the new links that were asked are rele
   )
   reply_with([:prompt, :prompt, reply])
   var flow = new_flow()
-  expect flow.cut_over(hops([1, 3, 4, 5]), 1s) == :rolled_back(:hop_failed(LinkId(4), fault))
+  expect flow.cut_over(hops([1, 3, 4, 5]), [100], 1s) == :rolled_back(:hop_failed(LinkId(4), fault))
   expect requests() == "reserve 1, reserve 3, reserve 4, release 3, release 4"
   expect is_on(flow, [1, 2])
 }
@@ -57,14 +57,15 @@ test "a hop that fails is named, and only the new links that were asked are rele
 test "a shared link that refuses isn't released" {
   reply_with([:prompt, :refuse])
   var flow = new_flow()
-  expect flow.cut_over(hops([3, 2]), 1s) == :rolled_back(:hop_failed(LinkId(2), :refused("no")))
+  expect flow.cut_over(hops([3, 2]), [100], 1s)
+    == :rolled_back(:hop_failed(LinkId(2), :refused("no")))
   expect is_on(flow, [1, 2])
 }
 
 test "if the first step is refused, there's no traffic to move back" {
   reply_with([:prompt, :refuse])
   var flow = new_flow()
-  expect flow.cut_over(hops([3]), 1s) == :rolled_back(:step_failed(100, :refused("no")))
+  expect flow.cut_over(hops([3]), [100], 1s) == :rolled_back(:step_failed(100, :refused("no")))
   expect requests() == "reserve 3, shift 100, release 3"
   expect is_on(flow, [1, 2])
 }
@@ -72,7 +73,40 @@ test "if the first step is refused, there's no traffic to move back" {
 test "after a step times out, the new path stays until the traffic is known to be back" {
   reply_with([:prompt, :slow, :refuse, :slow, :garbled])
   var flow = new_flow()
-  expect flow.cut_over(hops([3]), 1s) == :rolled_back(:step_failed(100, :timed_out))
+  expect flow.cut_over(hops([3]), [100], 1s) == :rolled_back(:step_failed(100, :timed_out))
   expect requests() == "reserve 3, shift 100, shift 0, shift 0, shift 0, shift 0, release 3"
   expect is_on(flow, [1, 2])
+}
+
+test "traffic moves in the operator's steps" {
+  var flow = new_flow()
+  expect flow.cut_over(hops([1, 3]), [10, 50, 100], 1s) == :committed
+  expect requests() == "reserve 1, reserve 3, shift 10, shift 50, shift 100, release 2"
+  expect is_on(flow, [1, 3])
+}
+
+test "if a later step is refused, the earlier ones are undone" {
+  reply_with([:prompt, :prompt, :refuse])
+  var flow = new_flow()
+  expect flow.cut_over(hops([3]), [10, 50, 100], 1s)
+    == :rolled_back(:step_failed(50, :refused("no")))
+  expect requests() == "reserve 3, shift 10, shift 50, shift 0, release 3"
+  expect is_on(flow, [1, 2])
+}
+
+test "moving to the same links releases none of them" {
+  var flow = new_flow()
+  ids: List<u64> = each([1, 2], [2, 1])
+  expect flow.cut_over(hops(ids), [50, 100], 1s) == :committed
+  expect Signalling.release never called
+  expect is_on(flow, ids)
+}
+
+test "the next cutover starts from where the last one ended" {
+  var flow = new_flow()
+  expect flow.cut_over(hops([3, 4]), [100], 1s) == :committed
+  expect flow.cut_over([Hop { link: LinkId(1), spare: 0 }], [100], 1s)
+    == :rolled_back(:no_room(LinkId(1), 0))
+  expect flow.cut_over([Hop { link: LinkId(4), spare: 0 }], [100], 1s) == :committed
+  expect is_on(flow, [4])
 }

@@ -23,6 +23,7 @@ pub data Plan {
   bandwidth: Bandwidth,
   old_path: List<LinkId>,
   new_path: List<LinkId>,
+  steps: List<Percent>,
   deadline: Duration,
 }
 
@@ -54,13 +55,15 @@ pub fn Cutover.reserve_new_path(edit self) fails Cause {
   }
 }
 
-// Puts `percent` of the traffic on the new path.
-pub fn Cutover.shift_traffic(edit self, percent: Percent) fails Cause {
-  outcome = shift(@plan, percent)
+// Takes the operator's steps in order, and stops at the first that isn't applied.
+pub fn Cutover.shift_traffic(edit self) fails Cause {
+  for percent in @plan.steps {
+    outcome = shift(@plan, percent)
 
-  // Only a refusal says that nothing moved. A step that timed out may have been applied.
-  if outcome is not some(:refused(_)) { @may_have_moved = true }
-  if outcome is some(fault) { fail :step_failed(percent, fault) }
+    // Only a refusal says that nothing moved. A step that timed out may have been applied.
+    if outcome is not some(:refused(_)) { @may_have_moved = true }
+    if outcome is some(fault) { fail :step_failed(percent, fault) }
+  }
 }
 
 // Releases the old path, once all of the traffic is on the new one.

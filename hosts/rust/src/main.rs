@@ -13,7 +13,8 @@ fn main() -> Result<(), CallError> {
     let deadline = Micros(200_000);
 
     for path in [[1, 3], [1, 5]] {
-        match block_on(flow.cut_over(&controller.hops(&path), deadline, &controller))? {
+        let hops = controller.hops(&path);
+        match block_on(flow.cut_over(&hops, &[10, 50, 100], deadline, &controller))? {
             Outcome::Committed => println!("{path:?}: committed"),
             Outcome::RolledBack(cause) => println!("{path:?}: rolled back, {cause:?}"),
         }

@@ -8,7 +8,7 @@ use stet_cutover::{Cause, Fault, Flow, FlowId, Hop, LinkId, Outcome};
 const DEADLINE: Micros = Micros(500_000);
 
 fn cut_over(flow: &mut Flow, hops: &[Hop], controller: &Controller) -> Result<Outcome, CallError> {
-    block_on(flow.cut_over(hops, DEADLINE, controller))
+    block_on(flow.cut_over(hops, &[25, 100], DEADLINE, controller))
 }
 
 #[test]
@@ -19,6 +19,10 @@ fn a_flow_that_fills_a_shared_link_can_move() {
     assert_eq!(outcome, Outcome::Committed);
     assert_eq!(flow.path().unwrap(), [LinkId(1), LinkId(3)]);
     assert_eq!([1, 2, 3].map(|link| controller.reserved(link)), [100, 0, 100]);
+    assert_eq!(
+        controller.take_log(),
+        ["reserve 1", "reserve 3", "shift 75/25", "shift 0/100", "release 2"]
+    );
 }
 
 #[test]
@@ -72,12 +76,16 @@ fn bad_arguments_are_rejected_before_anything_is_signalled() {
 
     let controller = Controller::new(100);
     let mut flow = controller.add_flow(7, 60, &[1]).unwrap();
-    let mut attempt = |path: &[u64], deadline| {
-        block_on(flow.cut_over(&controller.hops(path), deadline, &controller))
+    let mut attempt = |path: &[u64], steps: &[i64], deadline| {
+        block_on(flow.cut_over(&controller.hops(path), steps, deadline, &controller))
     };
-    assert_rejected(attempt(&[], DEADLINE), "no hops");
-    assert_rejected(attempt(&[2, 3, 2], DEADLINE), "repeats a link");
-    assert_rejected(attempt(&[2], Micros(0)), "must be positive");
+    assert_rejected(attempt(&[], &[100], DEADLINE), "no hops");
+    assert_rejected(attempt(&[2, 3, 2], &[100], DEADLINE), "repeats a link");
+    assert_rejected(attempt(&[2], &[100], Micros(0)), "must be positive");
+    assert_rejected(attempt(&[2], &[], DEADLINE), "last step");
+    assert_rejected(attempt(&[2], &[50, 50], DEADLINE), "last step");
+    assert_rejected(attempt(&[2], &[101, 100], DEADLINE), "101");
+    assert_rejected(attempt(&[2], &[-1, 100], DEADLINE), "-1");
     assert!(controller.take_log().is_empty());
-    assert_eq!(attempt(&[2], DEADLINE).unwrap(), Outcome::Committed);
+    assert_eq!(attempt(&[2], &[100], DEADLINE).unwrap(), Outcome::Committed);
 }
