@@ -40,12 +40,22 @@ pub unique type Cutover {
   asked: Size = 0,
 
   may_have_moved: Bool = false,
+  fallback: Fallback,
 } must finish
+
+// An error or a panic in the controller's code aborts the call, which skips `must finish`. This
+// ends the cutover in that case. There's one for all stages, and not one for each thing to undo,
+// because the new path has to stay if moving the traffic back is aborted too.
+unique type Fallback { plan: Plan, stage: Stage } cleanup end_after_abort(plan, stage)
+
+type Stage = reserving | shifting | committing
 
 // Keeps a controller that refuses at once from being asked again in a tight loop.
 const retry_pause = 100ms
 
-pub fn Cutover.begin(take plan: Plan) -> Cutover { Cutover { plan } }
+pub fn Cutover.begin(take plan: Plan) -> Cutover {
+  Cutover { plan, fallback: Fallback { plan, stage: :reserving } }
+}
 
 // Reserves the new path one hop at a time, and stops at the first that doesn't confirm.
 pub fn Cutover.reserve_new_path(edit self) fails Cause {
@@ -57,6 +67,7 @@ pub fn Cutover.reserve_new_path(edit self) fails Cause {
 
 // Takes the operator's steps in order, and stops at the first that isn't applied.
 pub fn Cutover.shift_traffic(edit self) fails Cause {
+  @fallback.advance(:shifting)
   for percent in @plan.steps {
     outcome = shift(@plan, percent)
 
@@ -68,15 +79,35 @@ pub fn Cutover.shift_traffic(edit self) fails Cause {
 
 // Releases the old path, once all of the traffic is on the new one.
 pub fn Cutover.commit(take self) {
-  Cutover { plan, .. } = take self
+  @fallback.advance(:committing)
+  Cutover { plan, fallback, .. } = take self
   release(plan.flow, plan.old_path, keeping: plan.new_path)
+  fallback.cancel_cleanup()
 }
 
 // Puts all of the traffic back on the old path, and then releases the new one.
 pub fn Cutover.roll_back(take self) {
-  Cutover { plan, asked, may_have_moved } = take self
+  Cutover { plan, asked, may_have_moved, fallback } = take self
   if may_have_moved { move_traffic_back(plan) }
   release(plan.flow, plan.new_path[..asked], keeping: plan.old_path)
+  fallback.cancel_cleanup()
+}
+
+fn Fallback.advance(edit self, stage: Stage) {
+  replace(edit self, Fallback { plan: @plan, stage }).cancel_cleanup()
+}
+
+// This doesn't know how far the stage had got, so it may repeat a request or release a hop that
+// was never asked. Neither changes anything.
+fn end_after_abort(plan: Plan, stage: Stage) {
+  match stage {
+    :reserving => release(plan.flow, plan.new_path, keeping: plan.old_path)
+    :shifting => {
+      move_traffic_back(plan)
+      release(plan.flow, plan.new_path, keeping: plan.old_path)
+    }
+    :committing => release(plan.flow, plan.old_path, keeping: plan.new_path)
+  }
 }
 
 // Never gives up, since neither path can be released while it may be carrying traffic.
