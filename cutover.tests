@@ -1,3 +1,5 @@
+import sim
+import tasks
 import ./network { Network, Reply, bandwidth, flow_id, hops, path }
 import ./progress { Fault }
 import ./signalling { Signalling }
@@ -109,4 +111,66 @@ test "the next cutover starts from where the last one ended" {
     == :rolled_back(:no_room(LinkId(1), 0))
   expect flow.cut_over([Hop { link: LinkId(4), spare: 0 }], [100], 1s) == :committed
   expect is_on(flow, [4])
+}
+
+test "each hop has the whole deadline, and no longer" {
+  sim.set_max_delay(0ms)
+  reply_with([:slow, :slow])
+  var flow = new_flow()
+  expect flow.cut_over(hops([3, 4]), [100], 61s) == :committed
+
+  reply_with([:slow])
+  start = Clock.monotonic()
+  expect flow.cut_over(hops([5]), [100], 59s) == :rolled_back(:hop_failed(LinkId(5), :timed_out))
+  expect Clock.monotonic() - start == 59s
+}
+
+test "a canceled cutover rolls back, however long that takes, and doesn't blame the network" {
+  (replies, cause): (List<Reply>, Cause) = each(
+    ([:slow], :hop_failed(LinkId(3), :canceled)),
+    ([:prompt, :slow, :slow, :slow], :step_failed(100, :canceled)),
+  )
+  reply_with(replies)
+  var flow = new_flow()
+  expect tasks.limit_waits(1s, () => flow.cut_over(hops([3]), [100], 30s)) == :rolled_back(cause)
+  expect is_on(flow, [1, 2])
+}
+
+test "whatever is lost or delayed, the flow ends up on one path" {
+  var flow = new_flow()
+
+  // The port rules out a request that arrives after a later one.
+  outcome = simulate(except: [:late_request], () => flow.cut_over(hops([3, 2, 4]), [50, 100], 1s))
+  expect is_on(flow, if outcome is :committed { [3, 2, 4] } else { [1, 2] })
+}
+
+// There are few links, so that paths often share some.
+type SmallId = u64 where 1 <= it <= 5
+type Attempt { hops: List<(SmallId, Bool)>, steps: List<Percent>, replies: List<Reply> }
+
+test "a series of cutovers commits just those with room and no bad reply" (attempts: [Attempt]) {
+  var flow = new_flow(), current: List<u64> = [1, 2]
+  for attempt in attempts {
+    var ids = List<u64>(), proposed = List<Hop>(), has_room = true
+    for (id, is_full) in attempt.hops {
+      if ids.has(id) { continue }
+      ids.push(id)
+      proposed.push(Hop {
+        link: LinkId(id),
+        spare: if is_full { bandwidth - 1 } else { bandwidth },
+      })
+
+      if is_full and not current.has(id) { has_room = false }
+    }
+
+    if ids.is_empty() { continue }
+    steps = attempt.steps + [100]
+    is_smooth = attempt.replies.first_items(ids.size + steps.size).all(reply => reply is :prompt)
+
+    Signalling.replies.clear()
+    reply_with(attempt.replies)
+    expect (flow.cut_over(proposed, steps, 1s) is :committed) == (has_room and is_smooth)
+    if has_room and is_smooth { current = ids }
+    expect is_on(flow, current)
+  }
 }
