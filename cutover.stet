@@ -1,13 +1,10 @@
 // Moves a flow to a new path, which is built before the old one is released.
 
+import ./fallback { Fallback }
 import ./paths { Bandwidth, Hop, LinkId, first_full_hop, has_no_repeats, links_of }
-import ./progress { Cause, Cutover, Plan }
+import ./progress { Outcome, make_before_break }
+import ./requests { Plan }
 import ./signalling { FlowId, Percent }
-
-// How a cutover ended.
-pub type Outcome =
-  | committed           // All of the traffic is on the new path, and the old one is released.
-  | rolled_back(Cause)  // All of the traffic is on the old path, and the new one is released.
 
 // A flow, and the path that it's on. A cutover has it to itself, so two can't overlap.
 pub type Flow { id: FlowId, bandwidth: Bandwidth, links: List<LinkId> }
@@ -43,24 +40,12 @@ export fn Flow.cut_over(
   }
 
   new_path = links_of(proposed)
-  var cutover = Cutover.begin(Plan {
-    flow: @id,
-    bandwidth: @bandwidth,
-    old_path: @links,
-    new_path,
-    steps,
-    deadline,
-  })
+  plan = Plan { flow: @id, bandwidth: @bandwidth, old_path: @links, new_path, steps, deadline }
 
-  {
-    cutover.reserve_new_path()
-    cutover.shift_traffic()
-  } catch cause {
-    cutover.roll_back()
-    return :rolled_back(cause)
-  }
+  var fallback = Fallback.new(plan)
+  outcome = make_before_break(plan, stage => fallback.advance(stage))
+  fallback.dismiss()
 
-  cutover.commit()
-  @links = new_path
-  :committed
+  if outcome is :committed { @links = new_path }
+  outcome
 }

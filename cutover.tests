@@ -1,7 +1,8 @@
 import sim
 import tasks
 import ./network { Network, Reply, bandwidth, flow_id, hops, path }
-import ./progress { Fault }
+import ./progress { Cause }
+import ./requests { Fault }
 import ./signalling { Signalling }
 
 // Each test's flow starts on links 1 and 2.

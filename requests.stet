@@ -1,0 +1,78 @@
+// The requests that a cutover is made of, with their deadlines.
+
+import tasks
+import ./paths { Bandwidth, LinkId }
+import ./signalling { FlowId, Percent, Signalling, Split }
+
+// What a cutover is to do.
+pub data Plan {
+  flow: FlowId,
+  bandwidth: Bandwidth,
+  old_path: List<LinkId>,
+  new_path: List<LinkId>,
+  steps: List<Percent>,
+  deadline: Duration,
+}
+
+// Why a hop didn't confirm, or a step wasn't applied.
+pub type Fault =
+  | refused(Text)  // The controller refused, for this reason.
+  | timed_out      // There was no answer within the deadline.
+  | malformed      // The answer was invalid, such as a confirmation that named another link.
+  | canceled       // The caller gave up on the cutover.
+
+// Keeps a controller that refuses at once from being asked again in a tight loop.
+const retry_pause = 100ms
+
+// Returns none if the hop confirmed.
+pub fn reserve(plan: Plan, link: LinkId) -> Fault? {
+  match tasks.limit_waits(
+    plan.deadline,
+    () => Signalling.reserve(plan.flow, link, plan.bandwidth),
+  ) {
+    :confirmed(_) => none
+    :refused(reason) => :refused(reason)
+    :malformed => :malformed
+    :timed_out | :canceled => unanswered()
+  }
+}
+
+// Puts `new_percent` of the traffic on the new path, and the rest on the old. Returns none if that
+// was applied.
+pub fn shift(plan: Plan, new_percent: Percent) -> Fault? {
+  split = Split {
+    old_path: plan.old_path,
+    old_percent: 100 - new_percent,
+    new_path: plan.new_path,
+    new_percent,
+  }
+
+  match tasks.limit_waits(plan.deadline, () => Signalling.shift(plan.flow, split)) {
+    :applied => none
+    :refused(reason) => :refused(reason)
+    :malformed => :malformed
+    :timed_out | :canceled => unanswered()
+  }
+}
+
+// Never gives up, since neither path can be released while it may be carrying traffic.
+pub fn move_traffic_back(plan: Plan) {
+  tasks.uncanceled(forever, () => {
+    while shift(plan, 0) is not none { _ = tasks.sleep(retry_pause) }
+  })
+}
+
+// Releases each of `links` that isn't on the path that the flow is keeping.
+pub fn release(flow: FlowId, links: [LinkId], keeping: [LinkId]) {
+  // A canceled call may only reach the controller from a cleanup.
+  as_cleanup(() => {
+    for link in links {
+      if not keeping.has(link) { Signalling.release(flow, link) }
+    }
+  })
+}
+
+// The caller's own deadline ends a wait just as ours does, but the network isn't to blame for it.
+fn unanswered() -> Fault {
+  if tasks.is_canceled() { :canceled } else { :timed_out }
+}
