@@ -4,7 +4,10 @@ import ./fallback { Fallback }
 import ./paths { Bandwidth, Hop, LinkId, first_full_hop, has_no_repeats, links_of }
 import ./progress { Outcome, make_before_break }
 import ./requests { Plan }
-import ./signalling { FlowId, Percent }
+import ./signalling { FlowId, Percent, Signalling }
+
+// Nothing else can go around the claims on `cut_over`.
+claim never uses Signalling except [Flow.cut_over]
 
 // A flow, and the path that it's on. A cutover has it to itself, so two can't overlap.
 pub type Flow { id: FlowId, bandwidth: Bandwidth, links: List<LinkId> }
@@ -35,6 +38,13 @@ export fn Flow.cut_over(
   require steps.last() == 100, "the last step must be 100"
   require deadline > 0s, "the deadline must be positive"
 
+  // No link is asked for more than its spare capacity plus what the flow holds there.
+  claim before Signalling.reserve(_, link, amount) {
+    any hop in proposed {
+      hop.link == link and amount <= hop.spare + (old self).held_on(link)
+    }
+  }
+
   if first_full_hop(proposed, @links, @bandwidth) is some(hop) {
     return :rolled_back(:no_room(hop.link, hop.spare))
   }
@@ -48,4 +58,8 @@ export fn Flow.cut_over(
 
   if outcome is :committed { @links = new_path }
   outcome
+}
+
+spec fn Flow.held_on(self, link: LinkId) -> Int {
+  if @links.has(link) { @bandwidth } else { 0 }
 }

@@ -1,8 +1,8 @@
 // A cutover in progress, and the two ways to end it.
 
-import ./paths { Bandwidth, LinkId }
+import ./paths { Bandwidth, LinkId, has_no_repeats }
 import ./requests { Fault, Plan, move_traffic_back, release, reserve, shift }
-import ./signalling { Percent }
+import ./signalling { Percent, Signalling }
 
 // How a cutover ended.
 pub type Outcome =
@@ -17,11 +17,50 @@ pub type Cause =
 
 pub type Stage = reserving | shifting | committing
 
-// Carries out a plan, and calls `on_stage` before each stage after the first.
+// Carries out a plan, and calls `on_stage` before each stage after the first. The claims leave
+// out `on_stage`, which only arranges what's to happen if the call is aborted.
 pub fn make_before_break(plan: Plan, on_stage: fn(Stage)) -> Outcome {
+  proved require has_no_repeats(plan.new_path) and plan.steps.last() == 100
+
+  // Each hop is asked at most once, for just the flow's bandwidth, whether or not it's shared.
+  claim before Signalling.reserve(flow, link, amount) {
+    flow == plan.flow
+      and plan.new_path.has(link)
+      and amount == plan.bandwidth
+      and not Signalling.reserve(link: link) called
+  } except [on_stage]
+
+  // The weights are for this flow's two paths, and add up to the whole flow.
+  claim before Signalling.shift(flow, split) {
+    flow == plan.flow
+      and split.old_path == plan.old_path
+      and split.new_path == plan.new_path
+      and split.old_percent + split.new_percent == 100
+  } except [on_stage]
+
+  // No traffic moves until every hop has confirmed, or once anything has been released.
+  claim before Signalling.shift(_, _) {
+    all_confirmed(plan.new_path) and not Signalling.release called
+  } except [on_stage]
+
+  // A link is only released if it's on just one of the two paths.
+  claim before Signalling.release(flow, link) {
+    flow == plan.flow and plan.old_path.has(link) != plan.new_path.has(link)
+  } except [on_stage]
+
+  // No link is released while it may be carrying traffic.
+  claim before Signalling.release(_, link) {
+    if plan.old_path.has(link) {
+      all_confirmed(plan.new_path) and is_all_on_new_path()
+    } else {
+      is_all_on_old_path()
+    }
+  } except [on_stage]
+
   var cutover = Cutover { plan }
   {
     cutover.reserve_new_path()
+    prove all_confirmed(plan.new_path)
     on_stage(:shifting)
     cutover.shift_traffic()
   } catch cause {
@@ -30,8 +69,24 @@ pub fn make_before_break(plan: Plan, on_stage: fn(Stage)) -> Outcome {
   }
 
   on_stage(:committing)
+  prove all_confirmed(plan.new_path)
+  prove is_all_on_new_path()
   cutover.commit()
   :committed
+}
+
+spec fn all_confirmed(links: [LinkId]) -> Bool {
+  every link in links { Signalling.reserve(link: link) returned :confirmed(link) }
+}
+
+spec fn is_all_on_new_path() -> Bool {
+  last Signalling.shift(_, split) returned :applied and split.new_percent == 100
+}
+
+// Either nothing has moved, or it has been moved back.
+spec fn is_all_on_old_path() -> Bool {
+  (every Signalling.shift(_, _) returned answer { answer is :refused(_) })
+    or (last Signalling.shift(_, split) returned :applied and split.old_percent == 100)
 }
 
 unique type Cutover {
@@ -46,6 +101,8 @@ unique type Cutover {
 // Reserves the new path one hop at a time, and stops at the first that doesn't confirm.
 fn Cutover.reserve_new_path(edit self) fails Cause {
   for at, link in @plan.new_path {
+    invariant all_confirmed(@plan.new_path[..at])
+
     @asked = at + 1
     if reserve(@plan, link) is some(fault) { fail :hop_failed(link, fault) }
   }
@@ -53,7 +110,12 @@ fn Cutover.reserve_new_path(edit self) fails Cause {
 
 // Takes the operator's steps in order, and stops at the first that isn't applied.
 fn Cutover.shift_traffic(edit self) fails Cause {
-  for percent in @plan.steps {
+  for at, percent in @plan.steps {
+    invariant @may_have_moved or Signalling.shift never called
+    invariant if at > 0 {
+      last Signalling.shift(_, split) returned :applied and split.new_percent == @plan.steps[at - 1]
+    }
+
     outcome = shift(@plan, percent)
 
     // Only a refusal says that nothing moved. A step that timed out may have been applied.
