@@ -1,5 +1,7 @@
 // Moves a flow to a new path, which is built before the old one is released.
 
+must only panic explicitly
+
 import ./fallback { Fallback }
 import ./paths { Bandwidth, Hop, LinkId, first_full_hop, has_no_repeats, links_of }
 import ./progress { Outcome, make_before_break }
@@ -44,6 +46,27 @@ export fn Flow.cut_over(
       hop.link == link and amount <= hop.spare + (old self).held_on(link)
     }
   }
+
+  // A link only counts as full if it is, so one that's shared never does.
+  claim if result is :rolled_back(:no_room(link, spare)) {
+    proposed.has(Hop { link, spare }) and old @bandwidth > spare + (old self).held_on(link)
+  }
+
+  // Otherwise the outcome is that of one cutover, of this flow and as the caller asked.
+  claim make_before_break.calls.size <= 1
+  claim result is :rolled_back(:no_room(_, _)) or make_before_break returned result
+  claim before make_before_break(plan, _) {
+    plan.flow == old @id
+      and plan.bandwidth == old @bandwidth
+      and plan.old_path == old @links
+      and plan.new_path == proposed.map(hop => hop.link)
+      and plan.steps == steps
+      and plan.deadline == deadline
+  }
+
+  // The flow takes the new path if the cutover commits, and nothing else about it changes.
+  claim @links == if result is :committed { proposed.map(hop => hop.link) } else { old @links }
+  claim @id == old @id and @bandwidth == old @bandwidth
 
   if first_full_hop(proposed, @links, @bandwidth) is some(hop) {
     return :rolled_back(:no_room(hop.link, hop.spare))

@@ -57,6 +57,30 @@ pub fn make_before_break(plan: Plan, on_stage: fn(Stage)) -> Outcome {
     }
   } except [on_stage]
 
+  // A commit has taken the operator's steps, and left nothing on the old path.
+  claim if result is :committed {
+    all_confirmed(plan.new_path)
+      and is_all_on_new_path()
+      and Signalling.shift.calls.map(call => call.args.split.new_percent) == plan.steps
+  } except [on_stage]
+
+  claim if result is :committed {
+    every link in plan.old_path {
+      plan.new_path.has(link) or Signalling.release(link: link) called
+    }
+  } except [on_stage]
+
+  // A rollback has left nothing on the new path, even at a hop that didn't answer.
+  claim if result is :rolled_back(_) { is_all_on_old_path() } except [on_stage]
+  claim if result is :rolled_back(_) {
+    after Signalling.reserve(_, link, _) returned _ {
+      plan.old_path.has(link) or Signalling.release(link: link) called
+    }
+  } except [on_stage]
+
+  // It only rolls back because a hop or a step failed, and it says which.
+  claim if result is :rolled_back(cause) { really_happened(cause) } except [on_stage]
+
   var cutover = Cutover { plan }
   {
     cutover.reserve_new_path()
@@ -64,7 +88,17 @@ pub fn make_before_break(plan: Plan, on_stage: fn(Stage)) -> Outcome {
     on_stage(:shifting)
     cutover.shift_traffic()
   } catch cause {
+    spec asked = plan.new_path[..cutover.asked]
+    prove every Signalling.reserve(_, link, _) returned _ { asked.has(link) }
     cutover.roll_back()
+    prove every link in asked {
+      plan.old_path.has(link) or Signalling.release(link: link) called
+    }
+
+    prove every Signalling.reserve(_, link, _) returned _ {
+      plan.old_path.has(link) or Signalling.release(link: link) called
+    }
+
     return :rolled_back(cause)
   }
 
@@ -89,6 +123,19 @@ spec fn is_all_on_old_path() -> Bool {
     or (last Signalling.shift(_, split) returned :applied and split.old_percent == 100)
 }
 
+spec fn really_happened(cause: Cause) -> Bool {
+  match cause {
+    :no_room(_, _) => false  // A plan is only made if there's room.
+    :hop_failed(link, _) => Signalling.shift never called
+      and (any Signalling.reserve(_, asked, _) returned answer {
+        asked == link and answer is not :confirmed(_)
+      })
+    :step_failed(percent, _) => any Signalling.shift(_, split) returned answer {
+      split.new_percent == percent and answer is not :applied
+    }
+  }
+}
+
 unique type Cutover {
   plan: Plan,
 
@@ -96,12 +143,13 @@ unique type Cutover {
   asked: Size = 0,
 
   may_have_moved: Bool = false,
-} must finish
+} where asked <= plan.new_path.size must finish
 
 // Reserves the new path one hop at a time, and stops at the first that doesn't confirm.
 fn Cutover.reserve_new_path(edit self) fails Cause {
   for at, link in @plan.new_path {
-    invariant all_confirmed(@plan.new_path[..at])
+    invariant all_confirmed(@plan.new_path[..at]) and (at == 0 or @asked == at)
+    invariant every Signalling.reserve(_, asked, _) returned _ { @plan.new_path[..at].has(asked) }
 
     @asked = at + 1
     if reserve(@plan, link) is some(fault) { fail :hop_failed(link, fault) }
