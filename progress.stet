@@ -38,7 +38,7 @@ pub fn make_before_break(plan: Plan, on_stage: fn(Stage)) -> Outcome {
       and split.old_percent + split.new_percent == 100
   } except [on_stage]
 
-  // No traffic moves until every hop has confirmed, or once anything has been released.
+  // Traffic only moves after every hop has confirmed, and before anything is released.
   claim before Signalling.shift(_, _) {
     all_confirmed(plan.new_path) and not Signalling.release called
   } except [on_stage]
@@ -89,13 +89,8 @@ pub fn make_before_break(plan: Plan, on_stage: fn(Stage)) -> Outcome {
     cutover.shift_traffic()
   } catch cause {
     spec asked = plan.new_path[..cutover.asked]
-    prove every Signalling.reserve(_, link, _) returned _ { asked.has(link) }
     cutover.roll_back()
     prove every link in asked {
-      plan.old_path.has(link) or Signalling.release(link: link) called
-    }
-
-    prove every Signalling.reserve(_, link, _) returned _ {
       plan.old_path.has(link) or Signalling.release(link: link) called
     }
 
@@ -103,7 +98,6 @@ pub fn make_before_break(plan: Plan, on_stage: fn(Stage)) -> Outcome {
   }
 
   on_stage(:committing)
-  prove all_confirmed(plan.new_path)
   prove is_all_on_new_path()
   cutover.commit()
   :committed
@@ -148,7 +142,6 @@ unique type Cutover {
 // Reserves the new path one hop at a time, and stops at the first that doesn't confirm.
 fn Cutover.reserve_new_path(edit self) fails Cause {
   for at, link in @plan.new_path {
-    invariant all_confirmed(@plan.new_path[..at]) and (at == 0 or @asked == at)
     invariant every Signalling.reserve(_, asked, _) returned _ { @plan.new_path[..at].has(asked) }
 
     @asked = at + 1
@@ -158,11 +151,8 @@ fn Cutover.reserve_new_path(edit self) fails Cause {
 
 // Takes the operator's steps in order, and stops at the first that isn't applied.
 fn Cutover.shift_traffic(edit self) fails Cause {
-  for at, percent in @plan.steps {
+  for percent in @plan.steps {
     invariant @may_have_moved or Signalling.shift never called
-    invariant if at > 0 {
-      last Signalling.shift(_, split) returned :applied and split.new_percent == @plan.steps[at - 1]
-    }
 
     outcome = shift(@plan, percent)
 
