@@ -89,3 +89,18 @@ fn bad_arguments_are_rejected_before_anything_is_signalled() {
     assert!(controller.take_log().is_empty());
     assert_eq!(attempt(&[2], &[100], DEADLINE).unwrap(), Outcome::Committed);
 }
+
+#[test]
+fn a_very_long_path_moves() {
+    let old_path: Vec<u64> = (0..10_000).collect();
+    let new_path: Vec<u64> = (5_000..15_000).collect();
+    let controller = Controller::new(u64::MAX);
+    let mut flow = controller.add_flow(7, u64::MAX, &old_path).unwrap();
+    let steps: Vec<i64> = (0..=100).collect();
+    let hops = controller.hops(&new_path);
+    let outcome = block_on(flow.cut_over(&hops, &steps, Micros(1 << 60), &controller)).unwrap();
+    assert_eq!(outcome, Outcome::Committed);
+    for link in 0..15_000 {
+        assert_eq!(controller.reserved(link), if link < 5_000 { 0 } else { u64::MAX });
+    }
+}
