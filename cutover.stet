@@ -18,17 +18,25 @@ pub type Flow { id: FlowId, bandwidth: Bandwidth, links: List<LinkId> }
 export fn Flow.new(id: FlowId, bandwidth: Bandwidth, path: [LinkId]) -> Flow {
   require not path.is_empty(), "the path has no links"
   require has_no_repeats(path), "the path repeats a link"
+  claim result.id == id and result.bandwidth == bandwidth and result.links == path
 
   Flow { id, bandwidth, links: copy path }
 }
 
 // Returns the path that carries the flow's traffic.
-export fn Flow.path(self) -> List<LinkId> { @links }
+export fn Flow.path(self) -> List<LinkId> {
+  claim result == @links
+
+  @links
+}
 
 // Moves the flow to the proposed path, or else leaves it where it was and says why.
 //
 // Each of `steps` is the new path's total share of the traffic after that step, as in
 // `[10, 50, 100]`. The controller has `deadline` to answer each request.
+//
+// Await the call to its end. If its future is dropped while traffic is moving, both paths may stay
+// reserved.
 export fn Flow.cut_over(
   edit self,
   proposed: [Hop],
