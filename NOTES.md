@@ -22,3 +22,15 @@
 5. Every cutover ends committed or rolled back, with all of the traffic on one path and nothing left
    reserved on the other. A rollback names the hop or the step that failed.
 6. No link is released while it may be carrying the flow's traffic.
+
+## Other rules
+- Hops are reserved one at a time, in the path's order, and each has the whole deadline. Those after
+  one that fails aren't asked.
+- A shared link has to confirm like any other.
+- If any link has no room, the first is reported and nothing is signalled.
+- A rollback also releases the hop that failed, unless it's shared.
+- Steps needn't rise, and each is requested as soon as the one before is applied. To linger on a
+  step, the controller delays its answer, within the deadline.
+- A rollback moves the traffic back in one step, and pauses for 100 ms between tries.
+- A flow may move to the links that it's already on, which releases nothing.
+- Links are only ids, so the controller has to see that a proposed path joins the flow's two ends.
