@@ -4,7 +4,9 @@ must only panic explicitly
 
 import ./fallback { Fallback }
 import ./paths { Bandwidth, Hop, LinkId, first_full_hop, has_no_repeats, links_of }
-import ./progress { Outcome, make_before_break }
+import ./progress {
+  Outcome, all_confirmed, is_all_on_new_path, is_all_on_old_path, make_before_break,
+}
 import ./requests { Plan }
 import ./signalling { FlowId, Percent, Signalling }
 
@@ -70,6 +72,58 @@ export fn Flow.cut_over(
       and plan.new_path == proposed.map(hop => hop.link)
       and plan.steps == steps
       and plan.deadline == deadline
+  }
+
+  // That cutover makes every request, so its rules hold even for a call that never returns. The
+  // only other way to the controller is the fallback, which doesn't run unless the call is aborted.
+  claim never uses Signalling except [make_before_break, fallback.end_after_abort]
+  claim if succeeds { fallback.end_after_abort never called }
+
+  // The rest is what the controller sees of a call that returns. These can't be `before` rules,
+  // since a proof can't cover the calls that a cleanup makes after an abort.
+
+  // All of the reservations come first, then the shifts, and then the releases.
+  claim if succeeds {
+    (after Signalling.shift(_, _) returned _ { Signalling.reserve never called })
+      and (after Signalling.release(_, _) returned _ {
+        Signalling.reserve never called and Signalling.shift never called
+      })
+  }
+
+  // Traffic only moves if every hop confirmed, and none of it goes anywhere but the two paths.
+  claim if succeeds {
+    Signalling.shift never called or all_confirmed(links_of(proposed))
+  }
+
+  claim if succeeds {
+    every Signalling.shift(flow, split) returned _ {
+      flow == @id
+        and split.old_path == old @links
+        and split.new_path == links_of(proposed)
+        and split.old_percent + split.new_percent == 100
+    }
+  }
+
+  // The flow ends up with all of its traffic on one path, and has released no link of that path.
+  claim if result is :committed {
+    all_confirmed(@links) and is_all_on_new_path()
+  } else {
+    is_all_on_old_path()
+  }
+
+  claim if succeeds {
+    every Signalling.release(flow, link) returned _ { flow == @id and not @links.has(link) }
+  }
+
+  // It has released every other link that it held or asked for.
+  claim if succeeds {
+    every link in old @links { @links.has(link) or Signalling.release(link: link) called }
+  }
+
+  claim if succeeds {
+    after Signalling.reserve(_, link, _) returned _ {
+      @links.has(link) or Signalling.release(link: link) called
+    }
   }
 
   // The flow takes the new path if the cutover commits, and nothing else about it changes.

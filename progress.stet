@@ -103,16 +103,16 @@ pub fn make_before_break(plan: Plan, on_stage: fn(Stage)) -> Outcome {
   :committed
 }
 
-spec fn all_confirmed(links: [LinkId]) -> Bool {
+pub spec fn all_confirmed(links: [LinkId]) -> Bool {
   every link in links { Signalling.reserve(link: link) returned :confirmed(link) }
 }
 
-spec fn is_all_on_new_path() -> Bool {
+pub spec fn is_all_on_new_path() -> Bool {
   last Signalling.shift(_, split) returned :applied and split.new_percent == 100
 }
 
 // Either nothing has moved, or it has been moved back.
-spec fn is_all_on_old_path() -> Bool {
+pub spec fn is_all_on_old_path() -> Bool {
   (every Signalling.shift(_, _) returned answer { answer is :refused(_) })
     or (last Signalling.shift(_, split) returned :applied and split.old_percent == 100)
 }
