@@ -2,7 +2,7 @@
 
 must only panic explicitly
 
-import ./fallback { Fallback }
+import ./fallback { run_with_fallback }
 import ./paths { Bandwidth, Hop, LinkId, first_full_hop, has_no_repeats, links_of }
 import ./progress {
   Outcome, all_confirmed, is_all_on_new_path, is_all_on_old_path, make_before_break,
@@ -136,11 +136,7 @@ export fn Flow.cut_over(
 
   new_path = links_of(proposed)
   plan = Plan { flow: @id, bandwidth: @bandwidth, old_path: @links, new_path, steps, deadline }
-
-  var fallback = Fallback.new(plan)
-  outcome = make_before_break(plan, stage => fallback.advance(stage))
-  fallback.dismiss()
-
+  outcome = run_with_fallback(plan)
   if outcome is :committed { @links = new_path }
   outcome
 }

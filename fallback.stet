@@ -1,20 +1,66 @@
 // Ends a cutover whose call was aborted by an error or a panic in the controller's code.
 
-import ./progress { Stage }
+import ./paths { has_no_repeats }
+import ./progress { Outcome, Stage, all_confirmed, is_all_on_new_path, make_before_break }
 import ./requests { Plan, move_traffic_back, release }
 import ./signalling { Signalling }
 
-// An abort skips `must finish`, but it does run cleanups. There's one for all stages, and not one
-// for each thing to undo, because the new path has to stay if moving the traffic back aborts too.
-pub unique type Fallback { plan: Plan, stage: Stage } cleanup end_after_abort(plan, stage)
+// Carries out a plan, with a fallback that's ready for an abort at any request.
+pub fn run_with_fallback(plan: Plan) -> Outcome {
+  proved require has_no_repeats(plan.new_path) and plan.steps.last() == 100
 
-pub fn Fallback.new(take plan: Plan) -> Fallback { Fallback { plan, stage: :reserving } }
+  // The fallback has the cutover's plan, and stays for as long as the cutover lasts.
+  claim before Fallback.new(given) { given == plan }
+  claim before make_before_break(given, _) { given == plan and Fallback.new returned _ }
+  claim before Fallback.dismiss(_) { make_before_break returned _ }
 
-pub fn Fallback.advance(edit self, stage: Stage) {
-  replace(edit self, Fallback { plan: @plan, stage }).dismiss()
+  // It enters a stage once the one before is complete, and before any request of the new one.
+  claim before Fallback.advance(_, stage) {
+    match stage {
+      :reserving => false
+      :shifting => all_confirmed(plan.new_path) and Signalling.shift never called
+      :committing => is_all_on_new_path() and Signalling.release never called
+    }
+  }
+
+  // No stage is skipped, and traffic stays where it is once the commit has begun.
+  claim if succeeds {
+    Signalling.shift never called or Fallback.advance(stage: :shifting) called
+  }
+
+  claim if succeeds {
+    (result is :committed) == (Fallback.advance(stage: :committing) called)
+  }
+
+  claim if succeeds {
+    after Fallback.advance(_, stage) returned _ {
+      stage is not :committing or Signalling.shift never called
+    }
+  }
+
+  var fallback = Fallback.new(plan)
+  outcome = make_before_break(plan, stage => fallback.advance(stage))
+  fallback.dismiss()
+  outcome
 }
 
-pub fn Fallback.dismiss(take self) { @cancel_cleanup() }
+// An abort skips `must finish`, but it does run cleanups. There's one for all stages, and not one
+// for each thing to undo, because the new path has to stay if moving the traffic back aborts too.
+unique type Fallback { plan: Plan, stage: Stage } cleanup end_after_abort(plan, stage)
+
+fn Fallback.new(take plan: Plan) -> Fallback {
+  claim result.plan == plan and result.stage is :reserving
+
+  Fallback { plan, stage: :reserving }
+}
+
+fn Fallback.advance(edit self, stage: Stage) {
+  claim @plan == old @plan and @stage == stage
+
+  replace(edit self, Fallback { plan: @plan, stage }).cancel_cleanup()
+}
+
+fn Fallback.dismiss(take self) { @cancel_cleanup() }
 
 // This doesn't know how far the stage had got, so it may repeat a request or release a hop that
 // was never asked. Neither changes anything.

@@ -151,6 +151,12 @@ fn Cutover.reserve_new_path(edit self) fails Cause {
 
 // Takes the operator's steps in order, and stops at the first that isn't applied.
 fn Cutover.shift_traffic(edit self) fails Cause {
+  claim @may_have_moved or every Signalling.shift(_, _) returned answer { answer is :refused(_) }
+  claim if succeeds and @plan.steps.last() == 100 { is_all_on_new_path() }
+  claim if succeeds {
+    Signalling.shift.calls.map(call => call.args.split.new_percent) == @plan.steps
+  }
+
   for percent in @plan.steps {
     invariant @may_have_moved or Signalling.shift never called
 

@@ -57,6 +57,8 @@ pub fn shift(plan: Plan, new_percent: Percent) -> Fault? {
 
 // Never gives up, since neither path can be released while it may be carrying traffic.
 pub fn move_traffic_back(plan: Plan) {
+  claim last Signalling.shift(_, split) returned :applied and split.old_percent == 100
+
   tasks.uncanceled(forever, () => {
     while shift(plan, 0) is not none { _ = tasks.sleep(retry_pause) }
   })
