@@ -10,6 +10,9 @@ pub const bandwidth: Bandwidth = 10
 
 pub fn path(ids: [u64]) -> List<LinkId> { ids.map(id => LinkId(id)) }
 
+// Makes a path of generated ids, by keeping the first of each.
+pub fn without_repeats(ids: [u64]) -> List<u64> { Set.of(ids).keys() }
+
 // Hops that have just enough room for the flow.
 pub fn hops(ids: [u64]) -> List<Hop> { ids.map(id => Hop { link: LinkId(id), spare: bandwidth }) }
 

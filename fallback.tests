@@ -1,0 +1,129 @@
+// Aborts cutovers by a panic in the controller. hosts/rust/tests/mishaps.rs does so from Rust.
+
+import sim
+import tasks
+import ./cutover { Flow }
+import ./network { Network, Reply, bandwidth, flow_id, hops, path, without_repeats }
+import ./paths { Bandwidth, LinkId }
+import ./signalling { FlowId, Percent, Signalling, Split }
+
+// Numbers the requests from 1, and says which of them end in a panic.
+port Bugs {
+  is_next_fatal() -> Bool
+}
+
+shared type BugsAt { fatal: List<Int>, requests: Int = 0 }
+
+BugsAt is Bugs {
+  fn is_next_fatal(edit self) -> Bool {
+    @requests += 1
+    @fatal.has(@requests)
+  }
+}
+
+// A controller that passes each request on to the network, and may then panic.
+type Buggy {}
+
+Buggy is Signalling {
+  fn reserve(self, flow: FlowId, link: LinkId, amount: Bandwidth) -> Signalling.reserve {
+    is_fatal = Bugs.is_next_fatal()
+    answer = Signalling.reserve(flow, link, amount)
+    if is_fatal { panic("a bug in the controller") }
+    answer
+  }
+
+  fn shift(self, flow: FlowId, split: Split) -> Signalling.shift {
+    is_fatal = Bugs.is_next_fatal()
+    answer = Signalling.shift(flow, split)
+    if is_fatal { panic("a bug in the controller") }
+    answer
+  }
+
+  fn release(self, flow: FlowId, link: LinkId) {
+    Signalling.release(flow, link)
+    if Bugs.is_next_fatal() { panic("a bug in the controller") }
+  }
+}
+
+// Runs a cutover whose controller panics at these requests, and returns whether it was aborted.
+fn is_aborted(from: [u64], to: [u64], steps: [Percent], fatal: [Int]) -> Bool {
+  sim.allow_panics(fatal.size)
+  with Bugs = BugsAt { fatal }, Signalling = Buggy {} {
+    tasks.isolated(() => {
+      var flow = Flow.new(flow_id, bandwidth, path(from))
+      _ = flow.cut_over(hops(to), steps, 10s)
+      false
+    }) catch _ {
+      true
+    }
+  }
+}
+
+test "an abort at any request keeps the shared links, wherever they are on the paths" {
+  // The paths share every third link, back from the last, in the same or the opposite order.
+  size = each(1..=12)
+  from = List.filled_by(size, at => u64(size - at))
+  renamed = from.map(id => if id % 3 == 1 { id } else { id + 100 })
+  to = each(renamed, renamed.reversed())
+  releases = from.count(id => not to.has(id))
+  fatal = each(1..=to.size + 2 + releases)
+  with Signalling = Network.new(from) {
+    expect is_aborted(from, to, [50, 100], [fatal])
+    expect Signalling.is_only_on(path(if fatal > to.size + 2 { to } else { from }))
+  }
+}
+
+test "after an abort in a step, the new path stays until the traffic is known to be back" {
+  // The longer outage outlasts both the time and the number of waits that a cleanup usually gets.
+  reply = each(Reply.refuse, Reply.slow, Reply.garbled)
+  failures = each(1, 1500)
+  with Signalling = Network.new([1, 2]) {
+    for _ in 0..3 { Signalling.replies.push_back(:prompt) }
+    for _ in 0..failures { Signalling.replies.push_back(reply) }
+    expect is_aborted([1, 2], [3, 2], [50, 100], [3])
+    expect Signalling.log.join(", ")
+      == "reserve 3, reserve 2, shift 50, " + "shift 0, ".repeat(failures + 1) + "release 3"
+    expect Signalling.is_only_on(path([1, 2]))
+  }
+}
+
+test "if the fallback's own request aborts too, both paths stay" {
+  with Signalling = Network.new([1, 2]) {
+    for reply in [Reply.prompt, :prompt, :refuse] { Signalling.replies.push_back(reply) }
+    expect is_aborted([1, 2], [3], [50, 100], [2, 3])
+    expect Signalling.log.join(", ") == "reserve 3, shift 50, shift 0"
+    expect Signalling.reserved == Set.of(path([1, 2, 3]))
+  }
+}
+
+type SmallId = u64 where 1 <= it <= 9
+type Route = List<SmallId> where not it.is_empty()
+type FewSteps = List<Percent> where it.size <= 3
+
+test "whatever the network answers, an abort at any request leaves the flow on one path" (
+  old_route: Route,
+  new_route: Route,
+  early_steps: FewSteps,
+  replies: List<Reply>,
+) {
+  from = without_repeats(old_route)
+  to = without_repeats(new_route)
+  steps = early_steps + [100]
+  is_smooth = replies.first_items(to.size + steps.size).all(reply => reply is :prompt)
+
+  // Each pass aborts one request later, until the cutover has ended by then.
+  var fatal = 1
+  loop {
+    with Signalling = Network.new(from) {
+      for reply in replies { Signalling.replies.push_back(reply) }
+      was_aborted = is_aborted(from, to, steps, [fatal])
+      expect was_aborted == (fatal <= Signalling.log.size)
+
+      is_committed = is_smooth and fatal > to.size + steps.size
+      expect Signalling.is_only_on(path(if is_committed { to } else { from }))
+      if not was_aborted { break }
+    }
+
+    fatal += 1
+  }
+}
