@@ -1,5 +1,6 @@
 //! What happens when the controller's own code goes wrong in the middle of a cutover.
 
+use std::collections::BTreeMap;
 use std::future::{pending, Future};
 use std::ops::RangeInclusive;
 use std::panic::{catch_unwind, AssertUnwindSafe};
@@ -18,17 +19,18 @@ enum Mishap {
     Error,
     Panic,
     Hang,
+    Refuse,
     Confirm(u64),
 }
 
 /// A controller that carries out every request, and has a mishap just after some of them.
 ///
-/// Its flow moves from links 1, 2 and 3 to links 1, 4 and 5. Requests 1 to 3 are then the
-/// reservations, 4 and 5 are the steps, and 6 and 7 are the releases.
+/// By default its flow moves from links 1, 2 and 3 to links 1, 4 and 5. Requests 1 to 3 are then
+/// the reservations, 4 and 5 are the steps, and 6 and 7 are the releases.
 struct Faulty {
     inner: Controller,
-    mishap: Mishap,
-    after: RangeInclusive<usize>,
+    new_path: Vec<u64>,
+    mishaps: BTreeMap<usize, Mishap>,
     requests: AtomicUsize,
 }
 
@@ -38,13 +40,26 @@ const ON_BOTH_PATHS: [u64; 5] = [60; 5];
 
 impl Faulty {
     fn new(mishap: Mishap, after: RangeInclusive<usize>) -> (Self, Flow) {
+        Self::moving_to(&[1, 4, 5], after.map(|request| (request, mishap)).collect())
+    }
+
+    fn moving_to(new_path: &[u64], mishaps: BTreeMap<usize, Mishap>) -> (Self, Flow) {
         let inner = Controller::new(100);
         let flow = inner.add_flow(7, 60, &[1, 2, 3]).unwrap();
-        (Faulty { inner, mishap, after, requests: AtomicUsize::new(0) }, flow)
+        let requests = AtomicUsize::new(0);
+        (Faulty { inner, new_path: new_path.into(), mishaps, requests }, flow)
     }
 
     async fn cut_over(&self, flow: &mut Flow) -> Result<Outcome, CallError> {
-        flow.cut_over(&self.inner.hops(&[1, 4, 5]), &[50, 100], Micros(5_000_000), self).await
+        flow.cut_over(&self.inner.hops(&self.new_path), &[50, 100], Micros(5_000_000), self).await
+    }
+
+    /// Runs a cutover, and checks that this `Error` or `Panic` comes back from it.
+    fn abort_cutover(&self, flow: &mut Flow, mishap: Mishap) {
+        match catch_unwind(AssertUnwindSafe(|| block_on(self.cut_over(flow)))) {
+            Ok(result) => assert!(mishap == Mishap::Error && result.is_err()),
+            Err(_) => assert!(mishap == Mishap::Panic),
+        }
     }
 
     /// Starts a cutover, and drops its future at the first request that hangs.
@@ -55,7 +70,7 @@ impl Faulty {
 
     fn next_mishap(&self) -> Result<Option<Mishap>, BoxError> {
         let request = self.requests.fetch_add(1, Ordering::SeqCst) + 1;
-        match self.after.contains(&request).then_some(self.mishap) {
+        match self.mishaps.get(&request).copied() {
             Some(Mishap::Error) => Err("the session broke".into()),
             Some(Mishap::Panic) => panic!("a bug in the controller"),
             other => Ok(other),
@@ -100,10 +115,12 @@ impl Signalling for Faulty {
 
     async fn shift(&self, flow: FlowId, split: Split) -> Result<SignallingShift, BoxError> {
         let answer = self.inner.shift(flow, split).await;
-        if self.next_mishap()? == Some(Mishap::Hang) {
-            pending::<()>().await;
+        let mishap = self.next_mishap()?;
+        match mishap {
+            Some(Mishap::Hang) => pending().await,
+            Some(Mishap::Refuse) => Ok(SignallingShift::Refused("the router is busy".into())),
+            _ => answer,
         }
-        answer
     }
 
     fn release(&self, flow: FlowId, link: LinkId) -> Result<(), BoxError> {
@@ -134,6 +151,57 @@ fn a_panic_at_any_request_still_ends_the_cutover() {
         catch_unwind(AssertUnwindSafe(|| block_on(faulty.cut_over(&mut flow)))).unwrap_err();
         faulty.assert_ended(request);
     }
+}
+
+/// Every path of one to three different links, out of links 1 to 5.
+fn short_paths() -> Vec<Vec<u64>> {
+    let mut paths: Vec<Vec<u64>> = (1..=5).map(|link| vec![link]).collect();
+    for size in 1..3 {
+        for path in paths.clone().into_iter().filter(|path| path.len() == size) {
+            let unused = (1..=5).filter(|link| !path.contains(link));
+            paths.extend(unused.map(|link| [&path[..], &[link]].concat()));
+        }
+    }
+    paths
+}
+
+#[test]
+fn an_abort_keeps_the_shared_links_wherever_they_are() {
+    let old_path = vec![1, 2, 3];
+    for new_path in short_paths() {
+        let last_step = new_path.len() + 2;
+        let releases = old_path.iter().filter(|link| !new_path.contains(link)).count();
+        for request in 1..=last_step + releases {
+            for mishap in [Mishap::Error, Mishap::Panic] {
+                let (faulty, mut flow) = Faulty::moving_to(&new_path, [(request, mishap)].into());
+                faulty.abort_cutover(&mut flow, mishap);
+                let kept = if request > last_step { &new_path } else { &old_path };
+                let held = [1, 2, 3, 4, 5].map(|link| if kept.contains(&link) { 60 } else { 0 });
+                assert_eq!(faulty.reserved(), held, "to {new_path:?}, at request {request}");
+            }
+        }
+    }
+}
+
+/// The request that hangs takes its whole deadline, which is all that a cleanup usually gets.
+fn assert_asks_until_the_traffic_is_back(mishap: Mishap) {
+    let mishaps = [(4, mishap), (5, Mishap::Refuse), (6, Mishap::Hang), (7, Mishap::Refuse)];
+    let (faulty, mut flow) = Faulty::moving_to(&[4, 2, 5], mishaps.into());
+    faulty.abort_cutover(&mut flow, mishap);
+    let log = faulty.inner.take_log();
+    assert_eq!(log[..4], ["reserve 4", "reserve 2", "reserve 5", "shift 50/50"]);
+    assert_eq!(log[4..8], ["shift 100/0"; 4]);
+    assert_eq!(log[8..], ["release 4", "release 5"]);
+}
+
+#[test]
+fn after_an_error_the_new_path_stays_until_the_traffic_is_back() {
+    assert_asks_until_the_traffic_is_back(Mishap::Error);
+}
+
+#[test]
+fn after_a_panic_the_new_path_stays_until_the_traffic_is_back() {
+    assert_asks_until_the_traffic_is_back(Mishap::Panic);
 }
 
 #[test]
