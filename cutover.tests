@@ -126,6 +126,55 @@ test "each hop has the whole deadline, and no longer" {
   expect Clock.monotonic() - start == 59s
 }
 
+// `Sim.delay` can't hold an answer for over a day, even if the caller has no deadline.
+const deadlines: List<Duration> = [2ms, 1s, 59s, 2h, 23h]
+
+test "every hop and every step may take all but a moment of the deadline" {
+  sim.set_max_delay(0ms)
+  deadline = each(deadlines)
+  Signalling.lag = deadline - 1ms
+  reply_with([Reply.slow; 5])
+  var flow = new_flow()
+  expect flow.cut_over(hops([3, 2]), [10, 50, 100], deadline) == :committed
+  expect is_on(flow, [3, 2])
+}
+
+test "any hop or step that takes a moment too long is given up at the deadline" {
+  sim.set_max_delay(0ms)
+  deadline = each(deadlines)
+  (earlier, cause): (Size, Cause) = each(
+    (0, :hop_failed(LinkId(3), :timed_out)),
+    (1, :hop_failed(LinkId(2), :timed_out)),
+    (2, :step_failed(50, :timed_out)),
+    (3, :step_failed(100, :timed_out)),
+  )
+  Signalling.lag = deadline + 1ms
+  reply_with(List.filled(earlier, Reply.prompt) + [:slow])
+  var flow = new_flow()
+  start = Clock.monotonic()
+  expect flow.cut_over(hops([3, 2]), [50, 100], deadline) == :rolled_back(cause)
+  expect Clock.monotonic() - start == deadline
+  expect is_on(flow, [1, 2])
+}
+
+test "each try at moving the traffic back has the whole deadline, and they're 100 ms apart" {
+  sim.set_max_delay(0ms)
+  deadline = each(deadlines)
+  (lag, replies, took): (Duration, List<Reply>, Duration) = each(
+    (deadline - 1ms, [:slow], deadline - 1ms),
+    (deadline + 1ms, [:slow], deadline + 100ms),
+    (0s, [:refuse, :garbled, :refuse], 300ms),
+  )
+  Signalling.lag = lag
+  reply_with([Reply.prompt, :prompt, :refuse] + replies)
+  var flow = new_flow()
+  start = Clock.monotonic()
+  expect flow.cut_over(hops([3]), [50, 100], deadline)
+    == :rolled_back(:step_failed(100, :refused("no")))
+  expect Clock.monotonic() - start == took
+  expect is_on(flow, [1, 2])
+}
+
 test "a canceled cutover rolls back, however long that takes, and doesn't blame the network" {
   (replies, cause): (List<Reply>, Cause) = each(
     ([:slow], :hop_failed(LinkId(3), :canceled)),

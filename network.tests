@@ -16,7 +16,7 @@ pub fn without_repeats(ids: [u64]) -> List<u64> { Set.of(ids).keys() }
 // Hops that have just enough room for the flow.
 pub fn hops(ids: [u64]) -> List<Hop> { ids.map(id => Hop { link: LinkId(id), spare: bandwidth }) }
 
-// How a device takes a request. A slow one acts on it, but answers after any test's deadline.
+// How a device takes a request. A slow one acts on it at once, but takes `lag` to answer.
 pub type Reply = prompt | refuse | slow | garbled
 
 pub shared type Network {
@@ -31,6 +31,9 @@ pub shared type Network {
 
   // The replies to the next requests. Those after them are prompt.
   pub replies: Deque<Reply> = Deque(),
+
+  // Unless a test changes it, this is longer than the deadline.
+  pub lag: Duration = 60s,
 }
 
 pub fn Network.new(ids: [u64]) -> Network {
@@ -54,7 +57,7 @@ pub Network is Signalling {
     if reply is :refuse { return :refused("no") }
 
     @reserved.add(link)
-    if reply is :slow { Sim.delay(60_000) }
+    if reply is :slow { Sim.delay(@lag.ms()) }
     if reply is :garbled { :malformed } else { :confirmed(link) }
   }
 
@@ -68,7 +71,7 @@ pub Network is Signalling {
     if split.old_percent > 0 { @carrying.push(split.old_path) }
     if split.new_percent > 0 { @carrying.push(split.new_path) }
     @expect_no_loss()
-    if reply is :slow { Sim.delay(60_000) }
+    if reply is :slow { Sim.delay(@lag.ms()) }
     if reply is :garbled { :malformed } else { :applied }
   }
 
