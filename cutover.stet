@@ -62,6 +62,14 @@ export fn Flow.cut_over(
     proposed.has(Hop { link, spare }) and old @bandwidth > spare + (old self).held_on(link)
   }
 
+  // If any link is full, the first is reported and nothing is signalled.
+  spec first_full =
+    proposed.first_where(hop => { old @bandwidth > hop.spare + (old self).held_on(hop.link) })
+
+  claim if first_full is some(hop) {
+    result == :rolled_back(:no_room(hop.link, hop.spare)) and make_before_break never called
+  }
+
   // Otherwise the outcome is that of one cutover, of this flow and as the caller asked.
   claim make_before_break.calls.size <= 1
   claim result is :rolled_back(:no_room(_, _)) or make_before_break returned result

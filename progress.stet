@@ -30,6 +30,12 @@ pub fn make_before_break(plan: Plan, on_stage: fn(Stage)) -> Outcome {
       and not Signalling.reserve(link: link) called
   } except [on_stage]
 
+  // Hops are asked in the path's order, and none after one that didn't confirm.
+  claim before Signalling.reserve(_, link, _) {
+    plan.new_path.get(Signalling.reserve.calls.size) == link
+      and (every Signalling.reserve(_, _, _) returned answer { answer is :confirmed(_) })
+  } except [on_stage]
+
   // The weights are for this flow's two paths, and add up to the whole flow.
   claim before Signalling.shift(flow, split) {
     flow == plan.flow
@@ -43,9 +49,23 @@ pub fn make_before_break(plan: Plan, on_stage: fn(Stage)) -> Outcome {
     all_confirmed(plan.new_path) and not Signalling.release called
   } except [on_stage]
 
+  // Each shift is the operator's next step until one fails. After that, traffic only moves back.
+  claim before Signalling.shift(_, split) {
+    if every Signalling.shift(_, _) returned answer { answer is :applied } {
+      plan.steps.get(Signalling.shift.calls.size) == split.new_percent
+    } else {
+      split.new_percent == 0
+    }
+  } except [on_stage]
+
   // A link is only released if it's on just one of the two paths.
   claim before Signalling.release(flow, link) {
     flow == plan.flow and plan.old_path.has(link) != plan.new_path.has(link)
+  } except [on_stage]
+
+  // A hop that was never asked isn't released.
+  claim before Signalling.release(_, link) {
+    plan.old_path.has(link) or Signalling.reserve(link: link) called
   } except [on_stage]
 
   // No link is released while it may be carrying traffic.
@@ -78,7 +98,7 @@ pub fn make_before_break(plan: Plan, on_stage: fn(Stage)) -> Outcome {
     }
   } except [on_stage]
 
-  // It only rolls back because a hop or a step failed, and it says which.
+  // It only rolls back because a hop or a step failed, and it says which, and how.
   claim if result is :rolled_back(cause) { really_happened(cause) } except [on_stage]
 
   var cutover = Cutover { plan }
@@ -120,12 +140,22 @@ pub spec fn is_all_on_old_path() -> Bool {
 spec fn really_happened(cause: Cause) -> Bool {
   match cause {
     :no_room(_, _) => false  // A plan is only made if there's room.
-    :hop_failed(link, _) => Signalling.shift never called
+    :hop_failed(link, fault) => Signalling.shift never called
       and (any Signalling.reserve(_, asked, _) returned answer {
-        asked == link and answer is not :confirmed(_)
+        asked == link and match answer {
+          :confirmed(_) => false
+          :refused(reason) => fault == :refused(reason)
+          :malformed => fault is :malformed
+          :timed_out | :canceled => fault is :timed_out | :canceled
+        }
       })
-    :step_failed(percent, _) => any Signalling.shift(_, split) returned answer {
-      split.new_percent == percent and answer is not :applied
+    :step_failed(percent, fault) => any Signalling.shift(_, split) returned answer {
+      split.new_percent == percent and match answer {
+        :applied => false
+        :refused(reason) => fault == :refused(reason)
+        :malformed => fault is :malformed
+        :timed_out | :canceled => fault is :timed_out | :canceled
+      }
     }
   }
 }
