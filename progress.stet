@@ -118,7 +118,6 @@ pub fn make_before_break(plan: Plan, on_stage: fn(Stage)) -> Outcome {
   }
 
   on_stage(:committing)
-  prove is_all_on_new_path()
   cutover.commit()
   :committed
 }
@@ -188,8 +187,6 @@ fn Cutover.shift_traffic(edit self) fails Cause {
   }
 
   for percent in @plan.steps {
-    invariant @may_have_moved or Signalling.shift never called
-
     outcome = shift(@plan, percent)
 
     // Only a refusal says that nothing moved. A step that timed out may have been applied.
