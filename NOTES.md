@@ -31,6 +31,9 @@
 - A rollback also releases the hop that failed, unless it's shared.
 - Steps needn't rise, and each is requested as soon as the one before is applied. To linger on a
   step, the controller delays its answer, within the deadline.
-- A rollback moves the traffic back in one step, and pauses for 100 ms between tries.
+- A rollback moves the traffic back in one step. Each try has the whole deadline, and it pauses for
+  100 ms between them.
+- After an `Err` or a panic in the controller, the library may repeat a request, or release a hop of
+  the new path that it never asked.
 - A flow may move to the links that it's already on, which releases nothing.
 - Links are only ids, so the controller has to see that a proposed path joins the flow's two ends.

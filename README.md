@@ -59,23 +59,42 @@ Your controller implements `Signalling`, as [hosts/rust/src/lib.rs](hosts/rust/s
   only if it needn't wait for `shift`. Otherwise both paths stay reserved, and the `Flow` is unusable.
 
 ## What's proved
-These hold whatever the controller answers, and however late, up to any `Err` or panic of its own:
+These hold of `Flow::cut_over` whatever the controller answers, and however late, up to any `Err` or
+panic of its own:
 - No traffic moves, and no link of the old path is released, until every new hop has confirmed.
-- Each hop is asked at most once, for just the flow's bandwidth. A shared link is never released, and
-  never counts as full.
+- Hops are asked in order until one fails, each at most once and for just the flow's bandwidth. A
+  shared link is never released, and never counts as full.
 - No link is asked for more than the spare capacity that you gave, plus what the flow holds there.
-- The weights in each request add up to 100.
+  If any has no room, the first is reported and nothing is signalled.
+- The weights in each request add up to 100. They follow your steps until one fails, and after that
+  they only put all of the traffic back on the old path.
 - A link is only released once the controller's answers say that its path has none of the traffic.
-- A call that returns has either committed or rolled back. A commit has taken your steps in order,
-  and asked to release every link that's only on the old path. A rollback has all of the traffic on
-  the old path, and has asked to release every new link that it tried to reserve. `Flow::path` is
-  then the path that has the traffic.
-- A rollback names a link that had no room, a hop that didn't confirm or a step that wasn't applied.
+- A call that returns has either committed or rolled back. A commit has taken all of your steps, and
+  asked to release every link that's only on the old path. A rollback has all of the traffic on the
+  old path, and has asked to release every new link that it tried to reserve. `Flow::path` is then
+  the path that has the traffic.
+- It only rolls back for a link that had no room, a hop that didn't confirm or a step that wasn't
+  applied. It names that one, and says whether the answer was a refusal (with your reason), invalid
+  or missing.
+
+**After an `Err` or a panic,** a fallback ends the cutover. No proof covers an aborted call as a
+whole, but these two parts of it are proved:
+- The fallback is told the cutover's paths, and is told of each stage (reserving, shifting or
+  committing) after the one before is complete and before the stage's first request.
+- Given those, it never releases a shared link. While shifting, it releases nothing until you answer
+  that the traffic is back. If it gets to its end, it has asked to release every link that's only on
+  the path that the flow isn't keeping.
 
 **Checked on every call:** that each confirmation names the hop that was asked, and the arguments.
 Paths can't be empty or repeat a link, steps run from 0 to 100 and end at 100, and the deadline has
 to be positive.
 
-**Only tested:** that deadlines are kept, the `Fault` that a rollback gives, and what the library
-does after an `Err`, a panic or a dropped future. Nothing here can check that your controller does
-what it answers.
+**Only tested:**
+- That an `Err` or a panic runs the fallback, with what it was last told, and lets it wait for as
+  long as it needs. The same goes for the state of the `Flow` afterward, and for a dropped future.
+- That each request gets its whole deadline and no more, for deadlines from 2 ms to 23 hours, and
+  the pause between tries at moving the traffic back.
+- Whether a missing answer is reported as `TimedOut` or as `Canceled`.
+- That a call does return, once the controller lets the traffic move back.
+
+Nothing here can check that your controller does what it answers.
