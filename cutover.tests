@@ -175,6 +175,15 @@ test "each try at moving the traffic back has the whole deadline, and they're 10
   expect is_on(flow, [1, 2])
 }
 
+test "a rollback ends even if every shift takes longer than the deadline" {
+  Signalling.lag = 1500ms
+  reply_with([Reply.prompt] + List.filled(100, Reply.slow))
+  var flow = new_flow()
+  expect flow.cut_over(hops([3]), [50, 100], 1s) == :rolled_back(:step_failed(50, :timed_out))
+  expect requests() == "reserve 3, shift 50, shift 0, shift 0, release 3"
+  expect is_on(flow, [1, 2])
+}
+
 test "a canceled cutover rolls back, however long that takes, and doesn't blame the network" {
   (replies, cause): (List<Reply>, Cause) = each(
     ([:slow], :hop_failed(LinkId(3), :canceled)),

@@ -1,11 +1,13 @@
 //! What happens when the controller's own code goes wrong in the middle of a cutover.
 
 use std::collections::BTreeMap;
-use std::future::{pending, Future};
+use std::future::{pending, poll_fn, Future};
 use std::ops::RangeInclusive;
 use std::panic::{catch_unwind, AssertUnwindSafe};
 use std::sync::atomic::{AtomicUsize, Ordering};
-use std::task::{Context, Waker};
+use std::task::{Context, Poll, Waker};
+use std::thread;
+use std::time::{Duration, Instant};
 
 use controller::Controller;
 use stet_cutover::stet::{block_on, BoxError, CallError, ErrorKind, Micros};
@@ -19,6 +21,7 @@ enum Mishap {
     Error,
     Panic,
     Hang,
+    Lag(Duration),
     Refuse,
     Confirm(u64),
 }
@@ -30,6 +33,7 @@ enum Mishap {
 struct Faulty {
     inner: Controller,
     new_path: Vec<u64>,
+    deadline: Micros,
     mishaps: BTreeMap<usize, Mishap>,
     requests: AtomicUsize,
 }
@@ -47,11 +51,12 @@ impl Faulty {
         let inner = Controller::new(100);
         let flow = inner.add_flow(7, 60, &[1, 2, 3]).unwrap();
         let requests = AtomicUsize::new(0);
-        (Faulty { inner, new_path: new_path.into(), mishaps, requests }, flow)
+        let deadline = Micros::from_secs(5);
+        (Faulty { inner, new_path: new_path.into(), deadline, mishaps, requests }, flow)
     }
 
     async fn cut_over(&self, flow: &mut Flow) -> Result<Outcome, CallError> {
-        flow.cut_over(&self.inner.hops(&self.new_path), &[50, 100], Micros(5_000_000), self).await
+        flow.cut_over(&self.inner.hops(&self.new_path), &[50, 100], self.deadline, self).await
     }
 
     /// Runs a cutover, and checks that this `Error` or `Panic` comes back from it.
@@ -97,6 +102,20 @@ impl Faulty {
     }
 }
 
+async fn sleep(time: Duration) {
+    let end = Instant::now() + time;
+    poll_fn(|context| {
+        let Some(left) = end.checked_duration_since(Instant::now()) else { return Poll::Ready(()) };
+        let waker = context.waker().clone();
+        thread::spawn(move || {
+            thread::sleep(left);
+            waker.wake();
+        });
+        Poll::Pending
+    })
+    .await
+}
+
 impl Signalling for Faulty {
     async fn reserve(
         &self,
@@ -118,6 +137,10 @@ impl Signalling for Faulty {
         let mishap = self.next_mishap()?;
         match mishap {
             Some(Mishap::Hang) => pending().await,
+            Some(Mishap::Lag(lag)) => {
+                sleep(lag).await;
+                answer
+            }
             Some(Mishap::Refuse) => Ok(SignallingShift::Refused("the router is busy".into())),
             _ => answer,
         }
@@ -209,6 +232,19 @@ fn both_paths_stay_if_moving_the_traffic_back_is_an_error_too() {
     let (faulty, mut flow) = Faulty::new(Mishap::Error, 5..=6);
     block_on(faulty.cut_over(&mut flow)).unwrap_err();
     assert_eq!(faulty.reserved(), ON_BOTH_PATHS);
+}
+
+#[test]
+fn a_rollback_ends_even_if_every_shift_takes_longer_than_the_deadline() {
+    let (mut faulty, mut flow) = Faulty::new(Mishap::Lag(Duration::from_millis(300)), 5..=24);
+    faulty.mishaps.insert(4, Mishap::Hang);
+    faulty.deadline = Micros::from_millis(100);
+    let cause = Cause::StepFailed { percent: 50, fault: Fault::TimedOut };
+    assert_eq!(block_on(faulty.cut_over(&mut flow)).unwrap(), Outcome::RolledBack(cause));
+    assert_eq!(faulty.reserved(), ON_OLD_PATH);
+
+    let tries = faulty.inner.take_log().iter().filter(|request| *request == "shift 100/0").count();
+    assert!(tries <= 3, "it took {tries} tries");
 }
 
 #[test]
