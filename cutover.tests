@@ -184,6 +184,37 @@ test "a rollback ends even if every shift takes longer than the deadline" {
   expect is_on(flow, [1, 2])
 }
 
+type Millis = Int where 1 <= it <= 23 * 3_600_000
+type FewReplies = List<Reply> where it.size <= 4
+
+test "a rollback ends if the controller keeps applying requests, however slowly" (
+  deadline: Millis,
+  lag: Millis,
+  others: FewReplies,
+) {
+  Signalling.lag = Duration.from_ms(lag)
+  reply_with([:prompt, :garbled])
+  for _ in 0..40 { reply_with(others + [:slow]) }
+  sim.set_max_delay(0ms)
+  var flow = new_flow()
+  expect flow.cut_over(hops([3]), [100], Duration.from_ms(deadline))
+    == :rolled_back(:step_failed(100, :malformed))
+  expect is_on(flow, [1, 2])
+
+  // It didn't just outlast the slow replies.
+  expect not Signalling.replies.is_empty()
+}
+
+test "however many tries have failed at once, one that gets no answer is given up on time" {
+  sim.set_max_delay(0ms)
+  reply = each(Reply.refuse, Reply.garbled)
+  reply_with([Reply.prompt, :garbled] + List.filled(100, reply) + [:slow])
+  var flow = new_flow()
+  start = Clock.monotonic()
+  expect flow.cut_over(hops([3]), [100], 1s) == :rolled_back(:step_failed(100, :malformed))
+  expect Clock.monotonic() - start == 101 * 100ms + 1s
+}
+
 test "a canceled cutover rolls back, however long that takes, and doesn't blame the network" {
   (replies, cause): (List<Reply>, Cause) = each(
     ([:slow], :hop_failed(LinkId(3), :canceled)),

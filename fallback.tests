@@ -87,6 +87,20 @@ test "after an abort in a step, the new path stays until the traffic is known to
   }
 }
 
+test "after an abort in a step, the traffic moves back however slowly the controller does that" {
+  lag = each(11s, 10m, 23h)
+  with Signalling = Network.new([1, 2]) {
+    Signalling.lag = lag
+    for reply in [Reply.prompt, :prompt] + List.filled(40, Reply.slow) {
+      Signalling.replies.push_back(reply)
+    }
+
+    expect is_aborted([1, 2], [3], [50, 100], [2])
+    expect Signalling.is_only_on(path([1, 2]))
+    expect not Signalling.replies.is_empty()
+  }
+}
+
 test "if the fallback's own request aborts too, both paths stay" {
   with Signalling = Network.new([1, 2]) {
     for reply in [Reply.prompt, :prompt, :refuse] { Signalling.replies.push_back(reply) }

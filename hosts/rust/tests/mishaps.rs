@@ -22,6 +22,7 @@ enum Mishap {
     Panic,
     Hang,
     Lag(Duration),
+    GiveUp,
     Refuse,
     Confirm(u64),
 }
@@ -141,6 +142,7 @@ impl Signalling for Faulty {
                 sleep(lag).await;
                 answer
             }
+            Some(Mishap::GiveUp) => Ok(SignallingShift::TimedOut),
             Some(Mishap::Refuse) => Ok(SignallingShift::Refused("the router is busy".into())),
             _ => answer,
         }
@@ -245,6 +247,20 @@ fn a_rollback_ends_even_if_every_shift_takes_longer_than_the_deadline() {
 
     let tries = faulty.inner.take_log().iter().filter(|request| *request == "shift 100/0").count();
     assert!(tries <= 3, "it took {tries} tries");
+}
+
+#[test]
+fn tries_that_the_controller_gave_up_on_at_once_dont_make_the_next_one_longer() {
+    let (mut faulty, mut flow) = Faulty::new(Mishap::GiveUp, 4..=14);
+    faulty.mishaps.insert(15, Mishap::Hang);
+    faulty.deadline = Micros::from_millis(100);
+    let start = Instant::now();
+    let cause = Cause::StepFailed { percent: 50, fault: Fault::TimedOut };
+    assert_eq!(block_on(faulty.cut_over(&mut flow)).unwrap(), Outcome::RolledBack(cause));
+    faulty.assert_ended(4);
+
+    // It needs about 1.2 s. A deadline that had doubled ten times would be over 100 s.
+    assert!(start.elapsed() < Duration::from_secs(30));
 }
 
 #[test]
