@@ -31,8 +31,8 @@
 - A rollback also releases the hop that failed, unless it's shared.
 - Steps needn't rise, and each is requested as soon as the one before is applied. To linger on a
   step, the controller delays its answer, within the deadline.
-- A rollback moves the traffic back in one step. Each try has the whole deadline, and it pauses for
-  100 ms between them.
+- A rollback moves the traffic back in one step, and pauses for 100 ms between tries. Each try has
+  the whole deadline, or twice as long as the longest try before it took, if that's more.
 - After an `Err` or a panic in the controller, the library may repeat a request, or release a hop of
   the new path that it never asked.
 - A flow may move to the links that it's already on, which releases nothing.

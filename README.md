@@ -50,7 +50,7 @@ Your controller implements `Signalling`, as [hosts/rust/src/lib.rs](hosts/rust/s
 - **Keep a flow's requests to each device in order,** even those that timed out.
 - **Only answer `Refused` if nothing changed.** If you can't tell, let the request time out.
 - **A rollback waits until the traffic is back.** It asks again for as long as that takes, and keeps
-  both paths reserved meanwhile.
+  both paths reserved meanwhile. If a try runs out of time, the next gets twice as long.
 - **An `Err` or a panic in your method aborts the call,** and comes back to you. The library first
   rolls back, or finishes the commit if it had begun one. If your methods fail during that too, it
   stops, and what it hadn't released stays reserved. The `Flow` is usually closed, so make it again
@@ -92,9 +92,9 @@ to be positive.
 **Only tested:**
 - That an `Err` or a panic runs the fallback, with what it was last told, and lets it wait for as
   long as it needs. The same goes for the state of the `Flow` afterward, and for a dropped future.
-- That each request gets its whole deadline and no more, for deadlines from 2 ms to 23 hours, and
-  the pause between tries at moving the traffic back.
+- That each hop and step gets its whole deadline and no more, for deadlines from 2 ms to 23 hours,
+  and the timing of the tries at moving the traffic back.
 - Whether a missing answer is reported as `TimedOut` or as `Canceled`.
-- That a call does return, once the controller lets the traffic move back.
+- That a call does return, once the controller lets the traffic move back, however slowly.
 
 Nothing here can check that your controller does what it answers.

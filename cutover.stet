@@ -35,7 +35,7 @@ export fn Flow.path(self) -> List<LinkId> {
 // Moves the flow to the proposed path, or else leaves it where it was and says why.
 //
 // Each of `steps` is the new path's total share of the traffic after that step, as in
-// `[10, 50, 100]`. The controller has `deadline` to answer each request.
+// `[10, 50, 100]`. The controller has `deadline` to answer for each hop and each step.
 //
 // Await the call to its end. If its future is dropped while traffic is moving, both paths may stay
 // reserved.

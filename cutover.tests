@@ -157,7 +157,7 @@ test "any hop or step that takes a moment too long is given up at the deadline" 
   expect is_on(flow, [1, 2])
 }
 
-test "each try at moving the traffic back has the whole deadline, and they're 100 ms apart" {
+test "the first try at moving the traffic back has the whole deadline, and tries are 100 ms apart" {
   sim.set_max_delay(0ms)
   deadline = each(deadlines)
   (lag, replies, took): (Duration, List<Reply>, Duration) = each(
@@ -173,6 +173,15 @@ test "each try at moving the traffic back has the whole deadline, and they're 10
     == :rolled_back(:step_failed(100, :refused("no")))
   expect Clock.monotonic() - start == took
   expect is_on(flow, [1, 2])
+}
+
+test "a try that runs out of time doubles the time for those after it" {
+  sim.set_max_delay(0ms)
+  reply_with([:prompt, :garbled, :slow, :slow, :refuse, :slow])
+  var flow = new_flow()
+  start = Clock.monotonic()
+  expect flow.cut_over(hops([3]), [100], 1s) == :rolled_back(:step_failed(100, :malformed))
+  expect Clock.monotonic() - start == 1s + 2s + 4s + 4 * 100ms
 }
 
 test "a rollback ends even if every shift takes longer than the deadline" {

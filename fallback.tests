@@ -78,6 +78,7 @@ test "after an abort in a step, the new path stays until the traffic is known to
   reply = each(Reply.refuse, Reply.slow, Reply.garbled)
   failures = each(1, 1500)
   with Signalling = Network.new([1, 2]) {
+    Signalling.lag = 48h  // The simulator times an answer out after a day, so this never comes.
     for _ in 0..3 { Signalling.replies.push_back(:prompt) }
     for _ in 0..failures { Signalling.replies.push_back(reply) }
     expect is_aborted([1, 2], [3, 2], [50, 100], [3])

@@ -187,7 +187,7 @@ fn Cutover.shift_traffic(edit self) fails Cause {
   }
 
   for percent in @plan.steps {
-    outcome = shift(@plan, percent)
+    outcome = shift(@plan, percent, @plan.deadline)
 
     // Only a refusal says that nothing moved. A step that timed out may have been applied.
     if outcome is not some(:refused(_)) { @may_have_moved = true }

@@ -39,7 +39,7 @@ pub fn reserve(plan: Plan, link: LinkId) -> Fault? {
 
 // Puts `new_percent` of the traffic on the new path, and the rest on the old. Returns none if that
 // was applied.
-pub fn shift(plan: Plan, new_percent: Percent) -> Fault? {
+pub fn shift(plan: Plan, new_percent: Percent, deadline: Duration) -> Fault? {
   split = Split {
     old_path: plan.old_path,
     old_percent: 100 - new_percent,
@@ -47,7 +47,7 @@ pub fn shift(plan: Plan, new_percent: Percent) -> Fault? {
     new_percent,
   }
 
-  match tasks.limit_waits(plan.deadline, () => Signalling.shift(plan.flow, split)) {
+  match tasks.limit_waits(deadline, () => Signalling.shift(plan.flow, split)) {
     :applied => none
     :refused(reason) => :refused(reason)
     :malformed => :malformed
@@ -60,7 +60,15 @@ pub fn move_traffic_back(plan: Plan) {
   claim last Signalling.shift(_, split) returned :applied and split.old_percent == 100
 
   tasks.uncanceled(forever, () => {
-    while shift(plan, 0) is not none { _ = tasks.sleep(retry_pause) }
+    var deadline = plan.deadline
+    loop {
+      start = Clock.monotonic()
+      if shift(plan, 0, deadline) is none { break }
+
+      // A step may have failed because the router needs longer than the deadline for every shift.
+      deadline = max(deadline, (Clock.monotonic() - start) * 2)
+      _ = tasks.sleep(retry_pause)
+    }
   })
 }
 
