@@ -102,6 +102,18 @@ test "after an abort in a step, the traffic moves back however slowly the contro
   }
 }
 
+test "an abort in a rollback's releases doesn't wait on a router that refuses every shift" {
+  with Signalling = Network.new([1, 2]) {
+    for reply in [Reply.prompt, :prompt] + List.filled(100, Reply.refuse) {
+      Signalling.replies.push_back(reply)
+    }
+
+    expect is_aborted([1, 2], [3, 4], [100], [4])
+    expect Signalling.log.filter(request => request.starts_with("shift")) == ["shift 100"]
+    expect Signalling.is_only_on(path([1, 2]))
+  }
+}
+
 test "if the fallback's own request aborts too, both paths stay" {
   with Signalling = Network.new([1, 2]) {
     for reply in [Reply.prompt, :prompt, :refuse] { Signalling.replies.push_back(reply) }

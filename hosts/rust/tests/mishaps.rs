@@ -237,6 +237,20 @@ fn both_paths_stay_if_moving_the_traffic_back_is_an_error_too() {
 }
 
 #[test]
+fn an_abort_in_a_rollbacks_releases_asks_for_no_more_shifts() {
+    for mishap in [Mishap::Error, Mishap::Panic] {
+        // The second step is refused, request 6 moves the traffic back, and 7 is the first release.
+        let mishaps = [(5, Mishap::Refuse), (7, mishap)];
+        let (faulty, mut flow) = Faulty::moving_to(&[1, 4, 5], mishaps.into());
+        faulty.abort_cutover(&mut flow, mishap);
+        assert_eq!(faulty.reserved(), ON_OLD_PATH);
+        let log = faulty.inner.take_log();
+        assert_eq!(log[5..7], ["shift 100/0", "release 4"]);
+        assert!(log[7..].iter().all(|request| request.starts_with("release")), "{log:?}");
+    }
+}
+
+#[test]
 fn a_rollback_ends_even_if_every_shift_takes_longer_than_the_deadline() {
     let (mut faulty, mut flow) = Faulty::new(Mishap::Lag(Duration::from_millis(300)), 5..=24);
     faulty.mishaps.insert(4, Mishap::Hang);
