@@ -38,6 +38,13 @@ pub fn run_with_fallback(plan: Plan) -> Outcome {
     }
   }
 
+  // It's out of the shifting stage for good before the first release, so an abort can't lead to a
+  // shift that names a path that's being torn down.
+  claim before Fallback.advance(_, _) { Signalling.release never called }
+  claim if succeeds {
+    not (last Fallback.advance(_, stage) returned _ and stage is :shifting)
+  }
+
   var fallback = Fallback.new(plan)
   outcome = make_before_break(plan, stage => fallback.advance(stage))
   fallback.dismiss()

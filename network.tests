@@ -1,5 +1,5 @@
 // A network for the tests to move one flow across. It fails the test as soon as a packet could
-// drop.
+// drop, or a shift names a path that isn't up.
 
 import sim
 import ./paths { Bandwidth, Hop, LinkId }
@@ -63,6 +63,7 @@ pub Network is Signalling {
 
   fn shift(edit self, flow: FlowId, split: Split) -> Signalling.shift {
     expect flow == flow_id and split.old_percent + split.new_percent == 100
+    expect (split.old_path + split.new_path).all(link => @reserved.has(link))
     @log.push("shift {split.new_percent}")
     reply = @replies.pop_front() else :prompt
     if reply is :refuse { return :refused("no") }
