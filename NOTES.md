@@ -34,6 +34,6 @@
 - A rollback moves the traffic back in one step, and pauses for 100 ms between tries. Each try has
   the whole deadline, or twice as long as the longest try before it took, if that's more.
 - After an `Err` or a panic in the controller, the library may repeat a request, or release a hop of
-  the new path that it never asked.
+  the new path that it never asked. It never asks for a shift once it has released a link.
 - A flow may move to the links that it's already on, which releases nothing.
 - Links are only ids, so the controller has to see that a proposed path joins the flow's two ends.

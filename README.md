@@ -79,8 +79,9 @@ panic of its own:
 
 **After an `Err` or a panic,** a fallback ends the cutover. No proof covers an aborted call as a
 whole, but these two parts of it are proved:
-- The fallback is told the cutover's paths, and is told of each stage (reserving, shifting or
-  committing) after the one before is complete and before the stage's first request.
+- The fallback is told the cutover's paths, and is told of each stage (reserving, shifting, and
+  then committing or rolling back) after the one before is complete and before the stage's first
+  request.
 - Given those, it never releases a shared link. While shifting, it releases nothing until you answer
   that the traffic is back. If it gets to its end, it has asked to release every link that's only on
   the path that the flow isn't keeping.

@@ -1,7 +1,9 @@
 // Ends a cutover whose call was aborted by an error or a panic in the controller's code.
 
 import ./paths { has_no_repeats }
-import ./progress { Outcome, Stage, all_confirmed, is_all_on_new_path, make_before_break }
+import ./progress {
+  Outcome, Stage, all_confirmed, is_all_on_new_path, is_all_on_old_path, make_before_break,
+}
 import ./requests { Plan, move_traffic_back, release }
 import ./signalling { Signalling }
 
@@ -19,11 +21,12 @@ pub fn run_with_fallback(plan: Plan) -> Outcome {
     match stage {
       :reserving => false
       :shifting => all_confirmed(plan.new_path) and Signalling.shift never called
-      :committing => is_all_on_new_path() and Signalling.release never called
+      :committing => is_all_on_new_path()
+      :rolling_back => is_all_on_old_path()
     }
   }
 
-  // No stage is skipped, and traffic stays where it is once the commit has begun.
+  // No stage is skipped, and traffic stays where it is once a path is to be released.
   claim if succeeds {
     Signalling.shift never called or Fallback.advance(stage: :shifting) called
   }
@@ -34,7 +37,7 @@ pub fn run_with_fallback(plan: Plan) -> Outcome {
 
   claim if succeeds {
     after Fallback.advance(_, stage) returned _ {
-      stage is not :committing or Signalling.shift never called
+      stage is :shifting or Signalling.shift never called
     }
   }
 
@@ -103,7 +106,7 @@ fn end_after_abort(plan: Plan, stage: Stage) {
   claim every link in abandoned { kept.has(link) or Signalling.release(link: link) called }
 
   match stage {
-    :reserving => release(plan.flow, plan.new_path, keeping: plan.old_path)
+    :reserving | :rolling_back => release(plan.flow, plan.new_path, keeping: plan.old_path)
     :shifting => {
       move_traffic_back(plan)
       release(plan.flow, plan.new_path, keeping: plan.old_path)

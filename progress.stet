@@ -15,7 +15,8 @@ pub type Cause =
   | hop_failed(link: LinkId, fault: Fault)  // This hop didn't confirm, so no traffic moved.
   | step_failed(percent: Percent, fault: Fault)  // This step wasn't applied.
 
-pub type Stage = reserving | shifting | committing
+// In the last two stages, all of the traffic is on one path, and the other is being released.
+pub type Stage = reserving | shifting | committing | rolling_back
 
 // Carries out a plan, and calls `on_stage` before each stage after the first. The claims leave
 // out `on_stage`, which only arranges what's to happen if the call is aborted.
@@ -109,7 +110,7 @@ pub fn make_before_break(plan: Plan, on_stage: fn(Stage)) -> Outcome {
     cutover.shift_traffic()
   } catch cause {
     spec asked = plan.new_path[..cutover.asked]
-    cutover.roll_back()
+    cutover.roll_back(on_stage)
     prove every link in asked {
       plan.old_path.has(link) or Signalling.release(link: link) called
     }
@@ -202,8 +203,9 @@ fn Cutover.commit(take self) {
 }
 
 // Puts all of the traffic back on the old path, and then releases the new one.
-fn Cutover.roll_back(take self) {
+fn Cutover.roll_back(take self, on_stage: fn(Stage)) {
   Cutover { plan, asked, may_have_moved } = take self
   if may_have_moved { move_traffic_back(plan) }
+  on_stage(:rolling_back)
   release(plan.flow, plan.new_path[..asked], keeping: plan.old_path)
 }
