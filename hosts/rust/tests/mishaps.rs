@@ -37,6 +37,8 @@ struct Faulty {
     deadline: Micros,
     mishaps: BTreeMap<usize, Mishap>,
     requests: AtomicUsize,
+    /// Every release of one of these links is an error, and does nothing.
+    unreachable: Vec<u64>,
 }
 
 const ON_OLD_PATH: [u64; 5] = [60, 60, 60, 0, 0];
@@ -51,9 +53,15 @@ impl Faulty {
     fn moving_to(new_path: &[u64], mishaps: BTreeMap<usize, Mishap>) -> (Self, Flow) {
         let inner = Controller::new(100);
         let flow = inner.add_flow(7, 60, &[1, 2, 3]).unwrap();
-        let requests = AtomicUsize::new(0);
-        let deadline = Micros::from_secs(5);
-        (Faulty { inner, new_path: new_path.into(), deadline, mishaps, requests }, flow)
+        let faulty = Faulty {
+            inner,
+            new_path: new_path.into(),
+            deadline: Micros::from_secs(5),
+            mishaps,
+            requests: AtomicUsize::new(0),
+            unreachable: Vec::new(),
+        };
+        (faulty, flow)
     }
 
     async fn cut_over(&self, flow: &mut Flow) -> Result<Outcome, CallError> {
@@ -149,6 +157,9 @@ impl Signalling for Faulty {
     }
 
     fn release(&self, flow: FlowId, link: LinkId) -> Result<(), BoxError> {
+        if self.unreachable.contains(&link.0) {
+            return Err("there's no session with that router".into());
+        }
         self.inner.release(flow, link)?;
         self.next_mishap().map(|_| ())
     }
@@ -247,6 +258,25 @@ fn an_abort_in_a_rollbacks_releases_asks_for_no_more_shifts() {
         let log = faulty.inner.take_log();
         assert_eq!(log[5..7], ["shift 100/0", "release 4"]);
         assert!(log[7..].iter().all(|request| request.starts_with("release")), "{log:?}");
+    }
+}
+
+#[test]
+fn a_commit_releases_the_rest_of_the_old_path_if_one_of_its_routers_is_down() {
+    let (mut faulty, mut flow) = Faulty::moving_to(&[4, 5], [].into());
+    faulty.unreachable = vec![1, 2];
+    faulty.abort_cutover(&mut flow, Mishap::Error);
+    assert_eq!(faulty.reserved(), [60, 60, 0, 60, 60]);
+}
+
+#[test]
+fn a_rollback_releases_the_rest_of_the_new_path_if_one_of_its_routers_is_down() {
+    // A hop's reservation is an error, the first step is refused, or the second is.
+    for mishap in [(3, Mishap::Error), (4, Mishap::Refuse), (5, Mishap::Refuse)] {
+        let (mut faulty, mut flow) = Faulty::moving_to(&[1, 4, 5], [mishap].into());
+        faulty.unreachable = vec![4];
+        faulty.abort_cutover(&mut flow, Mishap::Error);
+        assert_eq!(faulty.reserved(), [60, 60, 60, 60, 0]);
     }
 }
 
