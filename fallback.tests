@@ -7,18 +7,23 @@ import ./network { Network, Reply, bandwidth, flow_id, hops, path, without_repea
 import ./paths { Bandwidth, LinkId }
 import ./signalling { FlowId, Percent, Signalling, Split }
 
-// Numbers the requests from 1, and says which of them end in a panic.
 port Bugs {
+  // Numbers the requests from 1, and says which of them end in a panic.
   is_next_fatal() -> Bool
+
+  // Whether every release of this link panics before it gets to the network.
+  is_stuck(link: LinkId) -> Bool
 }
 
-shared type BugsAt { fatal: List<Int>, requests: Int = 0 }
+shared type BugsAt { fatal: List<Int>, stuck: List<LinkId>, requests: Int = 0 }
 
 BugsAt is Bugs {
   fn is_next_fatal(edit self) -> Bool {
     @requests += 1
     @fatal.has(@requests)
   }
+
+  fn is_stuck(self, link: LinkId) -> Bool { @stuck.has(link) }
 }
 
 // A controller that passes each request on to the network, and may then panic.
@@ -40,15 +45,18 @@ Buggy is Signalling {
   }
 
   fn release(self, flow: FlowId, link: LinkId) {
+    if Bugs.is_stuck(link) { panic("a bug in the controller") }
     Signalling.release(flow, link)
     if Bugs.is_next_fatal() { panic("a bug in the controller") }
   }
 }
 
-// Runs a cutover whose controller panics at these requests, and returns whether it was aborted.
-fn is_aborted(from: [u64], to: [u64], steps: [Percent], fatal: [Int]) -> Bool {
-  sim.allow_panics(fatal.size)
-  with Bugs = BugsAt { fatal }, Signalling = Buggy {} {
+// Runs a cutover whose controller panics at these requests, and at each release of a stuck link.
+// Returns whether it was aborted.
+fn is_aborted(from: [u64], to: [u64], steps: [Percent], fatal: [Int], stuck: [u64] = []) -> Bool {
+  // A stuck link may be tried once by the cutover, and once by the fallback.
+  sim.allow_panics(fatal.size + 2 * stuck.size)
+  with Bugs = BugsAt { fatal, stuck: path(stuck) }, Signalling = Buggy {} {
     tasks.isolated(() => {
       var flow = Flow.new(flow_id, bandwidth, path(from))
       _ = flow.cut_over(hops(to), steps, 10s)
@@ -152,5 +160,26 @@ test "whatever the network answers, an abort at any request leaves the flow on o
     }
 
     fatal += 1
+  }
+}
+
+test "whatever the network answers, only the links whose own releases abort are left reserved" (
+  old_route: Route,
+  new_route: Route,
+  early_steps: FewSteps,
+  replies: List<Reply>,
+  stuck_route: Route,
+) {
+  from = without_repeats(old_route)
+  to = without_repeats(new_route)
+  stuck = without_repeats(stuck_route)
+  steps = early_steps + [100]
+  is_smooth = replies.first_items(to.size + steps.size).all(reply => reply is :prompt)
+  kept = path(if is_smooth { to } else { from })
+  with Signalling = Network.new(from) {
+    for reply in replies { Signalling.replies.push_back(reply) }
+    _ = is_aborted(from, to, steps, [], stuck)
+    expect Signalling.carrying == [kept]
+    expect Signalling.reserved.all(link => kept.has(link) or stuck.has(u64(link)))
   }
 }
