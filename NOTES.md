@@ -35,5 +35,7 @@
   the whole deadline, or twice as long as the longest try before it took, if that's more.
 - After an `Err` or a panic in the controller, the library may repeat a request, or release a hop of
   the new path that it never asked. It never asks for a shift once it has released a link.
+- A call that reaches the caller's `Limits::memory` is aborted. It may then leave links reserved on
+  either path, but it keeps those that have the traffic.
 - A flow may move to the links that it's already on, which releases nothing.
 - Links are only ids, so the controller has to see that a proposed path joins the flow's two ends.

@@ -52,9 +52,12 @@ Your controller implements `Signalling`, as [hosts/rust/src/lib.rs](hosts/rust/s
 - **A rollback waits until the traffic is back.** It asks again for as long as that takes, and keeps
   both paths reserved meanwhile. If a try runs out of time, the next gets twice as long.
 - **An `Err` or a panic in your method aborts the call,** and comes back to you. The library first
-  rolls back, or finishes the commit if it had begun one. If your methods fail during that too, it
-  stops, and what it hadn't released stays reserved. The `Flow` is usually closed, so make it again
-  from your own records.
+  rolls back, or finishes the commit if it had begun one. A link whose `release` keeps failing stays
+  reserved, and the others are still released. The `Flow` is usually closed, so make it again from
+  your own records.
+- **If `shift` can't reach its router, answer `TimedOut`,** which is retried, and not `Err`. After an
+  `Err` or a panic in `shift`, a second one in either `shift` or `release` stops the rollback. What
+  it hadn't released stays reserved, and the traffic may still be on both paths.
 - **Don't drop the future.** To stop a cutover, refuse its next request. A dropped one rolls back
   only if it needn't wait for `shift`. Otherwise both paths stay reserved, and the `Flow` is unusable.
 
@@ -83,8 +86,9 @@ whole, but these two parts of it are proved:
   then committing or rolling back) after the one before is complete and before the stage's first
   request.
 - Given those, it never releases a shared link. While shifting, it releases nothing until you answer
-  that the traffic is back. If it gets to its end, it has asked to release every link that's only on
-  the path that the flow isn't keeping.
+  that the traffic is back, and if it gets to its end, it has asked to release every link that's only
+  on the new path. At the other stages it moves no traffic, and has a separate release ready for each
+  link that's only on the path that the flow isn't keeping.
 
 **Checked on every call:** that each confirmation names the hop that was asked, and the arguments.
 Paths can't be empty or repeat a link, steps run from 0 to 100 and end at 100, and the deadline has
@@ -92,7 +96,8 @@ to be positive.
 
 **Only tested:**
 - That an `Err` or a panic runs the fallback, with what it was last told, and lets it wait for as
-  long as it needs. The same goes for the state of the `Flow` afterward, and for a dropped future.
+  long as it needs, and that a release that fails doesn't stop the separate ones. The same goes for
+  the state of the `Flow` afterward, and for a dropped future.
 - That each hop and step gets its whole deadline and no more, for deadlines from 2 ms to 23 hours,
   and the timing of the tries at moving the traffic back.
 - Whether a missing answer is reported as `TimedOut` or as `Canceled`.

@@ -84,8 +84,14 @@ export fn Flow.cut_over(
 
   // That cutover makes every request, so its rules hold even for a call that never returns. The
   // only other way to the controller is the fallback, which doesn't run unless the call is aborted.
-  claim never uses Signalling except [make_before_break, fallback.end_after_abort]
-  claim if succeeds { fallback.end_after_abort never called }
+  claim never uses Signalling except [
+    make_before_break,
+    fallback.retreat_after_abort,
+    fallback.release_after_abort,
+  ]
+  claim if succeeds {
+    fallback.retreat_after_abort never called and fallback.release_after_abort never called
+  }
 
   // The rest is what the controller sees of a call that returns. These can't be `before` rules,
   // since a proof can't cover the calls that a cleanup makes after an abort.

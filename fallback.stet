@@ -1,19 +1,22 @@
 // Ends a cutover whose call was aborted by an error or a panic in the controller's code.
 
-import ./paths { has_no_repeats }
+import ./paths { LinkId, has_no_repeats }
 import ./progress {
   Outcome, Stage, all_confirmed, is_all_on_new_path, is_all_on_old_path, make_before_break,
 }
 import ./requests { Plan, move_traffic_back, release }
-import ./signalling { Signalling }
+import ./signalling { FlowId, Signalling }
 
 // Carries out a plan, with a fallback that's ready for an abort at any request.
 pub fn run_with_fallback(plan: Plan) -> Outcome {
   proved require has_no_repeats(plan.new_path) and plan.steps.last() == 100
 
   // The fallback has the cutover's plan, and stays for as long as the cutover lasts.
-  claim before Fallback.new(given) { given == plan }
-  claim before make_before_break(given, _) { given == plan and Fallback.new returned _ }
+  claim before Fallback.new(given, _) { given == plan }
+  claim before make_before_break(given, _) {
+    given == plan and last Fallback.new(_, stage) returned _ and stage is :reserving
+  }
+
   claim before Fallback.dismiss(_) { make_before_break returned _ }
 
   // It enters a stage once the one before is complete, and before any request of the new one.
@@ -48,42 +51,92 @@ pub fn run_with_fallback(plan: Plan) -> Outcome {
     not (last Fallback.advance(_, stage) returned _ and stage is :shifting)
   }
 
-  var fallback = Fallback.new(plan)
+  var fallback = Fallback.new(plan, :reserving)
   outcome = make_before_break(plan, stage => fallback.advance(stage))
   fallback.dismiss()
   outcome
 }
 
-// An abort skips `must finish`, but it does run cleanups. There's one for all stages, and not one
-// for each thing to undo, because the new path has to stay if moving the traffic back aborts too.
-unique type Fallback { plan: Plan, stage: Stage } cleanup end_after_abort(plan, stage)
+// An abort skips `must finish`, but it does run cleanups, and one that aborts too doesn't stop the
+// others. It only runs those that were made beforehand.
+unique type Fallback { plan: Plan, retreat: Retreat?, releases: List<Release> }
 
-fn Fallback.new(take plan: Plan) -> Fallback {
-  claim result.plan == plan and result.stage is :reserving
+// While traffic is shifting there's just this one, because the new path has to stay if moving the
+// traffic back aborts too.
+unique type Retreat { plan: Plan } cleanup retreat_after_abort(plan)
 
-  Fallback { plan, stage: :reserving }
+// At other times each link has its own, so a router that's down doesn't strand the rest of a path.
+unique type Release { flow: FlowId, link: LinkId } cleanup release_after_abort(flow, link)
+
+// It doesn't know how far the stage will get, so it may repeat a release, or release a hop that was
+// never asked. Neither changes anything.
+fn Fallback.new(take plan: Plan, stage: Stage) -> Fallback {
+  claim result.plan == plan and result.is_ready_for(stage)
+
+  if stage is :shifting {
+    return Fallback { plan, retreat: Retreat { plan }, releases: [] }
+  }
+
+  kept = if stage is :committing { plan.new_path } else { plan.old_path }
+  abandoned = if stage is :committing { plan.old_path } else { plan.new_path }
+  var releases = List<Release>()
+  for link in abandoned {
+    if not kept.has(link) { releases.push(Release { flow: plan.flow, link }) }
+  }
+
+  Fallback { plan, retreat: none, releases }
 }
 
 fn Fallback.advance(edit self, stage: Stage) {
-  claim @plan == old @plan and @stage == stage
+  claim @plan == old @plan and @is_ready_for(stage)
 
-  replace(edit self, Fallback { plan: @plan, stage }).cancel_cleanup()
+  // This goes first. A limit on memory could abort the next line, and traffic mustn't then move
+  // back to a path that's been released.
+  if @retreat.take() is some(retreat) { retreat.cancel_cleanup() }
+  replace(edit self, Fallback.new(@plan, stage)).cancel_cleanups()
 }
 
-fn Fallback.dismiss(take self) { @cancel_cleanup() }
+fn Fallback.dismiss(take self) { @cancel_cleanups() }
 
-// This doesn't know how far the stage had got, so it may repeat a request or release a hop that
-// was never asked. Neither changes anything.
-fn end_after_abort(plan: Plan, stage: Stage) {
-  spec kept = if stage is :committing { plan.new_path } else { plan.old_path }
-  spec abandoned = if stage is :committing { plan.old_path } else { plan.new_path }
+fn Fallback.cancel_cleanups(take self) {
+  Fallback { retreat, releases, .. } = take self
+  if take retreat is some(unneeded) { unneeded.cancel_cleanup() }
+  for unneeded in take releases { unneeded.cancel_cleanup() }
+}
 
+// Whether its cleanups are just those that would end a cutover that was aborted at this stage.
+spec fn Fallback.is_ready_for(self, stage: Stage) -> Bool {
+  match stage {
+    :shifting => @retreat is some(retreat) and retreat.plan == @plan and @releases.is_empty()
+    :committing => @only_releases(@plan.old_path, keeping: @plan.new_path)
+    :reserving | :rolling_back => @only_releases(@plan.new_path, keeping: @plan.old_path)
+  }
+}
+
+spec fn Fallback.only_releases(self, links: [LinkId], keeping: [LinkId]) -> Bool {
+  @retreat is none
+    and (every release in @releases {
+      release.flow == @plan.flow and links.has(release.link) and not keeping.has(release.link)
+    })
+    and (every link in links {
+      keeping.has(link) or any release in @releases { release.link == link }
+    })
+}
+
+fn release_after_abort(flow: FlowId, link: LinkId) {
+  claim never uses Signalling except [Signalling.release]
+  claim before Signalling.release(whose, released) { whose == flow and released == link }
+  claim Signalling.release called
+
+  Signalling.release(flow, link)
+}
+
+fn retreat_after_abort(plan: Plan) {
   claim never uses Signalling.reserve
 
-  // It only moves traffic back, only if some may have moved, and before it releases anything.
+  // It only moves traffic back, and before it releases anything.
   claim before Signalling.shift(flow, split) {
-    stage is :shifting
-      and flow == plan.flow
+    flow == plan.flow
       and split.old_path == plan.old_path
       and split.new_path == plan.new_path
       and split.old_percent == 100
@@ -91,26 +144,20 @@ fn end_after_abort(plan: Plan, stage: Stage) {
       and not Signalling.release called
   }
 
-  // It never releases a link of the path that stays, wherever on that path a shared link is.
+  // It never releases a link of the old path, wherever on that path a shared link is.
   claim before Signalling.release(flow, link) {
-    flow == plan.flow and abandoned.has(link) and not kept.has(link)
+    flow == plan.flow and plan.new_path.has(link) and not plan.old_path.has(link)
   }
 
-  // If traffic may have moved, nothing is released until the controller says that it's back.
-  claim before Signalling.release(_, _) {
-    stage is not :shifting or last Signalling.shift(_, _) returned :applied
+  // Nothing is released until the controller says that the traffic is back.
+  claim before Signalling.release(_, _) { last Signalling.shift(_, _) returned :applied }
+
+  // It ends with the traffic back, and with nothing left on the new path.
+  claim last Signalling.shift(_, _) returned :applied
+  claim every link in plan.new_path {
+    plan.old_path.has(link) or Signalling.release(link: link) called
   }
 
-  // It ends with the traffic back, and with nothing left on the other path.
-  claim if stage is :shifting { last Signalling.shift(_, _) returned :applied }
-  claim every link in abandoned { kept.has(link) or Signalling.release(link: link) called }
-
-  match stage {
-    :reserving | :rolling_back => release(plan.flow, plan.new_path, keeping: plan.old_path)
-    :shifting => {
-      move_traffic_back(plan)
-      release(plan.flow, plan.new_path, keeping: plan.old_path)
-    }
-    :committing => release(plan.flow, plan.old_path, keeping: plan.new_path)
-  }
+  move_traffic_back(plan)
+  release(plan.flow, plan.new_path, keeping: plan.old_path)
 }
