@@ -102,6 +102,11 @@ pub fn make_before_break(plan: Plan, on_stage: fn(Stage)) -> Outcome {
   // It only rolls back because a hop or a step failed, and it says which, and how.
   claim if result is :rolled_back(cause) { really_happened(cause) } except [on_stage]
 
+  // It blames the step that failed, and not a later try at moving the traffic back.
+  claim if result is :rolled_back(cause) and cause is :step_failed(_, _) {
+    Cutover.shift_traffic failed cause
+  } except [on_stage]
+
   var cutover = Cutover { plan }
   {
     cutover.reserve_new_path()
@@ -185,6 +190,11 @@ fn Cutover.shift_traffic(edit self) fails Cause {
   claim if succeeds and @plan.steps.last() == 100 { is_all_on_new_path() }
   claim if succeeds {
     Signalling.shift.calls.map(call => call.args.split.new_percent) == @plan.steps
+  }
+
+  // It asks for nothing after a step that fails, so that's the only one that it can blame.
+  claim before Signalling.shift(_, _) {
+    every Signalling.shift(_, _) returned answer { answer is :applied }
   }
 
   for percent in @plan.steps {
