@@ -48,6 +48,8 @@ Your controller implements `Signalling`, as [hosts/rust/src/lib.rs](hosts/rust/s
 | `release` | Queue the teardown of the flow's reservation on a link, if it has one, and see it through. |
 
 - **Keep a flow's requests to each device in order,** even those that timed out.
+- **Await, and don't block.** The deadline can't interrupt a method that blocks its thread, and that
+  method's answer counts however late it is.
 - **Only answer `Refused` if nothing changed.** If you can't tell, let the request time out.
 - **A rollback waits until the traffic is back.** It asks again for as long as that takes, and keeps
   both paths reserved meanwhile. If a try runs out of time, the next gets twice as long.
@@ -55,11 +57,13 @@ Your controller implements `Signalling`, as [hosts/rust/src/lib.rs](hosts/rust/s
   rolls back, or finishes the commit if it had begun one. A link whose `release` keeps failing stays
   reserved, and the others are still released. The `Flow` is usually closed, so make it again from
   your own records.
-- **If `shift` can't reach its router, answer `TimedOut`,** which is retried, and not `Err`. After an
-  `Err` or a panic in `shift`, a second one in either `shift` or `release` stops the rollback. What
-  it hadn't released stays reserved, and the traffic may still be on both paths.
+- **If `shift` can't reach its router, answer `TimedOut`,** which is retried, and not `Err`. After
+  an `Err` or a panic in `shift`, a second one in either `shift` or `release` stops the rollback.
+  What it hadn't released stays reserved, and the traffic may still be on both paths.
 - **Don't drop the future.** To stop a cutover, refuse its next request. A dropped one rolls back
-  only if it needn't wait for `shift`. Otherwise both paths stay reserved, and the `Flow` is unusable.
+  only if it needn't wait for `shift`. Otherwise both paths stay reserved, and the `Flow` is
+  unusable. If you build with `--cancelable`, a call that `Limits::time` stops only gets 5 s to roll
+  back.
 
 ## What's proved
 These hold of `Flow::cut_over` whatever the controller answers, and however late, up to any `Err` or
@@ -86,9 +90,9 @@ whole, but these two parts of it are proved:
   then committing or rolling back) after the one before is complete and before the stage's first
   request.
 - Given those, it never releases a shared link. While shifting, it releases nothing until you answer
-  that the traffic is back, and if it gets to its end, it has asked to release every link that's only
-  on the new path. At the other stages it moves no traffic, and has a separate release ready for each
-  link that's only on the path that the flow isn't keeping.
+  that the traffic is back, and if it gets to its end, it has asked to release every link that's
+  only on the new path. At the other stages it moves no traffic, and has a separate release ready
+  for each link that's only on the path that the flow isn't keeping.
 
 **Checked on every call:** that each confirmation names the hop that was asked, and the arguments.
 Paths can't be empty or repeat a link, steps run from 0 to 100 and end at 100, and the deadline has
