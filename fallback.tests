@@ -5,7 +5,7 @@ import tasks
 import ./cutover { Flow }
 import ./network { Network, Reply, bandwidth, flow_id, hops, path, without_repeats }
 import ./paths { Bandwidth, LinkId }
-import ./signalling { FlowId, Percent, Signalling, Split }
+import ./signalling { FlowId, Notice, Percent, Signalling, Split }
 
 port Bugs {
   // Numbers the requests from 1, and says which of them end in a panic.
@@ -49,6 +49,8 @@ Buggy is Signalling {
     Signalling.release(flow, link)
     if Bugs.is_next_fatal() { panic("a bug in the controller") }
   }
+
+  fn notify(self, notice: Notice) { Signalling.notify(notice) }
 }
 
 // Runs a cutover whose controller panics at these requests, and at each release of a stuck link.

@@ -3,7 +3,7 @@
 
 import sim
 import ./paths { Bandwidth, Hop, LinkId }
-import ./signalling { FlowId, Percent, Signalling, Split }
+import ./signalling { FlowId, Notice, Percent, Signalling, Split }
 
 pub const flow_id = FlowId(7)
 pub const bandwidth: Bandwidth = 10
@@ -28,6 +28,8 @@ pub shared type Network {
 
   // Each request so far, as in "reserve 3".
   pub log: List<Text> = [],
+
+  pub notices: List<Notice> = [],
 
   // The replies to the next requests. Those after them are prompt.
   pub replies: Deque<Reply> = Deque(),
@@ -82,4 +84,6 @@ pub Network is Signalling {
     _ = @reserved.swap_remove(link)
     @expect_no_loss()
   }
+
+  fn notify(edit self, notice: Notice) { @notices.push(notice) }
 }

@@ -16,6 +16,23 @@ pub data Split {
   new_percent: Percent,
 }
 
+// Where a call that was interrupted left its flow.
+pub type Notice =
+  // All of the traffic is on this path, which is the new one.
+  | committed(flow: FlowId, bandwidth: Bandwidth, path: List<LinkId>)
+  // All of the traffic is on this path, which is the old one.
+  | rolled_back(flow: FlowId, bandwidth: Bandwidth, path: List<LinkId>)
+  // Both paths are still reserved, and either may have some of the traffic.
+  | unfinished(Unfinished)
+
+// All that it takes to finish a cutover that was interrupted while traffic was moving.
+pub data Unfinished {
+  flow: FlowId,
+  bandwidth: Bandwidth,
+  old_path: List<LinkId>,
+  new_path: List<LinkId>,
+}
+
 // The controller's way of reaching the network.
 //
 // A flow's requests have to reach each device in the order that they were made, even one that the
@@ -35,4 +52,8 @@ pub port Signalling {
   // Gives up the flow's reservation on the link, if it has one. The library doesn't wait for the
   // hop, which may be down, so the controller has to queue the request and see it through.
   release(flow: FlowId, link: LinkId)
+
+  // Takes the last word of a call that was interrupted by an error, a panic, a drop or a cancel.
+  // It may run inside the drop, so it has to record the notice and leave acting on it for later.
+  notify(notice: Notice)
 }

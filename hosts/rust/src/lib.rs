@@ -7,7 +7,7 @@ use std::sync::{Mutex, MutexGuard};
 
 use stet_cutover::stet::{BoxError, CallError};
 use stet_cutover::{
-    Flow, FlowId, Hop, LinkId, Signalling, SignallingReserve, SignallingShift, Split,
+    Flow, FlowId, Hop, LinkId, Notice, Signalling, SignallingReserve, SignallingShift, Split,
 };
 
 /// Every link has the same capacity.
@@ -22,6 +22,7 @@ struct State {
     reservations: BTreeMap<u64, BTreeMap<u64, u64>>,
     silent_links: Vec<u64>,
     log: Vec<String>,
+    notices: Vec<Notice>,
 }
 
 impl Controller {
@@ -58,6 +59,11 @@ impl Controller {
     /// Returns the requests that were made since the last call.
     pub fn take_log(&self) -> Vec<String> {
         std::mem::take(&mut self.state().log)
+    }
+
+    /// Returns the notices that were given since the last call.
+    pub fn take_notices(&self) -> Vec<Notice> {
+        std::mem::take(&mut self.state().notices)
     }
 
     /// Replaces the flow's reservation on a link, if the other flows leave room for it.
@@ -105,6 +111,13 @@ impl Signalling for Controller {
         if let Some(flows) = state.reservations.get_mut(&link.0) {
             flows.remove(&flow.0);
         }
+        Ok(())
+    }
+
+    fn notify(&self, notice: Notice) -> Result<(), BoxError> {
+        let mut state = self.state();
+        state.log.push("notice".into());
+        state.notices.push(notice);
         Ok(())
     }
 }

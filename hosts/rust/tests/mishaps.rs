@@ -12,8 +12,8 @@ use std::time::{Duration, Instant};
 use controller::Controller;
 use stet_cutover::stet::{block_on, BoxError, CallError, ErrorKind, Limits, Micros};
 use stet_cutover::{
-    Cause, Fault, Flow, FlowId, LinkId, Outcome, Signalling, SignallingReserve, SignallingShift,
-    Split,
+    Cause, Fault, Flow, FlowId, LinkId, Notice, Outcome, Signalling, SignallingReserve,
+    SignallingShift, Split,
 };
 
 #[derive(Clone, Copy, PartialEq)]
@@ -162,6 +162,10 @@ impl Signalling for Faulty {
         }
         self.inner.release(flow, link)?;
         self.next_mishap().map(|_| ())
+    }
+
+    fn notify(&self, notice: Notice) -> Result<(), BoxError> {
+        self.inner.notify(notice)
     }
 }
 

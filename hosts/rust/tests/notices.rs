@@ -1,0 +1,192 @@
+//! The exact requests and notices of calls that are interrupted.
+//!
+//! Flow 7 holds 10 on links 1, 2 and 3, and is moved to links 1, 4 and 5 in steps of 50 and 100.
+
+use std::collections::VecDeque;
+use std::future::pending;
+use std::panic::{catch_unwind, AssertUnwindSafe};
+use std::sync::Mutex;
+
+use controller::Controller;
+use stet_cutover::stet::{block_on, BoxError, CallError, ErrorKind, Micros};
+use stet_cutover::{
+    Cause, Fault, Flow, FlowId, LinkId, Notice, Outcome, Signalling, SignallingReserve,
+    SignallingShift, Split, Unfinished,
+};
+
+#[derive(Clone, Copy)]
+enum Reply {
+    Error,
+    Panic,
+    Hang,
+    Refuse,
+}
+
+/// A controller that carries out each request, unless it's the one that's next in its script.
+struct Scripted {
+    inner: Controller,
+    deadline: Micros,
+    script: Mutex<VecDeque<(&'static str, Reply)>>,
+    /// Every release of this link is an error.
+    unreachable: Option<u64>,
+    log: Mutex<Vec<String>>,
+}
+
+const UP_TO_FIRST_STEP: &str = "reserve 1, reserve 4, reserve 5, shift 50/50";
+const UP_TO_LAST_STEP: &str = "reserve 1, reserve 4, reserve 5, shift 50/50, shift 0/100";
+
+fn links(path: [u64; 3]) -> Vec<LinkId> {
+    path.map(LinkId).into()
+}
+
+fn committed() -> Notice {
+    Notice::Committed { flow: FlowId(7), bandwidth: 10, path: links([1, 4, 5]) }
+}
+
+fn rolled_back() -> Notice {
+    Notice::RolledBack { flow: FlowId(7), bandwidth: 10, path: links([1, 2, 3]) }
+}
+
+fn unfinished() -> Unfinished {
+    let (old_path, new_path) = (links([1, 2, 3]), links([1, 4, 5]));
+    Unfinished { flow: FlowId(7), bandwidth: 10, old_path, new_path }
+}
+
+impl Scripted {
+    fn new(script: &[(&'static str, Reply)]) -> (Self, Flow) {
+        let inner = Controller::new(100);
+        let flow = inner.add_flow(7, 10, &[1, 2, 3]).unwrap();
+        let scripted = Scripted {
+            inner,
+            deadline: Micros::from_secs(60),
+            script: Mutex::new(script.iter().copied().collect()),
+            unreachable: None,
+            log: Mutex::default(),
+        };
+        (scripted, flow)
+    }
+
+    async fn cut_over(&self, flow: &mut Flow) -> Result<Outcome, CallError> {
+        flow.cut_over(&self.inner.hops(&[1, 4, 5]), &[50, 100], self.deadline, self).await
+    }
+
+    /// Logs a request, and fails it or returns its reply if the script has one.
+    fn receive(&self, request: String) -> Result<Option<Reply>, BoxError> {
+        let mut script = self.script.lock().unwrap();
+        let is_next = script.front().is_some_and(|(next, _)| *next == request);
+        let reply = if is_next { script.pop_front().map(|(_, reply)| reply) } else { None };
+        drop(script);
+        self.log.lock().unwrap().push(request.clone());
+        match reply {
+            Some(Reply::Error) => Err(format!("{request} broke").into()),
+            Some(Reply::Panic) => panic!("{request} has a bug"),
+            other => Ok(other),
+        }
+    }
+
+    fn take_log(&self) -> String {
+        std::mem::take(&mut *self.log.lock().unwrap()).join(", ")
+    }
+
+    fn reserved(&self) -> [u64; 5] {
+        [1, 2, 3, 4, 5].map(|link| self.inner.reserved(link))
+    }
+
+    /// Checks that the cutover stopped after these requests, and was handed to the controller.
+    fn assert_left_unfinished(&self, flow: &mut Flow, requests: &str) {
+        assert_eq!(self.take_log(), format!("{requests}, notice"));
+        assert_eq!(self.inner.take_notices(), [Notice::Unfinished(unfinished())]);
+        assert_eq!(self.reserved(), [10; 5]);
+
+        assert_eq!(block_on(self.cut_over(flow)).unwrap_err().kind, ErrorKind::HandleClosed);
+        assert_eq!(self.take_log(), "");
+    }
+}
+
+impl Signalling for Scripted {
+    async fn reserve(
+        &self,
+        flow: FlowId,
+        link: LinkId,
+        bandwidth: u64,
+    ) -> Result<SignallingReserve, BoxError> {
+        let answer = self.inner.reserve(flow, link, bandwidth).await;
+        let reply = self.receive(format!("reserve {}", link.0))?;
+        match reply {
+            Some(Reply::Hang) => pending().await,
+            _ => answer,
+        }
+    }
+
+    async fn shift(&self, _flow: FlowId, split: Split) -> Result<SignallingShift, BoxError> {
+        let reply = self.receive(format!("shift {}/{}", split.old_percent, split.new_percent))?;
+        match reply {
+            Some(Reply::Hang) => pending().await,
+            Some(Reply::Refuse) => Ok(SignallingShift::Refused("the router is busy".into())),
+            _ => Ok(SignallingShift::Applied),
+        }
+    }
+
+    fn release(&self, flow: FlowId, link: LinkId) -> Result<(), BoxError> {
+        self.receive(format!("release {}", link.0))?;
+        if self.unreachable == Some(link.0) {
+            return Err(format!("release {} broke", link.0).into());
+        }
+        self.inner.release(flow, link)
+    }
+
+    fn notify(&self, notice: Notice) -> Result<(), BoxError> {
+        self.receive("notice".into())?;
+        self.inner.notify(notice)
+    }
+}
+
+fn cause_of<T: std::fmt::Debug>(result: Result<T, CallError>) -> String {
+    result.unwrap_err().cause.unwrap().to_string()
+}
+
+#[test]
+fn an_error_in_a_step_leaves_the_cutover_unfinished() {
+    let (controller, mut flow) = Scripted::new(&[("shift 0/100", Reply::Error)]);
+    assert_eq!(cause_of(block_on(controller.cut_over(&mut flow))), "shift 0/100 broke");
+    controller.assert_left_unfinished(&mut flow, UP_TO_LAST_STEP);
+}
+
+#[test]
+fn an_error_in_a_commits_release_gives_a_notice_of_committed() {
+    let (mut controller, mut flow) = Scripted::new(&[]);
+    controller.unreachable = Some(2);
+    assert_eq!(cause_of(block_on(controller.cut_over(&mut flow))), "release 2 broke");
+    assert_eq!(
+        controller.take_log(),
+        format!("{UP_TO_LAST_STEP}, release 2, release 3, release 2, notice")
+    );
+    assert_eq!(controller.inner.take_notices(), [committed()]);
+    assert_eq!(controller.reserved(), [10, 10, 0, 10, 10]);
+}
+
+#[test]
+fn a_panic_in_a_rollbacks_release_gives_a_notice_of_rolled_back() {
+    let (controller, mut flow) =
+        Scripted::new(&[("shift 50/50", Reply::Refuse), ("release 4", Reply::Panic)]);
+    let panic = catch_unwind(AssertUnwindSafe(|| block_on(controller.cut_over(&mut flow))));
+    assert_eq!(panic.unwrap_err().downcast_ref::<String>().unwrap(), "release 4 has a bug");
+    assert_eq!(
+        controller.take_log(),
+        format!("{UP_TO_FIRST_STEP}, release 4, release 5, release 4, notice")
+    );
+    assert_eq!(controller.inner.take_notices(), [rolled_back()]);
+    assert_eq!(controller.reserved(), [10, 10, 10, 0, 0]);
+}
+
+#[test]
+fn a_step_that_times_out_gives_no_notice() {
+    let (mut controller, mut flow) = Scripted::new(&[("shift 0/100", Reply::Hang)]);
+    controller.deadline = Micros::from_millis(200);
+    let cause = Cause::StepFailed { percent: 100, fault: Fault::TimedOut };
+    assert_eq!(block_on(controller.cut_over(&mut flow)).unwrap(), Outcome::RolledBack(cause));
+    assert_eq!(
+        controller.take_log(),
+        format!("{UP_TO_LAST_STEP}, shift 100/0, release 4, release 5")
+    );
+}
