@@ -3,7 +3,10 @@
 import sim
 import tasks
 import ./cutover { Flow }
-import ./network { Network, Reply, bandwidth, flow_id, hops, path, without_repeats }
+import ./network {
+  Network, Reply, bandwidth, committed, flow_id, hops, path, rolled_back, unfinished,
+  without_repeats,
+}
 import ./paths { Bandwidth, LinkId }
 import ./signalling { FlowId, Notice, Percent, Signalling, Split }
 
@@ -137,11 +140,15 @@ type SmallId = u64 where 1 <= it <= 9
 type Route = List<SmallId> where not it.is_empty()
 type FewSteps = List<Percent> where it.size <= 3
 
-test "whatever the network answers, an abort at any request leaves the flow on one path" (
+type Gap = Int where 1 <= it <= 6
+type FewGaps = List<Gap> where it.size <= 3
+
+test "whatever the network answers, an abort at any request ends with one true notice" (
   old_route: Route,
   new_route: Route,
   early_steps: FewSteps,
   replies: List<Reply>,
+  later_aborts: FewGaps,
 ) {
   from = without_repeats(old_route)
   to = without_repeats(new_route)
@@ -153,12 +160,24 @@ test "whatever the network answers, an abort at any request leaves the flow on o
   loop {
     with Signalling = Network.new(from) {
       for reply in replies { Signalling.replies.push_back(reply) }
-      was_aborted = is_aborted(from, to, steps, [fatal])
+      was_aborted = is_aborted(from, to, steps, [fatal] + later_aborts.map(gap => fatal + gap))
       expect was_aborted == (fatal <= Signalling.log.size)
 
       is_committed = is_smooth and fatal > to.size + steps.size
-      expect Signalling.is_only_on(path(if is_committed { to } else { from }))
-      if not was_aborted { break }
+      if not was_aborted {
+        expect Signalling.is_only_on(path(if is_committed { to } else { from }))
+        expect Signalling.notices == []
+        break
+      }
+
+      if Signalling.log[fatal - 1].starts_with("shift") {
+        expect Signalling.notices == [:unfinished(unfinished(from, to))]
+        expect Signalling.log[fatal..] == ["notice"]
+      } else {
+        expect Signalling.is_only_on(path(if is_committed { to } else { from }))
+        expect Signalling.notices == [if is_committed { committed(to) } else { rolled_back(from) }]
+        expect Signalling.log.last() == "notice"
+      }
     }
 
     fatal += 1
@@ -180,7 +199,9 @@ test "whatever the network answers, only the links whose own releases abort are 
   kept = path(if is_smooth { to } else { from })
   with Signalling = Network.new(from) {
     for reply in replies { Signalling.replies.push_back(reply) }
-    _ = is_aborted(from, to, steps, [], stuck)
+    was_aborted = is_aborted(from, to, steps, [], stuck)
+    notice = if is_smooth { committed(to) } else { rolled_back(from) }
+    expect Signalling.notices == if was_aborted { [notice] } else { [] }
     expect Signalling.carrying == [kept]
     expect Signalling.reserved.all(link => kept.has(link) or stuck.has(u64(link)))
   }

@@ -1,9 +1,9 @@
 // A network for the tests to move one flow across. It fails the test as soon as a packet could
-// drop, or a shift names a path that isn't up.
+// drop, a shift names a path that isn't up, or a notice is false.
 
 import sim
 import ./paths { Bandwidth, Hop, LinkId }
-import ./signalling { FlowId, Notice, Percent, Signalling, Split }
+import ./signalling { FlowId, Notice, Percent, Signalling, Split, Unfinished }
 
 pub const flow_id = FlowId(7)
 pub const bandwidth: Bandwidth = 10
@@ -15,6 +15,13 @@ pub fn without_repeats(ids: [u64]) -> List<u64> { Set.of(ids).keys() }
 
 // Hops that have just enough room for the flow.
 pub fn hops(ids: [u64]) -> List<Hop> { ids.map(id => Hop { link: LinkId(id), spare: bandwidth }) }
+
+pub fn committed(to: [u64]) -> Notice { :committed(flow_id, bandwidth, path(to)) }
+pub fn rolled_back(from: [u64]) -> Notice { :rolled_back(flow_id, bandwidth, path(from)) }
+
+pub fn unfinished(from: [u64], to: [u64]) -> Unfinished {
+  Unfinished { flow: flow_id, bandwidth, old_path: path(from), new_path: path(to) }
+}
 
 // How a device takes a request. A slow one acts on it at once, but takes `lag` to answer.
 pub type Reply = prompt | refuse | slow | garbled
@@ -45,6 +52,12 @@ pub fn Network.new(ids: [u64]) -> Network {
 // Whether the flow is wholly on this path, and holds nothing anywhere else.
 pub fn Network.is_only_on(self, links: [LinkId]) -> Bool {
   @carrying == [copy links] and @reserved == Set.of(links)
+}
+
+// Whether the flow holds just these two paths, and has no traffic anywhere else.
+pub fn Network.is_between(self, old_path: [LinkId], new_path: [LinkId]) -> Bool {
+  @carrying.all(links => links == old_path or links == new_path)
+    and @reserved == Set.of(old_path + new_path)
 }
 
 fn Network.expect_no_loss(self) {
@@ -85,5 +98,13 @@ pub Network is Signalling {
     @expect_no_loss()
   }
 
-  fn notify(edit self, notice: Notice) { @notices.push(notice) }
+  fn notify(edit self, notice: Notice) {
+    match notice {
+      :committed(_, _, links) | :rolled_back(_, _, links) => expect @carrying == [links]
+      :unfinished(cutover) => expect @is_between(cutover.old_path, cutover.new_path)
+    }
+
+    @log.push("notice")
+    @notices.push(notice)
+  }
 }
