@@ -86,11 +86,11 @@ export fn Flow.cut_over(
   // only other way to the controller is the fallback, which doesn't run unless the call is aborted.
   claim never uses Signalling except [
     make_before_break,
-    fallback.retreat_after_abort,
     fallback.release_after_abort,
+    fallback.notify,
   ]
   claim if succeeds {
-    fallback.retreat_after_abort never called and fallback.release_after_abort never called
+    fallback.release_after_abort never called and Signalling.notify never called
   }
 
   // The rest is what the controller sees of a call that returns. These can't be `before` rules,

@@ -1,11 +1,11 @@
-// Ends a cutover whose call was aborted by an error or a panic in the controller's code.
+// Sees that a call that's aborted releases what it safely can, and then gives its notice.
 
 import ./paths { LinkId, has_no_repeats }
 import ./progress {
   Outcome, Stage, all_confirmed, is_all_on_new_path, is_all_on_old_path, make_before_break,
 }
-import ./requests { Plan, move_traffic_back, release }
-import ./signalling { FlowId, Signalling }
+import ./requests { Plan }
+import ./signalling { FlowId, Notice, Signalling, Unfinished }
 
 // Carries out a plan, with a fallback that's ready for an abort at any request.
 pub fn run_with_fallback(plan: Plan) -> Outcome {
@@ -44,8 +44,8 @@ pub fn run_with_fallback(plan: Plan) -> Outcome {
     }
   }
 
-  // It's out of the shifting stage for good before the first release, so an abort can't lead to a
-  // shift that names a path that's being torn down.
+  // It's out of the shifting stage for good before the first release, so a cutover is never
+  // called unfinished once a path is being torn down.
   claim before Fallback.advance(_, _) { Signalling.release never called }
   claim if succeeds {
     not (last Fallback.advance(_, stage) returned _ and stage is :shifting)
@@ -58,14 +58,12 @@ pub fn run_with_fallback(plan: Plan) -> Outcome {
 }
 
 // An abort skips `must finish`, but it does run cleanups, and one that aborts too doesn't stop the
-// others. It only runs those that were made beforehand.
-unique type Fallback { plan: Plan, retreat: Retreat?, releases: List<Release> }
+// others. It only runs those that were made beforehand, newest first, so the notice is made first.
+unique type Fallback { plan: Plan, pending: PendingNotice?, releases: List<Release> }
 
-// While traffic is shifting there's just this one, because the new path has to stay if moving the
-// traffic back aborts too.
-unique type Retreat { plan: Plan } cleanup retreat_after_abort(plan)
+unique type PendingNotice { notice: Notice } cleanup notify(notice)
 
-// At other times each link has its own, so a router that's down doesn't strand the rest of a path.
+// Each link has its own, so a router that's down doesn't strand the rest of a path.
 unique type Release { flow: FlowId, link: LinkId } cleanup release_after_abort(flow, link)
 
 // It doesn't know how far the stage will get, so it may repeat a release, or release a hop that was
@@ -73,9 +71,8 @@ unique type Release { flow: FlowId, link: LinkId } cleanup release_after_abort(f
 fn Fallback.new(take plan: Plan, stage: Stage) -> Fallback {
   claim result.plan == plan and result.is_ready_for(stage)
 
-  if stage is :shifting {
-    return Fallback { plan, retreat: Retreat { plan }, releases: [] }
-  }
+  pending = PendingNotice { notice: notice_at(plan, stage) }
+  if stage is :shifting { return Fallback { plan, pending, releases: [] } }
 
   kept = if stage is :committing { plan.new_path } else { plan.old_path }
   abandoned = if stage is :committing { plan.old_path } else { plan.new_path }
@@ -84,40 +81,53 @@ fn Fallback.new(take plan: Plan, stage: Stage) -> Fallback {
     if not kept.has(link) { releases.push(Release { flow: plan.flow, link }) }
   }
 
-  Fallback { plan, retreat: none, releases }
+  Fallback { plan, pending, releases }
 }
 
 fn Fallback.advance(edit self, stage: Stage) {
   claim @plan == old @plan and @is_ready_for(stage)
 
-  // This goes first. A limit on memory could abort the next line, and traffic mustn't then move
-  // back to a path that's been released.
-  if @retreat.take() is some(retreat) { retreat.cancel_cleanup() }
-  replace(edit self, Fallback.new(@plan, stage)).cancel_cleanups()
+  // This goes first. A limit on memory could abort the next line, and the old notice is now false.
+  @cancel_cleanups()
+  self = Fallback.new(copy @plan, stage)
 }
 
 fn Fallback.dismiss(take self) { @cancel_cleanups() }
 
-fn Fallback.cancel_cleanups(take self) {
-  Fallback { retreat, releases, .. } = take self
-  if take retreat is some(unneeded) { unneeded.cancel_cleanup() }
-  for unneeded in take releases { unneeded.cancel_cleanup() }
+fn Fallback.cancel_cleanups(edit self) {
+  for unneeded in take replace(edit @releases, []) { unneeded.cancel_cleanup() }
+  if @pending.take() is some(unneeded) { unneeded.cancel_cleanup() }
 }
 
-// Whether its cleanups are just those that would end a cutover that was aborted at this stage.
-spec fn Fallback.is_ready_for(self, stage: Stage) -> Bool {
+fn notice_at(plan: Plan, stage: Stage) -> Notice {
+  Plan { flow, bandwidth, old_path, new_path, .. } = plan
   match stage {
-    :shifting => @retreat is some(retreat) and retreat.plan == @plan and @releases.is_empty()
-    :committing => @only_releases(@plan.old_path, keeping: @plan.new_path)
-    :reserving | :rolling_back => @only_releases(@plan.new_path, keeping: @plan.old_path)
+    :reserving | :rolling_back => :rolled_back(flow, bandwidth, old_path)
+    :shifting => :unfinished(Unfinished { flow, bandwidth, old_path, new_path })
+    :committing => :committed(flow, bandwidth, new_path)
+  }
+}
+
+// Whether its cleanups only release links that the notice says have no traffic, and all of those.
+spec fn Fallback.is_ready_for(self, stage: Stage) -> Bool {
+  @pending is some(pending) and match pending.notice {
+    :committed(flow, bandwidth, path) => stage is :committing
+      and (flow, bandwidth, path) == (@plan.flow, @plan.bandwidth, @plan.new_path)
+      and @only_releases(@plan.old_path, keeping: path)
+    :rolled_back(flow, bandwidth, path) => stage is :reserving | :rolling_back
+      and (flow, bandwidth, path) == (@plan.flow, @plan.bandwidth, @plan.old_path)
+      and @only_releases(@plan.new_path, keeping: path)
+    :unfinished(cutover) => stage is :shifting
+      and (cutover.flow, cutover.bandwidth) == (@plan.flow, @plan.bandwidth)
+      and (cutover.old_path, cutover.new_path) == (@plan.old_path, @plan.new_path)
+      and @releases.is_empty()
   }
 }
 
 spec fn Fallback.only_releases(self, links: [LinkId], keeping: [LinkId]) -> Bool {
-  @retreat is none
-    and (every release in @releases {
-      release.flow == @plan.flow and links.has(release.link) and not keeping.has(release.link)
-    })
+  (every release in @releases {
+    release.flow == @plan.flow and links.has(release.link) and not keeping.has(release.link)
+  })
     and (every link in links {
       keeping.has(link) or any release in @releases { release.link == link }
     })
@@ -131,33 +141,9 @@ fn release_after_abort(flow: FlowId, link: LinkId) {
   Signalling.release(flow, link)
 }
 
-fn retreat_after_abort(plan: Plan) {
-  claim never uses Signalling.reserve
+fn notify(notice: Notice) {
+  claim never uses Signalling except [Signalling.notify]
+  claim Signalling.notify.calls.map(call => call.args.notice) == [notice]
 
-  // It only moves traffic back, and before it releases anything.
-  claim before Signalling.shift(flow, split) {
-    flow == plan.flow
-      and split.old_path == plan.old_path
-      and split.new_path == plan.new_path
-      and split.old_percent == 100
-      and split.new_percent == 0
-      and not Signalling.release called
-  }
-
-  // It never releases a link of the old path, wherever on that path a shared link is.
-  claim before Signalling.release(flow, link) {
-    flow == plan.flow and plan.new_path.has(link) and not plan.old_path.has(link)
-  }
-
-  // Nothing is released until the controller says that the traffic is back.
-  claim before Signalling.release(_, _) { last Signalling.shift(_, _) returned :applied }
-
-  // It ends with the traffic back, and with nothing left on the new path.
-  claim last Signalling.shift(_, _) returned :applied
-  claim every link in plan.new_path {
-    plan.old_path.has(link) or Signalling.release(link: link) called
-  }
-
-  move_traffic_back(plan)
-  release(plan.flow, plan.new_path, keeping: plan.old_path)
+  Signalling.notify(notice)
 }

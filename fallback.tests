@@ -82,36 +82,11 @@ test "an abort at any request keeps the shared links, wherever they are on the p
   fatal = each(1..=to.size + 2 + releases)
   with Signalling = Network.new(from) {
     expect is_aborted(from, to, [50, 100], [fatal])
-    expect Signalling.is_only_on(path(if fatal > to.size + 2 { to } else { from }))
-  }
-}
-
-test "after an abort in a step, the new path stays until the traffic is known to be back" {
-  // The longer outage outlasts both the time and the number of waits that a cleanup usually gets.
-  reply = each(Reply.refuse, Reply.slow, Reply.garbled)
-  failures = each(1, 1500)
-  with Signalling = Network.new([1, 2]) {
-    Signalling.lag = 48h  // The simulator times an answer out after a day, so this never comes.
-    for _ in 0..3 { Signalling.replies.push_back(:prompt) }
-    for _ in 0..failures { Signalling.replies.push_back(reply) }
-    expect is_aborted([1, 2], [3, 2], [50, 100], [3])
-    expect Signalling.log.join(", ")
-      == "reserve 3, reserve 2, shift 50, " + "shift 0, ".repeat(failures + 1) + "release 3"
-    expect Signalling.is_only_on(path([1, 2]))
-  }
-}
-
-test "after an abort in a step, the traffic moves back however slowly the controller does that" {
-  lag = each(11s, 10m, 23h)
-  with Signalling = Network.new([1, 2]) {
-    Signalling.lag = lag
-    for reply in [Reply.prompt, :prompt] + List.filled(40, Reply.slow) {
-      Signalling.replies.push_back(reply)
+    if to.size < fatal <= to.size + 2 {
+      expect Signalling.is_between(path(from), path(to))
+    } else {
+      expect Signalling.is_only_on(path(if fatal > to.size { to } else { from }))
     }
-
-    expect is_aborted([1, 2], [3], [50, 100], [2])
-    expect Signalling.is_only_on(path([1, 2]))
-    expect not Signalling.replies.is_empty()
   }
 }
 
@@ -124,15 +99,6 @@ test "an abort in a rollback's releases doesn't wait on a router that refuses ev
     expect is_aborted([1, 2], [3, 4], [100], [4])
     expect Signalling.log.filter(request => request.starts_with("shift")) == ["shift 100"]
     expect Signalling.is_only_on(path([1, 2]))
-  }
-}
-
-test "if the fallback's own request aborts too, both paths stay" {
-  with Signalling = Network.new([1, 2]) {
-    for reply in [Reply.prompt, :prompt, :refuse] { Signalling.replies.push_back(reply) }
-    expect is_aborted([1, 2], [3], [50, 100], [2, 3])
-    expect Signalling.log.join(", ") == "reserve 3, shift 50, shift 0"
-    expect Signalling.reserved == Set.of(path([1, 2, 3]))
   }
 }
 

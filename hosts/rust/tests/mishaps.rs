@@ -99,13 +99,22 @@ impl Faulty {
         self.inner.take_log().into_iter().rfind(|request| request.starts_with("shift"))
     }
 
-    /// Checks how a cutover ended that was interrupted at this request.
-    fn assert_ended(&self, request: usize) {
-        let (reserved, shift) = match request {
-            1..=3 => (ON_OLD_PATH, None),
-            4..=5 => (ON_OLD_PATH, Some("shift 100/0")),
-            _ => (ON_NEW_PATH, Some("shift 0/100")),
+    /// Checks how a cutover was left that was interrupted at this request.
+    fn assert_interrupted(&self, request: usize) {
+        let (reserved, shift) = match (request, &self.inner.take_notices()[..]) {
+            (1..=3, [Notice::RolledBack { .. }]) => (ON_OLD_PATH, None),
+            (4, [Notice::Unfinished(_)]) => (ON_BOTH_PATHS, Some("shift 50/50")),
+            (5, [Notice::Unfinished(_)]) => (ON_BOTH_PATHS, Some("shift 0/100")),
+            (6..=7, [Notice::Committed { .. }]) => (ON_NEW_PATH, Some("shift 0/100")),
+            (_, notices) => panic!("at request {request}, the notices were {notices:?}"),
         };
+        assert_eq!(self.reserved(), reserved, "at request {request}");
+        assert_eq!(self.last_shift().as_deref(), shift, "at request {request}");
+    }
+
+    /// Checks how a cutover ended whose hop or step failed at this request.
+    fn assert_ended(&self, request: usize) {
+        let (reserved, shift) = (ON_OLD_PATH, (request > 3).then_some("shift 100/0"));
         assert_eq!(self.reserved(), reserved, "at request {request}");
         assert_eq!(self.last_shift().as_deref(), shift, "at request {request}");
     }
@@ -170,12 +179,12 @@ impl Signalling for Faulty {
 }
 
 #[test]
-fn an_error_at_any_request_still_ends_the_cutover() {
+fn an_error_at_any_request_ends_the_cutover_or_hands_it_over() {
     for request in 1..=7 {
         let (faulty, mut flow) = Faulty::new(Mishap::Error, request..=request);
         let error = block_on(faulty.cut_over(&mut flow)).unwrap_err();
         assert_eq!(error.cause.unwrap().to_string(), "the session broke");
-        faulty.assert_ended(request);
+        faulty.assert_interrupted(request);
 
         // The flow can't be used with a path that's out of date.
         if request > 1 {
@@ -185,11 +194,11 @@ fn an_error_at_any_request_still_ends_the_cutover() {
 }
 
 #[test]
-fn a_panic_at_any_request_still_ends_the_cutover() {
+fn a_panic_at_any_request_ends_the_cutover_or_hands_it_over() {
     for request in 1..=7 {
         let (faulty, mut flow) = Faulty::new(Mishap::Panic, request..=request);
         catch_unwind(AssertUnwindSafe(|| block_on(faulty.cut_over(&mut flow)))).unwrap_err();
-        faulty.assert_ended(request);
+        faulty.assert_interrupted(request);
     }
 }
 
@@ -215,7 +224,13 @@ fn an_abort_keeps_the_shared_links_wherever_they_are() {
             for mishap in [Mishap::Error, Mishap::Panic] {
                 let (faulty, mut flow) = Faulty::moving_to(&new_path, [(request, mishap)].into());
                 faulty.abort_cutover(&mut flow, mishap);
-                let kept = if request > last_step { &new_path } else { &old_path };
+                let kept = if request <= new_path.len() {
+                    old_path.clone()
+                } else if request <= last_step {
+                    [&old_path[..], &new_path].concat()
+                } else {
+                    new_path.clone()
+                };
                 let held = [1, 2, 3, 4, 5].map(|link| if kept.contains(&link) { 60 } else { 0 });
                 assert_eq!(faulty.reserved(), held, "to {new_path:?}, at request {request}");
             }
@@ -223,32 +238,13 @@ fn an_abort_keeps_the_shared_links_wherever_they_are() {
     }
 }
 
-/// The request that hangs takes its whole deadline, which is all that a cleanup usually gets.
-fn assert_asks_until_the_traffic_is_back(mishap: Mishap) {
-    let mishaps = [(4, mishap), (5, Mishap::Refuse), (6, Mishap::Hang), (7, Mishap::Refuse)];
-    let (faulty, mut flow) = Faulty::moving_to(&[4, 2, 5], mishaps.into());
-    faulty.abort_cutover(&mut flow, mishap);
-    let log = faulty.inner.take_log();
-    assert_eq!(log[..4], ["reserve 4", "reserve 2", "reserve 5", "shift 50/50"]);
-    assert_eq!(log[4..8], ["shift 100/0"; 4]);
-    assert_eq!(log[8..], ["release 4", "release 5"]);
-}
-
 #[test]
-fn after_an_error_the_new_path_stays_until_the_traffic_is_back() {
-    assert_asks_until_the_traffic_is_back(Mishap::Error);
-}
-
-#[test]
-fn after_a_panic_the_new_path_stays_until_the_traffic_is_back() {
-    assert_asks_until_the_traffic_is_back(Mishap::Panic);
-}
-
-#[test]
-fn both_paths_stay_if_moving_the_traffic_back_is_an_error_too() {
-    let (faulty, mut flow) = Faulty::new(Mishap::Error, 5..=6);
+fn both_paths_stay_if_moving_the_traffic_back_is_an_error() {
+    let mishaps = [(5, Mishap::Refuse), (6, Mishap::Error)];
+    let (faulty, mut flow) = Faulty::moving_to(&[1, 4, 5], mishaps.into());
     block_on(faulty.cut_over(&mut flow)).unwrap_err();
     assert_eq!(faulty.reserved(), ON_BOTH_PATHS);
+    assert!(matches!(faulty.inner.take_notices()[..], [Notice::Unfinished(_)]));
 }
 
 #[test]
@@ -261,7 +257,7 @@ fn an_abort_in_a_rollbacks_releases_asks_for_no_more_shifts() {
         assert_eq!(faulty.reserved(), ON_OLD_PATH);
         let log = faulty.inner.take_log();
         assert_eq!(log[5..7], ["shift 100/0", "release 4"]);
-        assert!(log[7..].iter().all(|request| request.starts_with("release")), "{log:?}");
+        assert_eq!(log[7..], ["release 5", "release 4", "notice"]);
     }
 }
 
