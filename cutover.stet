@@ -2,16 +2,16 @@
 
 must only panic explicitly
 
-import ./fallback { run_with_fallback }
+import ./fallback { finish_with_fallback, run_with_fallback }
 import ./paths { Bandwidth, Hop, LinkId, first_full_hop, has_no_repeats, links_of }
 import ./progress {
-  Outcome, all_confirmed, is_all_on_new_path, is_all_on_old_path, make_before_break,
+  Outcome, all_confirmed, is_all_on_new_path, is_all_on_old_path, is_moved_back, make_before_break,
 }
 import ./requests { Plan }
-import ./signalling { FlowId, Percent, Signalling }
+import ./signalling { FlowId, Percent, Signalling, Unfinished }
 
-// Nothing else can go around the claims on `cut_over`.
-claim never uses Signalling except [Flow.cut_over]
+// Nothing else can go around the claims on these two.
+claim never uses Signalling except [Flow.cut_over, Flow.finish]
 
 // A flow, and the path that it's on. A cutover has it to itself, so two can't overlap.
 pub type Flow { id: FlowId, bandwidth: Bandwidth, links: List<LinkId> }
@@ -153,6 +153,49 @@ export fn Flow.cut_over(
   outcome = run_with_fallback(plan)
   if outcome is :committed { @links = new_path }
   outcome
+}
+
+// Rolls back a cutover that a notice said was unfinished, and returns its flow, on the old path.
+//
+// Finish each just once, before any other cutover of that flow. If this call is interrupted, it
+// gives a notice that takes the place of the last. The first try at moving the traffic back has
+// `deadline` to be applied.
+export fn Flow.finish(cutover: Unfinished, deadline: Duration) waits -> Flow {
+  require not cutover.old_path.is_empty(), "the old path has no links"
+  require not cutover.new_path.is_empty(), "the new path has no links"
+  require has_no_repeats(cutover.old_path), "the old path repeats a link"
+  require has_no_repeats(cutover.new_path), "the new path repeats a link"
+  require deadline > 0s, "the deadline must be positive"
+
+  // One rollback, of this cutover, makes every request but the fallback's.
+  claim progress.finish.calls.size <= 1
+  claim before progress.finish(plan, _) {
+    plan.flow == cutover.flow
+      and plan.bandwidth == cutover.bandwidth
+      and plan.old_path == cutover.old_path
+      and plan.new_path == cutover.new_path
+      and plan.deadline == deadline
+  }
+
+  claim never uses Signalling except [
+    progress.finish,
+    fallback.release_after_abort,
+    fallback.notify,
+  ]
+  claim if succeeds {
+    fallback.release_after_abort never called and Signalling.notify never called
+  }
+
+  // The flow that it returns has all of its traffic on the old path, and holds nothing else.
+  claim result.id == cutover.flow and result.bandwidth == cutover.bandwidth
+  claim result.links == cutover.old_path and is_moved_back()
+  claim every link in cutover.new_path {
+    result.links.has(link) or Signalling.release(link: link) called
+  }
+
+  Unfinished { flow, bandwidth, old_path, new_path } = cutover
+  finish_with_fallback(Plan { flow, bandwidth, old_path, new_path, steps: [], deadline })
+  Flow { id: flow, bandwidth, links: old_path }
 }
 
 spec fn Flow.held_on(self, link: LinkId) -> Int {

@@ -1,6 +1,6 @@
 import sim
 import tasks
-import ./network { Network, Reply, bandwidth, flow_id, hops, path }
+import ./network { Network, Reply, bandwidth, flow_id, hops, path, unfinished }
 import ./progress { Cause }
 import ./requests { Fault }
 import ./signalling { Signalling }
@@ -271,5 +271,37 @@ test "a series of cutovers commits just those with room and no bad reply" (attem
     expect (flow.cut_over(proposed, steps, 1s) is :committed) == (has_room and is_smooth)
     if has_room and is_smooth { current = ids }
     expect is_on(flow, current)
+  }
+}
+
+test "finishing keeps the new path until the traffic is known to be back" {
+  reply = each(Reply.refuse, Reply.slow, Reply.garbled)
+  failures = each(0, 1, 1500)
+  with Signalling = Network.between([1, 2], [3, 2, 4]) {
+    Signalling.lag = 48h  // The simulator times an answer out after a day, so this never comes.
+    for _ in 0..failures { Signalling.replies.push_back(reply) }
+    flow = Flow.finish(unfinished([1, 2], [3, 2, 4]), 10s)
+    expect requests() == "shift 0, ".repeat(failures + 1) + "release 3, release 4"
+    expect is_on(flow, [1, 2])
+  }
+}
+
+test "finishing moves the traffic back however slowly the controller does that" {
+  lag = each(11s, 10m, 23h)
+  with Signalling = Network.between([1, 2], [3]) {
+    Signalling.lag = lag
+    reply_with(List.filled(40, Reply.slow))
+    expect is_on(Flow.finish(unfinished([1, 2], [3]), 10s), [1, 2])
+    expect not Signalling.replies.is_empty()
+  }
+}
+
+test "finishing times its tries as a rollback does" {
+  sim.set_max_delay(0ms)
+  with Signalling = Network.between([1, 2], [3]) {
+    reply_with([:slow, :slow, :refuse, :slow])
+    start = Clock.monotonic()
+    expect is_on(Flow.finish(unfinished([1, 2], [3]), 1s), [1, 2])
+    expect Clock.monotonic() - start == 1s + 2s + 4s + 4 * 100ms
   }
 }

@@ -2,7 +2,8 @@
 
 import ./paths { LinkId, has_no_repeats }
 import ./progress {
-  Outcome, Stage, all_confirmed, is_all_on_new_path, is_all_on_old_path, make_before_break,
+  Outcome, Stage, all_confirmed, finish, is_all_on_new_path, is_all_on_old_path, is_moved_back,
+  make_before_break,
 }
 import ./requests { Plan }
 import ./signalling { FlowId, Notice, Signalling, Unfinished }
@@ -55,6 +56,27 @@ pub fn run_with_fallback(plan: Plan) -> Outcome {
   outcome = make_before_break(plan, stage => fallback.advance(stage))
   fallback.dismiss()
   outcome
+}
+
+// Finishes a cutover, which starts out just as it was left, with its traffic shifting.
+pub fn finish_with_fallback(plan: Plan) {
+  claim before Fallback.new(given, _) { given == plan }
+  claim before finish(given, _) {
+    given == plan and last Fallback.new(_, stage) returned _ and stage is :shifting
+  }
+
+  claim before Fallback.dismiss(_) { finish returned _ }
+
+  // It leaves that stage once the traffic is back, and before the first release.
+  claim before Fallback.advance(_, stage) {
+    stage is :rolling_back and is_moved_back() and Signalling.release never called
+  }
+
+  claim if succeeds { Fallback.advance called }
+
+  var fallback = Fallback.new(plan, :shifting)
+  finish(plan, stage => fallback.advance(stage))
+  fallback.dismiss()
 }
 
 // An abort skips `must finish`, but it does run cleanups, and one that aborts too doesn't stop the

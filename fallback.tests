@@ -8,7 +8,7 @@ import ./network {
   without_repeats,
 }
 import ./paths { Bandwidth, LinkId }
-import ./signalling { FlowId, Notice, Percent, Signalling, Split }
+import ./signalling { FlowId, Notice, Percent, Signalling, Split, Unfinished }
 
 port Bugs {
   // Numbers the requests from 1, and says which of them end in a panic.
@@ -65,6 +65,18 @@ fn is_aborted(from: [u64], to: [u64], steps: [Percent], fatal: [Int], stuck: [u6
     tasks.isolated(() => {
       var flow = Flow.new(flow_id, bandwidth, path(from))
       _ = flow.cut_over(hops(to), steps, 10s)
+      false
+    }) catch _ {
+      true
+    }
+  }
+}
+
+fn is_finish_aborted(cutover: Unfinished, fatal: Int) -> Bool {
+  sim.allow_panics(1)
+  with Bugs = BugsAt { fatal: [fatal], stuck: [] }, Signalling = Buggy {} {
+    tasks.isolated(() => {
+      expect Flow.finish(cutover, 10s).path() == cutover.old_path
       false
     }) catch _ {
       true
@@ -170,5 +182,38 @@ test "whatever the network answers, only the links whose own releases abort are 
     expect Signalling.notices == if was_aborted { [notice] } else { [] }
     expect Signalling.carrying == [kept]
     expect Signalling.reserved.all(link => kept.has(link) or stuck.has(u64(link)))
+  }
+}
+
+test "however often finishing is aborted, its notices lead to the old path" (
+  old_route: Route,
+  new_route: Route,
+  replies: List<Reply>,
+  aborts: FewGaps,
+) {
+  from = without_repeats(old_route)
+  to = without_repeats(new_route)
+  cutover = unfinished(from, to)
+  with Signalling = Network.between(from, to) {
+    for reply in replies { Signalling.replies.push_back(reply) }
+
+    // There's no request 0, so the last call isn't aborted.
+    for fatal in aborts.map(gap => Int(gap)) + [0] {
+      Signalling.log.clear()
+      Signalling.notices.clear()
+      if not is_finish_aborted(cutover, fatal) {
+        expect Signalling.notices == []
+        break
+      }
+
+      if Signalling.log[fatal - 1].starts_with("release") {
+        expect Signalling.notices == [rolled_back(from)] and Signalling.log.last() == "notice"
+        break
+      }
+
+      expect Signalling.notices == [:unfinished(cutover)] and Signalling.log[fatal..] == ["notice"]
+    }
+
+    expect Signalling.is_only_on(path(from))
   }
 }

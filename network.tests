@@ -49,6 +49,11 @@ pub fn Network.new(ids: [u64]) -> Network {
   Network { reserved: Set.of(path(ids)), carrying: [path(ids)] }
 }
 
+// A network on which a cutover was left with some of the traffic on each path.
+pub fn Network.between(from: [u64], to: [u64]) -> Network {
+  Network { reserved: Set.of(path(from + to)), carrying: [path(from), path(to)] }
+}
+
 // Whether the flow is wholly on this path, and holds nothing anywhere else.
 pub fn Network.is_only_on(self, links: [LinkId]) -> Bool {
   @carrying == [copy links] and @reserved == Set.of(links)

@@ -128,6 +128,38 @@ pub fn make_before_break(plan: Plan, on_stage: fn(Stage)) -> Outcome {
   :committed
 }
 
+// Rolls back a cutover that an earlier call left unfinished, and calls `on_stage` once the traffic
+// is back. The plan's steps aren't used.
+pub fn finish(plan: Plan, on_stage: fn(Stage)) {
+  claim never uses Signalling except [Signalling.shift, Signalling.release, on_stage]
+
+  // It only moves traffic back, and before it releases anything.
+  claim before Signalling.shift(flow, split) {
+    flow == plan.flow
+      and split.old_path == plan.old_path
+      and split.new_path == plan.new_path
+      and split.old_percent == 100
+      and split.new_percent == 0
+      and not Signalling.release called
+  } except [on_stage]
+
+  // It never releases a link of the old path, wherever on that path a shared link is.
+  claim before Signalling.release(flow, link) {
+    flow == plan.flow and plan.new_path.has(link) and not plan.old_path.has(link)
+  } except [on_stage]
+
+  // Nothing is released until the controller says that the traffic is back.
+  claim before Signalling.release(_, _) { is_moved_back() } except [on_stage]
+
+  // It ends with the traffic back, and with nothing left on the new path.
+  claim is_moved_back() except [on_stage]
+  claim every link in plan.new_path {
+    plan.old_path.has(link) or Signalling.release(link: link) called
+  } except [on_stage]
+
+  Cutover { plan, asked: plan.new_path.size, may_have_moved: true }.roll_back(on_stage)
+}
+
 pub spec fn all_confirmed(links: [LinkId]) -> Bool {
   every link in links { Signalling.reserve(link: link) returned :confirmed(link) }
 }
@@ -138,8 +170,11 @@ pub spec fn is_all_on_new_path() -> Bool {
 
 // Either nothing has moved, or it has been moved back.
 pub spec fn is_all_on_old_path() -> Bool {
-  (every Signalling.shift(_, _) returned answer { answer is :refused(_) })
-    or (last Signalling.shift(_, split) returned :applied and split.old_percent == 100)
+  (every Signalling.shift(_, _) returned answer { answer is :refused(_) }) or is_moved_back()
+}
+
+pub spec fn is_moved_back() -> Bool {
+  last Signalling.shift(_, split) returned :applied and split.old_percent == 100
 }
 
 spec fn really_happened(cause: Cause) -> Bool {

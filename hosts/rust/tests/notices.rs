@@ -70,6 +70,10 @@ impl Scripted {
         flow.cut_over(&self.inner.hops(&[1, 4, 5]), &[50, 100], self.deadline, self).await
     }
 
+    async fn finish(&self) -> Result<Flow, CallError> {
+        Flow::finish(&unfinished(), self.deadline, self).await
+    }
+
     /// Logs a request, and fails it or returns its reply if the script has one.
     fn receive(&self, request: String) -> Result<Option<Reply>, BoxError> {
         let mut script = self.script.lock().unwrap();
@@ -150,6 +154,71 @@ fn an_error_in_a_step_leaves_the_cutover_unfinished() {
     let (controller, mut flow) = Scripted::new(&[("shift 0/100", Reply::Error)]);
     assert_eq!(cause_of(block_on(controller.cut_over(&mut flow))), "shift 0/100 broke");
     controller.assert_left_unfinished(&mut flow, UP_TO_LAST_STEP);
+
+    let mut flow = block_on(controller.finish()).unwrap();
+    assert_eq!(controller.take_log(), "shift 100/0, release 4, release 5");
+    assert_eq!(flow.path().unwrap(), links([1, 2, 3]));
+
+    assert_eq!(block_on(controller.cut_over(&mut flow)).unwrap(), Outcome::Committed);
+    assert_eq!(controller.take_log(), format!("{UP_TO_LAST_STEP}, release 2, release 3"));
+    assert_eq!(controller.reserved(), [10, 0, 0, 10, 10]);
+}
+
+#[test]
+fn finishing_gives_a_notice_each_time_that_its_interrupted() {
+    let (mut controller, mut flow) = Scripted::new(&[
+        ("shift 0/100", Reply::Error),
+        ("shift 100/0", Reply::Error),
+        ("shift 100/0", Reply::Refuse),
+    ]);
+    block_on(controller.cut_over(&mut flow)).unwrap_err();
+    controller.assert_left_unfinished(&mut flow, UP_TO_LAST_STEP);
+
+    assert_eq!(cause_of(block_on(controller.finish())), "shift 100/0 broke");
+    controller.assert_left_unfinished(&mut flow, "shift 100/0");
+
+    controller.unreachable = Some(4);
+    assert_eq!(cause_of(block_on(controller.finish())), "release 4 broke");
+    assert_eq!(
+        controller.take_log(),
+        "shift 100/0, shift 100/0, release 4, release 5, release 4, notice"
+    );
+    assert_eq!(controller.inner.take_notices(), [rolled_back()]);
+    assert_eq!(controller.reserved(), [10, 10, 10, 10, 0]);
+}
+
+#[test]
+fn finishing_keeps_the_new_path_until_the_traffic_is_back() {
+    for reply in [Reply::Error, Reply::Panic] {
+        let tries = [Reply::Refuse, Reply::Hang, Reply::Refuse].map(|reply| ("shift 100/0", reply));
+        let (mut controller, mut flow) =
+            Scripted::new(&[&[("shift 50/50", reply)], &tries[..]].concat());
+        _ = catch_unwind(AssertUnwindSafe(|| block_on(controller.cut_over(&mut flow))));
+        controller.assert_left_unfinished(&mut flow, UP_TO_FIRST_STEP);
+
+        controller.deadline = Micros::from_millis(200);
+        block_on(controller.finish()).unwrap();
+        assert_eq!(controller.take_log(), "shift 100/0, ".repeat(4) + "release 4, release 5");
+    }
+}
+
+#[test]
+fn finishing_rejects_bad_arguments_and_signals_nothing() {
+    let (controller, _flow) = Scripted::new(&[]);
+    let repeating = links([1, 4, 1]);
+    for (cutover, deadline, why) in [
+        (Unfinished { old_path: vec![], ..unfinished() }, 1, "the old path has no links"),
+        (Unfinished { new_path: vec![], ..unfinished() }, 1, "the new path has no links"),
+        (Unfinished { old_path: repeating.clone(), ..unfinished() }, 1, "the old path repeats"),
+        (Unfinished { new_path: repeating.clone(), ..unfinished() }, 1, "the new path repeats"),
+        (unfinished(), 0, "must be positive"),
+        (unfinished(), -1, "must be positive"),
+    ] {
+        let error = block_on(Flow::finish(&cutover, Micros(deadline), &controller)).unwrap_err();
+        assert_eq!(error.kind, ErrorKind::InvalidArgument);
+        assert!(error.to_string().contains(why), "{error}");
+    }
+    assert_eq!(controller.take_log(), "");
 }
 
 #[test]
