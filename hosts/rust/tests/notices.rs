@@ -3,9 +3,13 @@
 //! Flow 7 holds 10 on links 1, 2 and 3, and is moved to links 1, 4 and 5 in steps of 50 and 100.
 
 use std::collections::VecDeque;
-use std::future::pending;
+use std::future::{pending, Future};
 use std::panic::{catch_unwind, AssertUnwindSafe};
+use std::process::Command;
 use std::sync::Mutex;
+use std::task::{Context, Waker};
+use std::time::Duration;
+use std::{env, thread};
 
 use controller::Controller;
 use stet_cutover::stet::{block_on, BoxError, CallError, ErrorKind, Micros};
@@ -72,6 +76,22 @@ impl Scripted {
 
     async fn finish(&self) -> Result<Flow, CallError> {
         Flow::finish(&unfinished(), self.deadline, self).await
+    }
+
+    /// Polls a call until the script has been played, and then drops it.
+    fn drop_at_end_of_script(&self, call: impl Future) {
+        let mut call = Box::pin(call);
+        loop {
+            assert!(call.as_mut().poll(&mut Context::from_waker(Waker::noop())).is_pending());
+            if self.script.lock().unwrap().is_empty() {
+                return;
+            }
+            thread::sleep(Duration::from_millis(10));
+        }
+    }
+
+    fn play(&self, script: &[(&'static str, Reply)]) {
+        self.script.lock().unwrap().extend(script);
     }
 
     /// Logs a request, and fails it or returns its reply if the script has one.
@@ -258,4 +278,85 @@ fn a_step_that_times_out_gives_no_notice() {
         controller.take_log(),
         format!("{UP_TO_LAST_STEP}, shift 100/0, release 4, release 5")
     );
+}
+
+#[test]
+fn a_drop_in_a_step_leaves_the_cutover_unfinished() {
+    for (step, requests) in [("shift 50/50", UP_TO_FIRST_STEP), ("shift 0/100", UP_TO_LAST_STEP)] {
+        let (controller, mut flow) = Scripted::new(&[(step, Reply::Hang)]);
+        controller.drop_at_end_of_script(controller.cut_over(&mut flow));
+        controller.assert_left_unfinished(&mut flow, requests);
+    }
+}
+
+/// The first ends in the pause after a try, and the second while the next try waits.
+const STALLED_TRIES: [&[(&str, Reply)]; 2] = [
+    &[("shift 100/0", Reply::Refuse)],
+    &[("shift 100/0", Reply::Refuse), ("shift 100/0", Reply::Hang)],
+];
+
+#[test]
+fn a_drop_in_a_rollback_leaves_the_cutover_unfinished() {
+    for tries in STALLED_TRIES {
+        let (controller, mut flow) = Scripted::new(&[("shift 0/100", Reply::Refuse)]);
+        controller.play(tries);
+        controller.drop_at_end_of_script(controller.cut_over(&mut flow));
+        let requests = UP_TO_LAST_STEP.to_owned() + &", shift 100/0".repeat(tries.len());
+        controller.assert_left_unfinished(&mut flow, &requests);
+    }
+}
+
+#[test]
+fn a_drop_in_finishing_gives_the_same_notice_again() {
+    let (controller, mut flow) = Scripted::new(&[("shift 0/100", Reply::Hang)]);
+    controller.drop_at_end_of_script(controller.cut_over(&mut flow));
+    controller.assert_left_unfinished(&mut flow, UP_TO_LAST_STEP);
+    for tries in STALLED_TRIES {
+        controller.play(tries);
+        controller.drop_at_end_of_script(controller.finish());
+        controller.assert_left_unfinished(&mut flow, &vec!["shift 100/0"; tries.len()].join(", "));
+    }
+
+    assert_eq!(block_on(controller.finish()).unwrap().path().unwrap(), links([1, 2, 3]));
+    assert_eq!(controller.reserved(), [10, 10, 10, 0, 0]);
+}
+
+#[test]
+fn a_drop_in_a_reservation_rolls_back_and_keeps_the_flow() {
+    let (controller, mut flow) = Scripted::new(&[("reserve 4", Reply::Hang)]);
+    controller.drop_at_end_of_script(controller.cut_over(&mut flow));
+    assert_eq!(controller.take_log(), "reserve 1, reserve 4, release 4, notice");
+    assert_eq!(controller.inner.take_notices(), [rolled_back()]);
+    assert_eq!(flow.path().unwrap(), links([1, 2, 3]));
+
+    assert_eq!(block_on(controller.cut_over(&mut flow)).unwrap(), Outcome::Committed);
+    assert_eq!(controller.inner.take_notices(), []);
+}
+
+#[test]
+fn a_drop_in_which_a_release_fails_gives_one_notice() {
+    let (mut controller, mut flow) = Scripted::new(&[("reserve 5", Reply::Hang)]);
+    controller.unreachable = Some(4);
+    controller.drop_at_end_of_script(controller.cut_over(&mut flow));
+    assert_eq!(
+        controller.take_log(),
+        "reserve 1, reserve 4, reserve 5, release 4, release 5, release 4, notice"
+    );
+    assert_eq!(controller.inner.take_notices(), [rolled_back()]);
+}
+
+#[test]
+fn a_drop_before_any_request_signals_nothing() {
+    let (controller, mut flow) = Scripted::new(&[]);
+    drop(controller.cut_over(&mut flow));
+    assert_eq!(controller.take_log(), "");
+    assert_eq!(flow.path().unwrap(), links([1, 2, 3]));
+}
+
+#[test]
+fn dropping_prints_nothing_on_standard_error() {
+    let drops = Command::new(env::current_exe().unwrap()).args(["a_drop_", "--nocapture"]).output();
+    let drops = drops.unwrap();
+    assert_eq!(String::from_utf8_lossy(&drops.stderr), "");
+    assert!(String::from_utf8_lossy(&drops.stdout).contains("a_drop_in_a_step"));
 }
