@@ -1,4 +1,4 @@
-// Aborts cutovers by a panic in the controller. hosts/rust/tests/mishaps.rs does so from Rust.
+// Interrupts calls by a cancel, or by a panic in the controller, as hosts/rust/tests does.
 
 import sim
 import tasks
@@ -215,5 +215,107 @@ test "however often finishing is aborted, its notices lead to the old path" (
     }
 
     expect Signalling.is_only_on(path(from))
+  }
+}
+
+// Runs a cutover that's canceled after this long. Returns the flow's path, unless it was aborted.
+fn path_after_cancel(from: [u64], to: [u64], steps: [Percent], after: Duration) -> List<LinkId>? {
+  sim.allow_panics(1)
+  tasks.isolated(() => {
+    var flow = Flow.new(flow_id, bandwidth, path(from))
+    _ = tasks.limit_waits(after, () => flow.cut_over(hops(to), steps, 100ms))
+    some(flow.path())
+  }) catch _ {
+    none
+  }
+}
+
+// Each lag, deadline and pause is a multiple of 50 ms, so one of these falls inside every wait.
+fn cancel_time(pass: Int) -> Duration { 25ms + 50ms * pass }
+
+type FewReplies = List<Reply> where it.size <= 12
+
+test "a cancel during any wait ends the cutover at once, with one true notice" (
+  old_route: Route,
+  new_route: Route,
+  early_steps: FewSteps,
+  replies: FewReplies,
+  is_lag_too_long: Bool,
+) {
+  sim.set_max_delay(0ms)
+  from = without_repeats(old_route)
+  to = without_repeats(new_route)
+
+  // Each pass cancels later, until the cutover has ended by then.
+  var pass = 0
+  loop {
+    with Signalling = Network.new(from) {
+      Signalling.lag = if is_lag_too_long { 150ms } else { 50ms }
+      for reply in replies { Signalling.replies.push_back(reply) }
+      start = Clock.monotonic()
+      kept = path_after_cancel(from, to, early_steps + [100], cancel_time(pass))
+      if Clock.monotonic() - start < cancel_time(pass) {
+        expect kept is some(links) and Signalling.is_only_on(links) and Signalling.notices == []
+        break
+      }
+
+      // A drop can't wait.
+      expect Clock.monotonic() - start == cancel_time(pass)
+      expect Signalling.log.last() == "notice"
+      if Signalling.log.any(request => request.starts_with("shift")) {
+        expect kept is none and Signalling.notices == [:unfinished(unfinished(from, to))]
+      } else {
+        expect kept == path(from) and Signalling.is_only_on(path(from))
+        expect Signalling.notices == [rolled_back(from)]
+      }
+    }
+
+    pass += 1
+  }
+}
+
+test "a cancel just as the last hop confirms is a rollback, unless a shift was requested" {
+  with Signalling = Network.new([1, 2]) {
+    Signalling.lag = 50ms
+    for _ in 0..2 { Signalling.replies.push_back(:slow) }
+    after = each(50ms, 51ms)
+    _ = simulate(only: [], () => path_after_cancel([1, 2], [3], [100], after))
+    if Signalling.log.has("shift 100") {
+      expect Signalling.notices == [:unfinished(unfinished([1, 2], [3]))]
+    } else {
+      expect Signalling.notices == [rolled_back([1, 2])] and Signalling.is_only_on(path([1, 2]))
+    }
+  }
+}
+
+test "however often finishing is canceled, it ends at once with the same notice" (
+  replies: FewReplies,
+  passes: FewGaps,
+) {
+  sim.set_max_delay(0ms)
+  cutover = unfinished([1, 2], [3, 2])
+  with Signalling = Network.between([1, 2], [3, 2]) {
+    Signalling.lag = 150ms
+    for reply in replies { Signalling.replies.push_back(reply) }
+    for after in passes.map(pass => cancel_time(pass - 1)) + [1h] {
+      Signalling.notices.clear()
+      sim.allow_panics(1)
+      start = Clock.monotonic()
+      kept: List<LinkId>? = tasks.isolated(() => {
+        some(tasks.limit_waits(after, () => Flow.finish(cutover, 100ms)).path())
+      }) catch _ {
+        none
+      }
+
+      if Clock.monotonic() - start < after {
+        expect kept == path([1, 2]) and Signalling.notices == []
+        break
+      }
+
+      expect Clock.monotonic() - start == after
+      expect kept is none and Signalling.notices == [:unfinished(cutover)]
+    }
+
+    expect Signalling.is_only_on(path([1, 2]))
   }
 }
