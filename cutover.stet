@@ -7,7 +7,7 @@ import ./paths { Bandwidth, Hop, LinkId, first_full_hop, has_no_repeats, links_o
 import ./progress {
   Outcome, all_confirmed, is_all_on_new_path, is_all_on_old_path, is_moved_back, make_before_break,
 }
-import ./requests { Plan }
+import ./requests { Plan, is_canceled }
 import ./signalling { FlowId, Percent, Signalling, Unfinished }
 
 // Nothing else can go around the claims on these two.
@@ -37,8 +37,8 @@ export fn Flow.path(self) -> List<LinkId> {
 // Each of `steps` is the new path's total share of the traffic after that step, as in
 // `[10, 50, 100]`. The controller has `deadline` to answer for each hop and each step.
 //
-// Await the call to its end. If its future is dropped while traffic is moving, both paths may stay
-// reserved.
+// If the call is interrupted, it gives the controller a notice of where it left the flow. If that's
+// unfinished, this Flow is closed, and `finish` returns a new one.
 export fn Flow.cut_over(
   edit self,
   proposed: [Hop],
@@ -72,7 +72,7 @@ export fn Flow.cut_over(
 
   // Otherwise the outcome is that of one cutover, of this flow and as the caller asked.
   claim make_before_break.calls.size <= 1
-  claim result is :rolled_back(:no_room(_, _)) or make_before_break returned result
+  claim result is :rolled_back(:no_room(_, _)) or make_before_break returned some(result)
   claim before make_before_break(plan, _) {
     plan.flow == old @id
       and plan.bandwidth == old @bandwidth
@@ -83,15 +83,14 @@ export fn Flow.cut_over(
   }
 
   // That cutover makes every request, so its rules hold even for a call that never returns. The
-  // only other way to the controller is the fallback, which doesn't run unless the call is aborted.
+  // only other way to the controller is the fallback, which does nothing unless it's interrupted.
   claim never uses Signalling except [
     make_before_break,
     fallback.release_after_abort,
     fallback.notify,
   ]
-  claim if succeeds {
-    fallback.release_after_abort never called and Signalling.notify never called
-  }
+  claim if succeeds { fallback.release_after_abort never called }
+  claim if succeeds { Signalling.notify never called or is_canceled returned true }
 
   // The rest is what the controller sees of a call that returns. These can't be `before` rules,
   // since a proof can't cover the calls that a cleanup makes after an abort.
@@ -150,7 +149,10 @@ export fn Flow.cut_over(
 
   new_path = links_of(proposed)
   plan = Plan { flow: @id, bandwidth: @bandwidth, old_path: @links, new_path, steps, deadline }
-  outcome = run_with_fallback(plan)
+
+  // The caller has given up on the call, and has its notice. The flow is on no one path, so the
+  // call ends in an abort, which closes the Flow just as an error in a step does.
+  outcome = run_with_fallback(plan) else panic("the cutover was canceled, and is unfinished")
   if outcome is :committed { @links = new_path }
   outcome
 }
@@ -182,9 +184,8 @@ export fn Flow.finish(cutover: Unfinished, deadline: Duration) waits -> Flow {
     fallback.release_after_abort,
     fallback.notify,
   ]
-  claim if succeeds {
-    fallback.release_after_abort never called and Signalling.notify never called
-  }
+  claim if succeeds { fallback.release_after_abort never called }
+  claim if succeeds { Signalling.notify never called or is_canceled returned true }
 
   // The flow that it returns has all of its traffic on the old path, and holds nothing else.
   claim result.id == cutover.flow and result.bandwidth == cutover.bandwidth
@@ -194,7 +195,8 @@ export fn Flow.finish(cutover: Unfinished, deadline: Duration) waits -> Flow {
   }
 
   Unfinished { flow, bandwidth, old_path, new_path } = cutover
-  finish_with_fallback(Plan { flow, bandwidth, old_path, new_path, steps: [], deadline })
+  plan = Plan { flow, bandwidth, old_path, new_path, steps: [], deadline }
+  if not finish_with_fallback(plan) { panic("finishing was canceled, and is unfinished") }
   Flow { id: flow, bandwidth, links: old_path }
 }
 

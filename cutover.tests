@@ -224,14 +224,12 @@ test "however many tries have failed at once, one that gets no answer is given u
   expect Clock.monotonic() - start == 101 * 100ms + 1s
 }
 
-test "a canceled cutover rolls back, however long that takes, and doesn't blame the network" {
-  (replies, cause): (List<Reply>, Cause) = each(
-    ([:slow], :hop_failed(LinkId(3), :canceled)),
-    ([:prompt, :slow, :slow, :slow], :step_failed(100, :canceled)),
-  )
-  reply_with(replies)
+test "a cutover that's canceled before any shift rolls back, and doesn't blame the network" {
+  reply_with([:slow])
   var flow = new_flow()
-  expect tasks.limit_waits(1s, () => flow.cut_over(hops([3]), [100], 30s)) == :rolled_back(cause)
+  expect tasks.limit_waits(1s, () => flow.cut_over(hops([3]), [100], 30s))
+    == :rolled_back(:hop_failed(LinkId(3), :canceled))
+  expect requests() == "reserve 3, release 3, notice"
   expect is_on(flow, [1, 2])
 }
 

@@ -1,15 +1,16 @@
-// Sees that a call that's aborted releases what it safely can, and then gives its notice.
+// Sees that a call that's interrupted releases what it safely can, and then gives its notice.
 
 import ./paths { LinkId, has_no_repeats }
 import ./progress {
   Outcome, Stage, all_confirmed, finish, is_all_on_new_path, is_all_on_old_path, is_moved_back,
   make_before_break,
 }
-import ./requests { Plan }
+import ./requests { Plan, is_canceled }
 import ./signalling { FlowId, Notice, Signalling, Unfinished }
 
-// Carries out a plan, with a fallback that's ready for an abort at any request.
-pub fn run_with_fallback(plan: Plan) -> Outcome {
+// Carries out a plan, with a fallback that's ready for an abort at any request. Returns none if
+// a cancel leaves it unfinished.
+pub fn run_with_fallback(plan: Plan) -> Outcome? {
   proved require has_no_repeats(plan.new_path) and plan.steps.last() == 100
 
   // The fallback has the cutover's plan, and stays for as long as the cutover lasts.
@@ -18,7 +19,7 @@ pub fn run_with_fallback(plan: Plan) -> Outcome {
     given == plan and last Fallback.new(_, stage) returned _ and stage is :reserving
   }
 
-  claim before Fallback.dismiss(_) { make_before_break returned _ }
+  claim before Fallback.dismiss(_, _) { make_before_break returned _ }
 
   // It enters a stage once the one before is complete, and before any request of the new one.
   claim before Fallback.advance(_, stage) {
@@ -36,7 +37,7 @@ pub fn run_with_fallback(plan: Plan) -> Outcome {
   }
 
   claim if succeeds {
-    (result is :committed) == (Fallback.advance(stage: :committing) called)
+    (result is some(:committed)) == (Fallback.advance(stage: :committing) called)
   }
 
   claim if succeeds {
@@ -49,34 +50,64 @@ pub fn run_with_fallback(plan: Plan) -> Outcome {
   // called unfinished once a path is being torn down.
   claim before Fallback.advance(_, _) { Signalling.release never called }
   claim if succeeds {
-    not (last Fallback.advance(_, stage) returned _ and stage is :shifting)
+    (result is none) == (last Fallback.advance(_, stage) returned _ and stage is :shifting)
+  }
+
+  // If the call was canceled, its notice says how it ended.
+  claim if succeeds {
+    has_given_notice_if_canceled(plan, result is some(:committed), result is none)
   }
 
   var fallback = Fallback.new(plan, :reserving)
   outcome = make_before_break(plan, stage => fallback.advance(stage))
-  fallback.dismiss()
+  fallback.dismiss(was_canceled: outcome is none or is_canceled())
   outcome
 }
 
-// Finishes a cutover, which starts out just as it was left, with its traffic shifting.
-pub fn finish_with_fallback(plan: Plan) {
+// Finishes a cutover, which starts out just as it was left, with its traffic shifting. Returns
+// false if a cancel leaves it unfinished again.
+pub fn finish_with_fallback(plan: Plan) -> Bool {
   claim before Fallback.new(given, _) { given == plan }
   claim before finish(given, _) {
     given == plan and last Fallback.new(_, stage) returned _ and stage is :shifting
   }
 
-  claim before Fallback.dismiss(_) { finish returned _ }
+  claim before Fallback.dismiss(_, _) { finish returned _ }
 
   // It leaves that stage once the traffic is back, and before the first release.
   claim before Fallback.advance(_, stage) {
     stage is :rolling_back and is_moved_back() and Signalling.release never called
   }
 
-  claim if succeeds { Fallback.advance called }
+  claim if succeeds { result == (Fallback.advance called) }
+  claim if succeeds { has_given_notice_if_canceled(plan, false, not result) }
 
   var fallback = Fallback.new(plan, :shifting)
-  finish(plan, stage => fallback.advance(stage))
-  fallback.dismiss()
+  is_finished = finish(plan, stage => fallback.advance(stage))
+  fallback.dismiss(was_canceled: not is_finished or is_canceled())
+  is_finished
+}
+
+spec fn has_given_notice_if_canceled(plan: Plan, is_committed: Bool, is_unfinished: Bool) -> Bool {
+  Signalling.notify.calls.size <= 1
+    and (Signalling.notify called) == (is_unfinished or last is_canceled returned true)
+    and (after Signalling.notify(_) returned _ {
+      Signalling.reserve never called
+        and Signalling.shift never called
+        and Signalling.release never called
+    })
+    and (every Signalling.notify(notice) returned _ {
+      match notice {
+        :committed(flow, bandwidth, path) =>
+          is_committed and (flow, bandwidth, path) == (plan.flow, plan.bandwidth, plan.new_path)
+        :rolled_back(flow, bandwidth, path) => not is_committed
+          and not is_unfinished
+          and (flow, bandwidth, path) == (plan.flow, plan.bandwidth, plan.old_path)
+        :unfinished(cutover) => is_unfinished
+          and (cutover.flow, cutover.bandwidth) == (plan.flow, plan.bandwidth)
+          and (cutover.old_path, cutover.new_path) == (plan.old_path, plan.new_path)
+      }
+    })
 }
 
 // An abort skips `must finish`, but it does run cleanups, and one that aborts too doesn't stop the
@@ -109,16 +140,23 @@ fn Fallback.new(take plan: Plan, stage: Stage) -> Fallback {
 fn Fallback.advance(edit self, stage: Stage) {
   claim @plan == old @plan and @is_ready_for(stage)
 
-  // This goes first. A limit on memory could abort the next line, and the old notice is now false.
-  @cancel_cleanups()
+  // The old notice is now false, so it goes before a limit on memory can abort making the new one.
+  @cancel_releases()
+  if @pending.take() is some(outdated) { outdated.cancel_cleanup() }
   self = Fallback.new(copy @plan, stage)
 }
 
-fn Fallback.dismiss(take self) { @cancel_cleanups() }
+// A cancel isn't an abort, so the call has made its own releases, and only the notice is left.
+fn Fallback.dismiss(take self, was_canceled: Bool) {
+  @cancel_releases()
+  if @pending.take() is some(pending) {
+    if was_canceled { as_cleanup(() => notify(pending.notice)) }
+    pending.cancel_cleanup()
+  }
+}
 
-fn Fallback.cancel_cleanups(edit self) {
+fn Fallback.cancel_releases(edit self) {
   for unneeded in take replace(edit @releases, []) { unneeded.cancel_cleanup() }
-  if @pending.take() is some(unneeded) { unneeded.cancel_cleanup() }
 }
 
 fn notice_at(plan: Plan, stage: Stage) -> Notice {

@@ -274,12 +274,23 @@ test "a cancel during any wait ends the cutover at once, with one true notice" (
   }
 }
 
-test "a cancel just as the last hop confirms is a rollback, unless a shift was requested" {
+test "a cancel that ties with the last hop's confirmation is a rollback, if no shift went out" {
+  sim.set_max_delay(0ms)
+  sim.allow_panics(1)
   with Signalling = Network.new([1, 2]) {
     Signalling.lag = 50ms
     for _ in 0..2 { Signalling.replies.push_back(:slow) }
-    after = each(50ms, 51ms)
-    _ = simulate(only: [], () => path_after_cancel([1, 2], [3], [100], after))
+    simulate(
+      only: [],
+      () => tasks.isolated(() => {
+        var flow = Flow.new(flow_id, bandwidth, path([1, 2]))
+        _ = tasks.cancel_when(
+          () => flow.cut_over(hops([3]), [100], 1s),
+          () => { _ = tasks.sleep(50ms) },
+        )
+      }) catch _ {},
+    )
+
     if Signalling.log.has("shift 100") {
       expect Signalling.notices == [:unfinished(unfinished([1, 2], [3]))]
     } else {

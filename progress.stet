@@ -1,8 +1,8 @@
-// A cutover in progress, and the two ways to end it.
+// A cutover in progress, and the ways to end it.
 
 import ./paths { Bandwidth, LinkId, has_no_repeats }
-import ./requests { Fault, Plan, move_traffic_back, release, reserve, shift }
-import ./signalling { Percent, Signalling }
+import ./requests { Fault, Plan, is_canceled, move_traffic_back, release, reserve, shift }
+import ./signalling { FlowId, Percent, Signalling, Split }
 
 // How a cutover ended.
 pub type Outcome =
@@ -18,9 +18,11 @@ pub type Cause =
 // In the last two stages, all of the traffic is on one path, and the other is being released.
 pub type Stage = reserving | shifting | committing | rolling_back
 
-// Carries out a plan, and calls `on_stage` before each stage after the first. The claims leave
-// out `on_stage`, which only arranges what's to happen if the call is aborted.
-pub fn make_before_break(plan: Plan, on_stage: fn(Stage)) -> Outcome {
+// Carries out a plan, or returns none if a cancel leaves it unfinished.
+//
+// It calls `on_stage` before each stage after the first. The claims leave that out, since it only
+// arranges what's to happen if the call is interrupted.
+pub fn make_before_break(plan: Plan, on_stage: fn(Stage)) -> Outcome? {
   proved require has_no_repeats(plan.new_path) and plan.steps.last() == 100
 
   // Each hop is asked at most once, for just the flow's bandwidth, whether or not it's shared.
@@ -38,11 +40,13 @@ pub fn make_before_break(plan: Plan, on_stage: fn(Stage)) -> Outcome {
   } except [on_stage]
 
   // The weights are for this flow's two paths, and add up to the whole flow.
-  claim before Signalling.shift(flow, split) {
-    flow == plan.flow
-      and split.old_path == plan.old_path
-      and split.new_path == plan.new_path
-      and split.old_percent + split.new_percent == 100
+  claim before Signalling.shift(flow, split) { is_between_paths(plan, flow, split) } except [
+    on_stage,
+  ]
+
+  // `cut_over` says so of the whole call, which needs it in this form.
+  claim every Signalling.shift(flow, split) returned _ {
+    is_between_paths(plan, flow, split)
   } except [on_stage]
 
   // Traffic only moves after every hop has confirmed, and before anything is released.
@@ -50,14 +54,19 @@ pub fn make_before_break(plan: Plan, on_stage: fn(Stage)) -> Outcome {
     all_confirmed(plan.new_path) and not Signalling.release called
   } except [on_stage]
 
-  // Each shift is the operator's next step until one fails. After that, traffic only moves back.
+  // Each shift is the operator's next step until one fails or is canceled. After that, traffic only
+  // moves back.
   claim before Signalling.shift(_, split) {
-    if every Signalling.shift(_, _) returned answer { answer is :applied } {
+    if (every Signalling.shift(_, _) returned answer { answer is :applied })
+        and not is_canceled returned true {
       plan.steps.get(Signalling.shift.calls.size) == split.new_percent
     } else {
       split.new_percent == 0
     }
   } except [on_stage]
+
+  // It asks for no shift once it has seen a cancel.
+  claim before Signalling.shift(_, _) { last is_canceled returned false } except [on_stage]
 
   // A link is only released if it's on just one of the two paths.
   claim before Signalling.release(flow, link) {
@@ -79,32 +88,37 @@ pub fn make_before_break(plan: Plan, on_stage: fn(Stage)) -> Outcome {
   } except [on_stage]
 
   // A commit has taken the operator's steps, and left nothing on the old path.
-  claim if result is :committed {
+  claim if result is some(:committed) {
     all_confirmed(plan.new_path)
       and is_all_on_new_path()
       and Signalling.shift.calls.map(call => call.args.split.new_percent) == plan.steps
   } except [on_stage]
 
-  claim if result is :committed {
+  claim if result is some(:committed) {
     every link in plan.old_path {
       plan.new_path.has(link) or Signalling.release(link: link) called
     }
   } except [on_stage]
 
   // A rollback has left nothing on the new path, even at a hop that didn't answer.
-  claim if result is :rolled_back(_) { is_all_on_old_path() } except [on_stage]
-  claim if result is :rolled_back(_) {
+  claim if result is some(:rolled_back(_)) { is_all_on_old_path() } except [on_stage]
+  claim if result is some(:rolled_back(_)) {
     after Signalling.reserve(_, link, _) returned _ {
       plan.old_path.has(link) or Signalling.release(link: link) called
     }
   } except [on_stage]
 
-  // It only rolls back because a hop or a step failed, and it says which, and how.
-  claim if result is :rolled_back(cause) { really_happened(cause) } except [on_stage]
+  // It only rolls back because a hop or a step failed or was canceled, and it says which, and how.
+  claim if result is some(:rolled_back(cause)) { really_happened(cause) } except [on_stage]
 
   // It blames the step that failed, and not a later try at moving the traffic back.
-  claim if result is :rolled_back(cause) and cause is :step_failed(_, _) {
+  claim if result is some(:rolled_back(cause)) and cause is :step_failed(_, _) {
     Cutover.shift_traffic failed cause
+  } except [on_stage]
+
+  // It's only left unfinished by a cancel, once a shift has been requested, and with both paths up.
+  claim if result is none {
+    is_canceled returned true and Signalling.shift called and Signalling.release never called
   } except [on_stage]
 
   var cutover = Cutover { plan }
@@ -115,7 +129,7 @@ pub fn make_before_break(plan: Plan, on_stage: fn(Stage)) -> Outcome {
     cutover.shift_traffic()
   } catch cause {
     spec asked = plan.new_path[..cutover.asked]
-    cutover.roll_back(on_stage)
+    if not cutover.roll_back(on_stage) { return none }
     prove every link in asked {
       plan.old_path.has(link) or Signalling.release(link: link) called
     }
@@ -129,11 +143,11 @@ pub fn make_before_break(plan: Plan, on_stage: fn(Stage)) -> Outcome {
 }
 
 // Rolls back a cutover that an earlier call left unfinished, and calls `on_stage` once the traffic
-// is back. The plan's steps aren't used.
-pub fn finish(plan: Plan, on_stage: fn(Stage)) {
+// is back. Returns false if a cancel leaves it unfinished again. The plan's steps aren't used.
+pub fn finish(plan: Plan, on_stage: fn(Stage)) -> Bool {
   claim never uses Signalling except [Signalling.shift, Signalling.release, on_stage]
 
-  // It only moves traffic back, and before it releases anything.
+  // It only moves traffic back, and before it releases anything or sees a cancel.
   claim before Signalling.shift(flow, split) {
     flow == plan.flow
       and split.old_path == plan.old_path
@@ -141,6 +155,7 @@ pub fn finish(plan: Plan, on_stage: fn(Stage)) {
       and split.old_percent == 100
       and split.new_percent == 0
       and not Signalling.release called
+      and last is_canceled returned false
   } except [on_stage]
 
   // It never releases a link of the old path, wherever on that path a shared link is.
@@ -152,12 +167,26 @@ pub fn finish(plan: Plan, on_stage: fn(Stage)) {
   claim before Signalling.release(_, _) { is_moved_back() } except [on_stage]
 
   // It ends with the traffic back, and with nothing left on the new path.
-  claim is_moved_back() except [on_stage]
-  claim every link in plan.new_path {
-    plan.old_path.has(link) or Signalling.release(link: link) called
+  claim if result {
+    is_moved_back()
+      and (every link in plan.new_path {
+        plan.old_path.has(link) or Signalling.release(link: link) called
+      })
+  } except [on_stage]
+
+  // Only a cancel stops it, and then both paths are still up.
+  claim if not result {
+    is_canceled returned true and Signalling.release never called
   } except [on_stage]
 
   Cutover { plan, asked: plan.new_path.size, may_have_moved: true }.roll_back(on_stage)
+}
+
+spec fn is_between_paths(plan: Plan, flow: FlowId, split: Split) -> Bool {
+  flow == plan.flow
+    and split.old_path == plan.old_path
+    and split.new_path == plan.new_path
+    and split.old_percent + split.new_percent == 100
 }
 
 pub spec fn all_confirmed(links: [LinkId]) -> Bool {
@@ -189,14 +218,15 @@ spec fn really_happened(cause: Cause) -> Bool {
           :timed_out | :canceled => fault is :timed_out | :canceled
         }
       })
-    :step_failed(percent, fault) => any Signalling.shift(_, split) returned answer {
-      split.new_percent == percent and match answer {
-        :applied => false
-        :refused(reason) => fault == :refused(reason)
-        :malformed => fault is :malformed
-        :timed_out | :canceled => fault is :timed_out | :canceled
+    :step_failed(percent, fault) => (fault is :canceled and is_canceled returned true)
+      or any Signalling.shift(_, split) returned answer {
+        split.new_percent == percent and match answer {
+          :applied => false
+          :refused(reason) => fault == :refused(reason)
+          :malformed => fault is :malformed
+          :timed_out | :canceled => fault is :timed_out | :canceled
+        }
       }
-    }
   }
 }
 
@@ -233,6 +263,9 @@ fn Cutover.shift_traffic(edit self) fails Cause {
   }
 
   for percent in @plan.steps {
+    // A canceled request never reaches the controller, so it mustn't count as one that moved
+    // traffic.
+    if is_canceled() { fail :step_failed(percent, :canceled) }
     outcome = shift(@plan, percent, @plan.deadline)
 
     // Only a refusal says that nothing moved. A step that timed out may have been applied.
@@ -247,10 +280,12 @@ fn Cutover.commit(take self) {
   release(plan.flow, plan.old_path, keeping: plan.new_path)
 }
 
-// Puts all of the traffic back on the old path, and then releases the new one.
-fn Cutover.roll_back(take self, on_stage: fn(Stage)) {
+// Puts all of the traffic back on the old path, and then releases the new one. Returns false, and
+// releases nothing, if the call is canceled before the traffic is back.
+fn Cutover.roll_back(take self, on_stage: fn(Stage)) -> Bool {
   Cutover { plan, asked, may_have_moved } = take self
-  if may_have_moved { move_traffic_back(plan) }
+  if may_have_moved and not move_traffic_back(plan) { return false }
   on_stage(:rolling_back)
   release(plan.flow, plan.new_path[..asked], keeping: plan.old_path)
+  true
 }

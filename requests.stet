@@ -55,21 +55,26 @@ pub fn shift(plan: Plan, new_percent: Percent, deadline: Duration) -> Fault? {
   }
 }
 
-// Never gives up, since neither path can be released while it may be carrying traffic.
-pub fn move_traffic_back(plan: Plan) {
-  claim last Signalling.shift(_, split) returned :applied and split.old_percent == 100
+// Returns whether the traffic is back. It only gives up if the call is canceled, since neither path
+// can be released while it may be carrying traffic.
+pub fn move_traffic_back(plan: Plan) -> Bool {
+  claim if result {
+    last Signalling.shift(_, split) returned :applied and split.old_percent == 100
+  } else {
+    is_canceled returned true
+  }
 
-  tasks.uncanceled(forever, () => {
-    var deadline = plan.deadline
-    loop {
-      start = Clock.monotonic()
-      if shift(plan, 0, deadline) is none { break }
+  var deadline = plan.deadline
+  while not is_canceled() {
+    start = Clock.monotonic()
+    if shift(plan, 0, deadline) is none { return true }
 
-      // A step may have failed because the router needs longer than the deadline for every shift.
-      deadline = max(deadline, (Clock.monotonic() - start) * 2)
-      _ = tasks.sleep(retry_pause)
-    }
-  })
+    // A step may have failed because the router needs longer than the deadline for every shift.
+    deadline = max(deadline, (Clock.monotonic() - start) * 2)
+    _ = tasks.sleep(retry_pause)
+  }
+
+  false
 }
 
 // Releases each of `links` that isn't on the path that the flow is keeping.
@@ -82,7 +87,10 @@ pub fn release(flow: FlowId, links: [LinkId], keeping: [LinkId]) {
   })
 }
 
+// Whether the caller has dropped or canceled the call. Claims can't name the one in `tasks`.
+pub fn is_canceled() -> Bool { tasks.is_canceled() }
+
 // The caller's own deadline ends a wait just as ours does, but the network isn't to blame for it.
 fn unanswered() -> Fault {
-  if tasks.is_canceled() { :canceled } else { :timed_out }
+  if is_canceled() { :canceled } else { :timed_out }
 }

@@ -328,21 +328,17 @@ fn a_cutover_that_runs_out_of_memory_never_releases_the_path_that_has_the_traffi
 }
 
 #[test]
-fn a_dropped_cutover_rolls_back_if_that_needs_no_waiting() {
+fn a_drop_at_any_request_ends_the_cutover_or_hands_it_over() {
     for request in 1..=5 {
         let (faulty, mut flow) = Faulty::new(Mishap::Hang, request..=request);
         faulty.drop_cutover(&mut flow);
-        faulty.assert_ended(request);
-        assert_eq!(flow.path().unwrap(), [1, 2, 3].map(LinkId));
+        faulty.assert_interrupted(request);
+        if request <= 3 {
+            assert_eq!(flow.path().unwrap(), [1, 2, 3].map(LinkId));
+        } else {
+            assert_eq!(flow.path().unwrap_err().kind, ErrorKind::HandleClosed);
+        }
     }
-}
-
-#[test]
-fn a_dropped_cutover_keeps_both_paths_if_it_would_have_to_wait() {
-    let (faulty, mut flow) = Faulty::new(Mishap::Hang, 5..=6);
-    faulty.drop_cutover(&mut flow);
-    assert_eq!(faulty.reserved(), ON_BOTH_PATHS);
-    assert!(flow.path().is_err());
 }
 
 #[test]

@@ -333,8 +333,9 @@ fn a_drop_in_a_reservation_rolls_back_and_keeps_the_flow() {
     assert_eq!(controller.inner.take_notices(), []);
 }
 
+/// The crate warns of this one on standard error, since a link is left reserved.
 #[test]
-fn a_drop_in_which_a_release_fails_gives_one_notice() {
+fn a_release_that_fails_during_a_drop_gives_one_notice() {
     let (mut controller, mut flow) = Scripted::new(&[("reserve 5", Reply::Hang)]);
     controller.unreachable = Some(4);
     controller.drop_at_end_of_script(controller.cut_over(&mut flow));
@@ -355,8 +356,8 @@ fn a_drop_before_any_request_signals_nothing() {
 
 #[test]
 fn dropping_prints_nothing_on_standard_error() {
-    let drops = Command::new(env::current_exe().unwrap()).args(["a_drop_", "--nocapture"]).output();
-    let drops = drops.unwrap();
+    let mut these_tests = Command::new(env::current_exe().unwrap());
+    let drops = these_tests.args(["a_drop_in", "--nocapture"]).output().unwrap();
     assert_eq!(String::from_utf8_lossy(&drops.stderr), "");
     assert!(String::from_utf8_lossy(&drops.stdout).contains("a_drop_in_a_step"));
 }
