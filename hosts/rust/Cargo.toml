@@ -6,3 +6,7 @@ publish = false
 
 [dependencies]
 stet_cutover = { path = "../../dist/rust" }
+
+[features]
+# Turns on the tests that need the crate to be built with `--cancelable`.
+cancelable = []

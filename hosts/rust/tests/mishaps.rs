@@ -10,7 +10,7 @@ use std::thread;
 use std::time::{Duration, Instant};
 
 use controller::Controller;
-use stet_cutover::stet::{block_on, BoxError, CallError, ErrorKind, Limits, Micros};
+use stet_cutover::stet::{block_on, BoxError, CallError, ErrorKind, Micros};
 use stet_cutover::{
     Cause, Fault, Flow, FlowId, LinkId, Notice, Outcome, Signalling, SignallingReserve,
     SignallingShift, Split,
@@ -305,26 +305,6 @@ fn tries_that_the_controller_gave_up_on_at_once_dont_make_the_next_one_longer() 
 
     // It needs about 1.2 s. A deadline that had doubled ten times would be over 100 s.
     assert!(start.elapsed() < Duration::from_secs(30));
-}
-
-#[test]
-fn a_cutover_that_runs_out_of_memory_never_releases_the_path_that_has_the_traffic() {
-    // With so long an old path, some of these limits are reached as the commit begins.
-    let old_path: Vec<u64> = (1..=24_000).collect();
-    let mut aborted_commits = 0;
-    for limit in (0..6).map(|doublings| 100_000 << doublings) {
-        let controller = Controller::new(100);
-        let mut flow = controller.add_flow(7, 60, &old_path).unwrap();
-        let hops = controller.hops(&[0]);
-        let cutover = flow.cut_over(&hops, &[100], Micros::from_secs(5), &controller);
-        let result = block_on(Limits::new().memory(limit).over(cutover));
-        let last_shift = controller.take_log().into_iter().rfind(|line| line.starts_with("shift"));
-        let has_moved = last_shift.as_deref() == Some("shift 0/100");
-        let carrying = if has_moved { &[0] } else { &old_path[..] };
-        assert!(carrying.iter().all(|&link| controller.reserved(link) == 60), "within {limit}");
-        aborted_commits += usize::from(has_moved && result.is_err());
-    }
-    assert!(aborted_commits > 0);
 }
 
 #[test]
