@@ -87,9 +87,13 @@ export fn Flow.cut_over(
   claim never uses Signalling except [
     make_before_break,
     fallback.release_after_abort,
+    fallback.tear_down_after_abort,
     fallback.notify,
   ]
-  claim if succeeds { fallback.release_after_abort never called }
+  claim if succeeds {
+    fallback.release_after_abort never called and fallback.tear_down_after_abort never called
+  }
+
   claim if succeeds { Signalling.notify never called or is_canceled returned true }
 
   // The rest is what the controller sees of a call that returns. These can't be `before` rules,
@@ -182,9 +186,13 @@ export fn Flow.finish(cutover: Unfinished, deadline: Duration) waits -> Flow {
   claim never uses Signalling except [
     progress.finish,
     fallback.release_after_abort,
+    fallback.tear_down_after_abort,
     fallback.notify,
   ]
-  claim if succeeds { fallback.release_after_abort never called }
+  claim if succeeds {
+    fallback.release_after_abort never called and fallback.tear_down_after_abort never called
+  }
+
   claim if succeeds { Signalling.notify never called or is_canceled returned true }
 
   // The flow that it returns has all of its traffic on the old path, and holds nothing else.

@@ -119,6 +119,12 @@ unique type PendingNotice { notice: Notice } cleanup notify(notice)
 // Each link has its own, so a router that's down doesn't strand the rest of a path.
 unique type Release { flow: FlowId, link: LinkId } cleanup release_after_abort(flow, link)
 
+// Stands in for those while they're being made or canceled, since the caller's limit on time can
+// abort any loop. It can't replace them: in a native library, a cleanup that's made during an abort
+// doesn't run, so the first release that failed would be the last.
+unique type Teardown { flow: FlowId, links: List<LinkId>, keeping: List<LinkId> }
+  cleanup tear_down_after_abort(flow, links, keeping)
+
 // It doesn't know how far the stage will get, so it may repeat a release, or release a hop that was
 // never asked. Neither changes anything.
 fn Fallback.new(take plan: Plan, stage: Stage) -> Fallback {
@@ -129,19 +135,26 @@ fn Fallback.new(take plan: Plan, stage: Stage) -> Fallback {
 
   kept = if stage is :committing { plan.new_path } else { plan.old_path }
   abandoned = if stage is :committing { plan.old_path } else { plan.new_path }
+  stand_in = Teardown { flow: plan.flow, links: abandoned, keeping: kept }
   var releases = List<Release>()
   for link in abandoned {
     if not kept.has(link) { releases.push(Release { flow: plan.flow, link }) }
   }
 
+  stand_in.cancel_cleanup()
   Fallback { plan, pending, releases }
 }
 
 fn Fallback.advance(edit self, stage: Stage) {
   claim @plan == old @plan and @is_ready_for(stage)
 
+  if not @releases.is_empty() {
+    stand_in = Teardown { flow: @plan.flow, links: @releases.map(due => due.link), keeping: [] }
+    @cancel_releases()
+    stand_in.cancel_cleanup()
+  }
+
   // The old notice is now false, so it goes before a limit on memory can abort making the new one.
-  @cancel_releases()
   if @pending.take() is some(outdated) { outdated.cancel_cleanup() }
   self = Fallback.new(copy @plan, stage)
 }
@@ -199,6 +212,17 @@ fn release_after_abort(flow: FlowId, link: LinkId) {
   claim Signalling.release called
 
   Signalling.release(flow, link)
+}
+
+fn tear_down_after_abort(flow: FlowId, links: [LinkId], keeping: [LinkId]) {
+  claim never uses Signalling except [Signalling.release]
+  claim before Signalling.release(whose, link) {
+    whose == flow and links.has(link) and not keeping.has(link)
+  }
+
+  claim every link in links { keeping.has(link) or Signalling.release(link: link) called }
+
+  requests.release(flow, links, keeping)
 }
 
 fn notify(notice: Notice) {

@@ -330,3 +330,13 @@ test "however often finishing is canceled, it ends at once with the same notice"
     expect Signalling.is_only_on(path([1, 2]))
   }
 }
+
+test "however many releases abort, the other links are released and then the notice is given" {
+  from = List.filled_by(40, at => u64(at + 1))
+  stuck = from.filter(id => id % 4 != 0)
+  with Signalling = Network.new(from) {
+    expect is_aborted(from, [99], [100], [], stuck)
+    expect Signalling.reserved == Set.of(path(stuck + [99]))
+    expect Signalling.notices == [committed([99])] and Signalling.log.last() == "notice"
+  }
+}

@@ -44,11 +44,6 @@ pub fn make_before_break(plan: Plan, on_stage: fn(Stage)) -> Outcome? {
     on_stage,
   ]
 
-  // `cut_over` says so of the whole call, which needs it in this form.
-  claim every Signalling.shift(flow, split) returned _ {
-    is_between_paths(plan, flow, split)
-  } except [on_stage]
-
   // Traffic only moves after every hop has confirmed, and before anything is released.
   claim before Signalling.shift(_, _) {
     all_confirmed(plan.new_path) and not Signalling.release called
@@ -119,6 +114,18 @@ pub fn make_before_break(plan: Plan, on_stage: fn(Stage)) -> Outcome? {
   // It's only left unfinished by a cancel, once a shift has been requested, and with both paths up.
   claim if result is none {
     is_canceled returned true and Signalling.shift called and Signalling.release never called
+  } except [on_stage]
+
+  // `cut_over` says these of the whole call, and its proof needs them in this form.
+  claim every Signalling.shift(flow, split) returned _ {
+    is_between_paths(plan, flow, split)
+  } except [on_stage]
+
+  claim after Signalling.shift(_, _) returned _ { Signalling.reserve never called } except [
+    on_stage,
+  ]
+  claim after Signalling.release(_, _) returned _ {
+    Signalling.reserve never called and Signalling.shift never called
   } except [on_stage]
 
   var cutover = Cutover { plan }

@@ -1,5 +1,6 @@
 //! Cutovers that are aborted by the caller's `Limits`, which can happen between any two requests.
 
+use std::iter::successors;
 use std::ops::Range;
 use std::sync::atomic::{AtomicBool, Ordering};
 use std::sync::Arc;
@@ -85,40 +86,42 @@ impl Signalling for Mover {
 
 #[test]
 fn a_cutover_that_runs_out_of_memory_keeps_its_traffic_and_gives_no_false_notice() {
-    let mut aborts_after_a_shift = 0;
-    for (old_size, new_size) in [(6_000, 1), (1, 6_000), (6_000, 6_000)] {
-        for is_last_step_refused in [false, true] {
-            // Each limit is a little higher, until it's enough.
-            for limit in (0..).map(|raises| (1_000.0 * 1.08_f64.powi(raises)) as u64) {
-                let mover = Mover::new(0..old_size, 10_000..10_000 + new_size, is_last_step_refused);
-                if !mover.is_aborted(Limits::new().memory(limit)) {
-                    break;
-                }
-
-                let shift = mover.last_applied_shift();
-                let is_all_on_old = matches!(shift.as_deref(), None | Some("shift 100/0"));
-                let is_all_on_new = shift.as_deref() == Some("shift 0/100");
-                let [old_held, new_held] = mover.held();
-                let is_old_up = old_held == mover.old_path.len();
-                let is_new_up = new_held == mover.new_path.len();
-                assert!(is_old_up || is_all_on_new, "within {limit}");
-                assert!(is_new_up || is_all_on_old, "within {limit}");
-
-                let is_true = match mover.inner.take_notices()[..] {
-                    [] => true,
-                    [Notice::Committed { .. }] => is_all_on_new,
-                    [Notice::RolledBack { .. }] => is_all_on_old,
-                    [Notice::Unfinished(_)] => {
-                        is_old_up && is_new_up && !is_all_on_old && !is_all_on_new
-                    }
-                    _ => false,
-                };
-                assert!(is_true, "within {limit}");
-                aborts_after_a_shift += usize::from(shift.is_some());
+    // With the longest old path, some of these limits are reached as the commit begins.
+    let mut aborted_commits = 0;
+    for (old_size, new_size, is_last_step_refused) in
+        [(24_000, 1, false), (1, 6_000, true), (6_000, 6_000, false), (6_000, 6_000, true)]
+    {
+        // Each limit is higher by half, until it's enough.
+        for limit in successors(Some(4 * (old_size + new_size)), |limit| Some(limit * 3 / 2)) {
+            let new_path = old_size..old_size + new_size;
+            let mover = Mover::new(0..old_size, new_path, is_last_step_refused);
+            if !mover.is_aborted(Limits::new().memory(limit)) {
+                break;
             }
+
+            let shift = mover.last_applied_shift();
+            let is_all_on_old = matches!(shift.as_deref(), None | Some("shift 100/0"));
+            let is_all_on_new = shift.as_deref() == Some("shift 0/100");
+            let [old_held, new_held] = mover.held();
+            let is_old_up = old_held == mover.old_path.len();
+            let is_new_up = new_held == mover.new_path.len();
+            assert!(is_old_up || is_all_on_new, "within {limit}");
+            assert!(is_new_up || is_all_on_old, "within {limit}");
+
+            let is_true = match mover.inner.take_notices()[..] {
+                [] => true,
+                [Notice::Committed { .. }] => is_all_on_new,
+                [Notice::RolledBack { .. }] => is_all_on_old,
+                [Notice::Unfinished(_)] => {
+                    is_old_up && is_new_up && !is_all_on_old && !is_all_on_new
+                }
+                _ => false,
+            };
+            assert!(is_true, "within {limit}");
+            aborted_commits += usize::from(is_all_on_new);
         }
     }
-    assert!(aborts_after_a_shift > 0);
+    assert!(aborted_commits > 0);
 }
 
 #[cfg(feature = "cancelable")]

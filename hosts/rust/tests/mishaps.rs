@@ -270,6 +270,18 @@ fn a_commit_releases_the_rest_of_the_old_path_if_one_of_its_routers_is_down() {
 }
 
 #[test]
+fn whichever_routers_are_down_only_their_links_stay_reserved() {
+    for unreachable in short_paths() {
+        let (mut faulty, mut flow) = Faulty::moving_to(&[4, 5], [].into());
+        faulty.unreachable = unreachable.clone();
+        _ = block_on(faulty.cut_over(&mut flow));
+        let is_held = |link| link > 3 || unreachable.contains(&link);
+        let held = [1, 2, 3, 4, 5].map(|link| if is_held(link) { 60 } else { 0 });
+        assert_eq!(faulty.reserved(), held, "without {unreachable:?}");
+    }
+}
+
+#[test]
 fn a_rollback_releases_the_rest_of_the_new_path_if_one_of_its_routers_is_down() {
     // A hop's reservation is an error, the first step is refused, or the second is.
     for mishap in [(3, Mishap::Error), (4, Mishap::Refuse), (5, Mishap::Refuse)] {
