@@ -361,3 +361,39 @@ fn dropping_prints_nothing_on_standard_error() {
     assert_eq!(String::from_utf8_lossy(&drops.stderr), "");
     assert!(String::from_utf8_lossy(&drops.stdout).contains("a_drop_in_a_step"));
 }
+
+#[test]
+fn a_notice_that_fails_while_dropping_is_given_once_more() {
+    for (request, requests, notice) in [
+        ("reserve 4", "reserve 1, reserve 4, release 4", rolled_back()),
+        ("shift 0/100", UP_TO_LAST_STEP, Notice::Unfinished(unfinished())),
+    ] {
+        let (controller, mut flow) =
+            Scripted::new(&[(request, Reply::Hang), ("notice", Reply::Error)]);
+        let mut call = Box::pin(controller.cut_over(&mut flow));
+        assert!(call.as_mut().poll(&mut Context::from_waker(Waker::noop())).is_pending());
+        drop(call);
+        assert_eq!(controller.take_log(), format!("{requests}, notice, notice"));
+        assert_eq!(controller.inner.take_notices(), [notice]);
+    }
+}
+
+#[test]
+fn a_notice_that_fails_doesnt_hide_the_first_error() {
+    let (controller, mut flow) =
+        Scripted::new(&[("shift 0/100", Reply::Error), ("notice", Reply::Error)]);
+    assert_eq!(cause_of(block_on(controller.cut_over(&mut flow))), "shift 0/100 broke");
+    assert_eq!(controller.take_log(), format!("{UP_TO_LAST_STEP}, notice"));
+}
+
+#[test]
+fn a_panic_in_the_callers_task_drops_the_call_and_gives_its_notice() {
+    let (controller, mut flow) = Scripted::new(&[("shift 0/100", Reply::Hang)]);
+    let task = AssertUnwindSafe(|| {
+        let mut call = Box::pin(controller.cut_over(&mut flow));
+        _ = call.as_mut().poll(&mut Context::from_waker(Waker::noop()));
+        panic!("a bug beside the call");
+    });
+    assert!(catch_unwind(task).is_err());
+    controller.assert_left_unfinished(&mut flow, UP_TO_LAST_STEP);
+}
