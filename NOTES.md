@@ -1,7 +1,12 @@
 # Notes
 
 ## Open questions about the spec
-None.
+- **May a call that `Limits` stops just before its first shift be called unfinished?** It can be, in
+  a `--cancelable` build, if the stop lands after the last hop confirms. The ticket asks for rolled
+  back, but the library has to be ready to say unfinished before it asks, and can't learn that the
+  request never left. Both paths are up, so finishing it is safe. A drop isn't affected.
+- **Does a notice that fails have to be repeated?** The ticket only allows it. After a drop it's
+  given once more. After an abort it isn't, since a native library can't run anything further then.
 
 ## What must always hold
 1. No traffic moves to the new path, and the old path isn't released, until every hop of the new
@@ -46,8 +51,9 @@ None.
   rejects any further cutover.
 - Finishing an unfinished cutover rolls it back, with a rollback's tries. If that's interrupted, its
   notice is unfinished until the traffic is back, and rolled back after that.
-- After an `Err` or a panic in the controller, the library may repeat a release, or release a hop of
-  the new path that it never asked. It never asks for a shift once it has released a link.
+- A `Flow` that was left unfinished is closed, so `path` is rejected too.
+- After an `Err`, a panic or a stop by `Limits`, the library may repeat a release, or release a hop
+  of the new path that it never asked. It never asks for a shift once it has released a link.
 - A call that reaches the caller's `Limits::memory` is aborted. It may then leave links reserved on
   either path, or give no notice. It keeps the links that have the traffic, and never gives a false
   notice.
