@@ -93,6 +93,8 @@ async fn recover(notice: Notice, controller: &impl Signalling) -> Result<Flow, C
 - **Don't let `notify` fail,** since the notice may not be given again. It can run inside a drop, so
   don't drop a call while you hold a lock that `notify` or `release` needs.
 - A link whose `release` keeps failing stays reserved, and the others are still released.
+- To cancel a call by `Limits::time` or `stop_when`, build with `--cancelable`. One that's stopped
+  just before its first shift may then be `Unfinished`, and you finish it like any other.
 - A call that reaches `Limits::memory` may leave links reserved or give no notice, but never gives a
   false one.
 
@@ -112,8 +114,8 @@ panic of its own:
   old path, and has asked to release every new link that it tried to reserve. `Flow::path` is then
   the path that has the traffic.
 - It only rolls back for a link that had no room, a hop that didn't confirm, a step that wasn't
-  applied or a cancel. It names that link or step, and says whether the answer was a refusal (with
-  your reason), invalid or missing.
+  applied or a cancel. Unless it was a cancel, it names that link or step, and says whether the
+  answer was a refusal (with your reason), invalid or missing.
 
 These hold of `Flow::finish` in the same way:
 - It only asks to put all of the traffic on the old path, and releases nothing until you answer that
@@ -121,7 +123,7 @@ These hold of `Flow::finish` in the same way:
 - If it returns, it has asked to release every link that's only on the new path, and its `Flow` has
   the notice's id, bandwidth and old path.
 
-**After a drop,** which either call sees as a cancel:
+**After a drop,** which either call sees as a cancel, and if none of your methods then fails:
 - It gives one notice, after its other requests, with the flow, its bandwidth and the right paths.
   `Committed` and `RolledBack` name the path that your answers say has all of the traffic, and
   `Unfinished` means that it has released nothing.
