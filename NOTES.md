@@ -1,17 +1,17 @@
 # Notes
 
 ## Open questions about the spec
-- **May a call that `Limits` stops just before its first shift be called unfinished?** It can be, in
-  a `--cancelable` build, if the stop lands after the last hop confirms. The ticket asks for rolled
-  back, but the library has to be ready to say unfinished before it asks, and can't learn that the
-  request never left. Both paths are up, so finishing it is safe. A drop isn't affected.
-- **Does a notice that fails have to be repeated?** The ticket only allows it. After a drop it's
-  given once more. After an abort it isn't, since a native library can't run anything further then.
+- **May a second failure strand links after a stop by `Limits`?** The ticket says that a trim that
+  fails doesn't stop the others. It can, if `Limits` has just stopped the call between two stages:
+  the trims after it may then not be made, though the releases and the notice are. The same goes
+  for a release that fails, and the releases after it. A native library can't carry on there. No
+  traffic is lost, but those links keep too much.
 
 ## What must always hold
 1. No traffic moves to the new path, and the old path isn't released, until every hop of the new
    path has confirmed.
-2. A link that both paths share is charged the flow's bandwidth once, and is never released.
+2. A link that both paths share is charged once, for the greater of the old and new bandwidths, and
+   is never released.
 3. No link is asked for more than its spare capacity plus what the flow already holds there.
 4. The weights on the two paths always add up to the whole flow.
 5. Every cutover ends committed or rolled back, with all of the traffic on one path and nothing left
@@ -19,7 +19,12 @@
    that returns names the hop or the step that failed.
 6. No link is released while it may be carrying the flow's traffic, however often a call is
    interrupted.
-7. A notice of committed or rolled back names the path that has all of the traffic.
+7. A notice of committed or rolled back names the path that has all of the traffic, and its
+   bandwidth.
+8. While a path may be carrying traffic, each of its links keeps at least that path's bandwidth,
+   however often a call is interrupted.
+9. Once a commit's or a rollback's requests are carried out, the flow holds exactly its bandwidth on
+   each link of its path, and nothing elsewhere.
 
 ## Other rules
 - Hops are reserved one at a time, in the path's order, and each has the whole deadline. Those after
@@ -32,7 +37,6 @@
 - A rollback also releases the hop that failed, unless it's shared.
 - A release doesn't wait for an answer. The controller takes it on, and has to see it through.
 - The controller has to deliver a flow's requests to each device in the order that they were made.
-- A cutover never changes the flow's bandwidth.
 - Steps needn't rise, and each is requested as soon as the one before is applied. To linger on a
   step, the controller delays its answer, within the deadline.
 - A rollback moves the traffic back in one step, and pauses for 100 ms between tries. Each try has
@@ -41,19 +45,34 @@
 - A flow may move to the links that it's already on, which releases nothing.
 - Links are only ids, so the controller has to see that a proposed path joins the flow's two ends.
 
+### Changing the bandwidth
+- A flow takes a new bandwidth only if its cutover commits.
+- A link has room if the new bandwidth is at most its spare capacity plus what the flow holds there,
+  so a shared link can be full.
+- A link that's only on the new path is asked for the new bandwidth.
+- A trim lowers the flow's reservation on a link, and does nothing if it's no higher. Like a release,
+  it doesn't wait.
+- A commit to a smaller bandwidth trims every shared link to the new one. A rollback from a larger
+  bandwidth trims to the old one every shared link that it asked, including a hop that failed.
+- Trims come after the releases, in the new path's order, and there are no others.
+
 ### Interrupted calls
 - A call is interrupted if, once it has made a request, the controller returns `Err` or panics, or
-  the caller drops or cancels it. It then gives one notice, after all of its other requests, and
-  only repeats it if giving it fails. No other call gives one.
+  the caller drops or cancels it. It then gives one notice, after all of its other requests. No
+  other call gives one.
+- A notice that fails needn't be repeated. After a drop it's given once more, and otherwise it isn't.
 - The notice is committed if the last step had been applied, and rolled back if no shift had been
-  requested or a rollback had all of the traffic on the old path. The other path is released first.
-- Otherwise it's unfinished. The call asks for no further shift and releases nothing, and its `Flow`
-  rejects any further cutover.
-- Finishing an unfinished cutover rolls it back, with a rollback's tries. If that's interrupted, its
-  notice is unfinished until the traffic is back, and rolled back after that.
-- A `Flow` that was left unfinished is closed, so `path` is rejected too.
-- After an `Err`, a panic or a stop by `Limits`, the library may repeat a release, or release a hop
-  of the new path that it never asked. It never asks for a shift once it has released a link.
+  requested or a rollback had all of the traffic on the old path. That ending's releases and trims
+  come first, and one that fails doesn't stop the others.
+- Otherwise it's unfinished, and has both bandwidths. The call asks for no further shift, releases
+  and trims nothing, and its `Flow` rejects any further cutover.
+- A call that `Limits` stops just before its first shift may be unfinished.
+- Finishing an unfinished cutover rolls it back, with a rollback's tries and trims. If that's
+  interrupted, its notice is unfinished until the traffic is back, and rolled back after that.
+- A `Flow` that was left unfinished is closed, so `path` and `bandwidth` are rejected too.
+- After an `Err`, a panic or a stop by `Limits`, the library may make its releases and trims in any
+  order, repeat one, or release or trim a hop that it never asked. It never asks for a shift once it
+  has released or trimmed a link.
 - A call that reaches the caller's `Limits::memory` is aborted. It may then leave links reserved on
-  either path, or give no notice. It keeps the links that have the traffic, and never gives a false
-  notice.
+  either path or untrimmed, or give no notice. It keeps the links that have the traffic, and never
+  gives a false notice.
