@@ -112,7 +112,7 @@ spec fn has_given_notice_if_canceled(plan: Plan, is_committed: Bool, is_unfinish
 
 // An abort skips `must finish`, but it does run cleanups, and one that aborts too doesn't stop the
 // others. It only runs those that were made beforehand, newest first, so the notice is made first.
-unique type Fallback { plan: Plan, pending: PendingNotice?, releases: List<Release> }
+unique type Fallback { plan: Plan, stage: Stage, pending: PendingNotice?, releases: List<Release> }
 
 unique type PendingNotice { notice: Notice } cleanup notify(notice)
 
@@ -122,41 +122,60 @@ unique type Release { flow: FlowId, link: LinkId } cleanup release_after_abort(f
 // Stands in for those while they're being made or canceled, since the caller's limit on time can
 // abort any loop. It can't replace them: in a native library, a cleanup that's made during an abort
 // doesn't run, so the first release that failed would be the last.
-unique type Teardown { flow: FlowId, links: List<LinkId>, keeping: List<LinkId> }
-  cleanup tear_down_after_abort(flow, links, keeping)
+unique type Teardown { plan: Plan, stage: Stage } cleanup tear_down_after_abort(plan, stage)
+
+fn Teardown.new(plan: Plan, stage: Stage) -> Teardown {
+  claim result.plan == plan and result.stage == stage
+
+  Teardown { plan, stage }
+}
 
 // It doesn't know how far the stage will get, so it may repeat a release, or release a hop that was
 // never asked. Neither changes anything.
 fn Fallback.new(take plan: Plan, stage: Stage) -> Fallback {
   claim result.plan == plan and result.is_ready_for(stage)
 
-  pending = PendingNotice { notice: notice_at(plan, stage) }
-  if stage is :shifting { return Fallback { plan, pending, releases: [] } }
+  // Until then, what stands in for its cleanups is for the same stage.
+  claim before Teardown.new(given, at) { given == plan and at == stage }
+  claim stage is :shifting or Teardown.new called
 
-  kept = if stage is :committing { plan.new_path } else { plan.old_path }
-  abandoned = if stage is :committing { plan.old_path } else { plan.new_path }
-  stand_in = Teardown { flow: plan.flow, links: abandoned, keeping: kept }
+  pending = PendingNotice { notice: notice_at(plan, stage) }
+  if stage is :shifting { return Fallback { plan, stage, pending, releases: [] } }
+
+  (kept, abandoned) = kept_and_abandoned(plan, stage)
+  stand_in = Teardown.new(plan, stage)
   var releases = List<Release>()
   for link in abandoned {
     if not kept.has(link) { releases.push(Release { flow: plan.flow, link }) }
   }
 
   stand_in.cancel_cleanup()
-  Fallback { plan, pending, releases }
+  Fallback { plan, stage, pending, releases }
 }
 
 fn Fallback.advance(edit self, stage: Stage) {
   claim @plan == old @plan and @is_ready_for(stage)
+  claim never uses Teardown.new except [Fallback.leave_stage, Fallback.new]
+  claim before Fallback.leave_stage(left) { left.plan == old @plan and left.stage == old @stage }
+  claim before Fallback.new(given, at) { given == old @plan and at == stage }
+
+  @leave_stage()
+  self = Fallback.new(copy @plan, stage)
+}
+
+fn Fallback.leave_stage(edit self) {
+  // Its notice stands until the end, so what stands in for its cleanups is for the same stage.
+  claim before Teardown.new(given, at) { given == old @plan and at == old @stage }
+  claim (old @releases).is_empty() or Teardown.new called
 
   if not @releases.is_empty() {
-    stand_in = Teardown { flow: @plan.flow, links: @releases.map(due => due.link), keeping: [] }
+    stand_in = Teardown.new(@plan, @stage)
     @cancel_releases()
     stand_in.cancel_cleanup()
   }
 
   // The old notice is now false, so it goes before a limit on memory can abort making the new one.
   if @pending.take() is some(outdated) { outdated.cancel_cleanup() }
-  self = Fallback.new(copy @plan, stage)
 }
 
 // A cancel isn't an abort, so the call has made its own releases, and only the notice is left.
@@ -181,9 +200,18 @@ fn notice_at(plan: Plan, stage: Stage) -> Notice {
   }
 }
 
+// Returns the path that an abort at this stage leaves the flow on, and then the other.
+fn kept_and_abandoned(plan: Plan, stage: Stage) -> ([LinkId], [LinkId]) {
+  if stage is :committing {
+    (plan.new_path[..], plan.old_path[..])
+  } else {
+    (plan.old_path[..], plan.new_path[..])
+  }
+}
+
 // Whether its cleanups only release links that the notice says have no traffic, and all of those.
 spec fn Fallback.is_ready_for(self, stage: Stage) -> Bool {
-  @pending is some(pending) and match pending.notice {
+  @stage == stage and @pending is some(pending) and match pending.notice {
     :committed(flow, bandwidth, path) => stage is :committing
       and (flow, bandwidth, path) == (@plan.flow, @plan.bandwidth, @plan.new_path)
       and @only_releases(@plan.old_path, keeping: path)
@@ -214,15 +242,30 @@ fn release_after_abort(flow: FlowId, link: LinkId) {
   Signalling.release(flow, link)
 }
 
-fn tear_down_after_abort(flow: FlowId, links: [LinkId], keeping: [LinkId]) {
+fn tear_down_after_abort(plan: Plan, stage: Stage) {
   claim never uses Signalling except [Signalling.release]
-  claim before Signalling.release(whose, link) {
-    whose == flow and links.has(link) and not keeping.has(link)
+
+  // It never releases a shared link, wherever on the paths that is.
+  claim before Signalling.release(flow, link) {
+    flow == plan.flow and is_left_behind(plan, stage, link)
   }
 
-  claim every link in links { keeping.has(link) or Signalling.release(link: link) called }
+  claim every link in plan.old_path + plan.new_path {
+    not is_left_behind(plan, stage, link) or Signalling.release(link: link) called
+  }
 
-  requests.release(flow, links, keeping)
+  if stage is :shifting { return }
+  (kept, abandoned) = kept_and_abandoned(plan, stage)
+  requests.release(plan.flow, abandoned, keeping: kept)
+}
+
+// Whether a link is only on the path that has none of the traffic at this stage.
+spec fn is_left_behind(plan: Plan, stage: Stage, link: LinkId) -> Bool {
+  match stage {
+    :reserving | :rolling_back => plan.new_path.has(link) and not plan.old_path.has(link)
+    :shifting => false
+    :committing => plan.old_path.has(link) and not plan.new_path.has(link)
+  }
 }
 
 fn notify(notice: Notice) {

@@ -340,3 +340,29 @@ test "however many releases abort, the other links are released and then the not
     expect Signalling.notices == [committed([99])] and Signalling.log.last() == "notice"
   }
 }
+
+// A test can't aim a stop at the loops that this covers, so it runs the cleanup by dropping it.
+test "what stands in between two stages keeps the shared links, wherever they are" (
+  old_route: Route,
+  new_route: Route,
+) {
+  from = without_repeats(old_route)
+  to = without_repeats(new_route)
+  plan = Plan {
+    flow: flow_id,
+    bandwidth,
+    old_path: path(from),
+    new_path: path(to),
+    steps: [100],
+    deadline: 1s,
+  }
+
+  stage = each(Stage.reserving, Stage.committing, Stage.rolling_back)
+  kept = if stage is :committing { plan.new_path } else { plan.old_path }
+  with Signalling = Network.between(from, to) {
+    Signalling.carrying = [kept]
+    stand_in = Teardown.new(plan, stage)
+    _ = take stand_in
+    expect Signalling.is_only_on(kept)
+  }
+}

@@ -13,7 +13,7 @@ use stet_cutover::{
     Flow, FlowId, LinkId, Notice, Signalling, SignallingReserve, SignallingShift, Split,
 };
 
-/// A controller that moves its flow between two paths that share no links, in steps of 50 and 100.
+/// A controller that moves its flow between two paths, in steps of 50 and 100.
 struct Mover {
     inner: Controller,
     old_path: Vec<u64>,
@@ -21,6 +21,8 @@ struct Mover {
     is_last_step_refused: bool,
     /// It raises `stop` as it answers the shift that gives the new path this share.
     stop_at: Option<i64>,
+    /// It raises `stop` as it confirms this link.
+    stop_at_hop: Option<u64>,
     stop: Arc<AtomicBool>,
 }
 
@@ -32,8 +34,21 @@ impl Mover {
             new_path: new_path.collect(),
             is_last_step_refused,
             stop_at: None,
+            stop_at_hop: None,
             stop: Arc::default(),
         }
+    }
+
+    /// Every third link is shared, but neither end is.
+    #[cfg(feature = "cancelable")]
+    fn with_shared_links(size: u64, is_last_step_refused: bool) -> Self {
+        let new_path = (0..size).map(|link| if link % 3 == 1 { link } else { size + link });
+        Mover { new_path: new_path.collect(), ..Mover::new(0..size, 0..0, is_last_step_refused) }
+    }
+
+    fn raise_stop(&self) {
+        self.stop.store(true, Ordering::SeqCst);
+        thread::sleep(Duration::from_millis(20));
     }
 
     fn is_aborted(&self, limits: Limits) -> bool {
@@ -61,13 +76,15 @@ impl Signalling for Mover {
         link: LinkId,
         bandwidth: u64,
     ) -> Result<SignallingReserve, BoxError> {
+        if self.stop_at_hop == Some(link.0) {
+            self.raise_stop();
+        }
         self.inner.reserve(flow, link, bandwidth).await
     }
 
     async fn shift(&self, flow: FlowId, split: Split) -> Result<SignallingShift, BoxError> {
         if self.stop_at == Some(split.new_percent) {
-            self.stop.store(true, Ordering::SeqCst);
-            thread::sleep(Duration::from_millis(20));
+            self.raise_stop();
         }
         if self.is_last_step_refused && split.new_percent == 100 {
             return Ok(SignallingShift::Refused("the router is busy".into()));
@@ -143,6 +160,29 @@ fn a_cutover_thats_stopped_releases_all_that_its_notice_says() {
                 _ => panic!("at {stop_at}, on {size} hops, it gave the wrong notices"),
             };
             assert_eq!(mover.held(), held, "at {stop_at}, on {size} hops");
+        }
+    }
+}
+
+#[cfg(feature = "cancelable")]
+#[test]
+fn a_cutover_thats_stopped_between_stages_keeps_its_shared_links() {
+    for size in [3, 21_000] {
+        // It's stopped as it starts to shift, to commit, and to roll back.
+        for (stop_at, is_last_step_refused) in [(None, false), (Some(100), false), (Some(0), true)] {
+            let mut mover = Mover::with_shared_links(size, is_last_step_refused);
+            mover.stop_at = stop_at;
+            mover.stop_at_hop = stop_at.is_none().then_some(2 * size - 1);
+            assert!(mover.is_aborted(Limits::new().stop_when(mover.stop.clone())));
+
+            let (all, shared) = (size as usize, size as usize / 3);
+            let held = match (stop_at, &mover.inner.take_notices()[..]) {
+                (Some(100), [Notice::Committed { .. }]) => [shared, all],
+                (None | Some(0), [Notice::RolledBack { .. }]) => [all, shared],
+                (None, [Notice::Unfinished(_)]) => [all; 2],
+                _ => panic!("at {stop_at:?}, on {size} hops, it gave the wrong notices"),
+            };
+            assert_eq!(mover.held(), held, "at {stop_at:?}, on {size} hops");
         }
     }
 }
