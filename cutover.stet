@@ -32,6 +32,13 @@ export fn Flow.path(self) -> List<LinkId> {
   @links
 }
 
+// Returns what the flow holds on each link of its path.
+export fn Flow.bandwidth(self) -> Bandwidth {
+  claim result == @bandwidth
+
+  @bandwidth
+}
+
 // Moves the flow to the proposed path, or else leaves it where it was and says why.
 //
 // Each of `steps` is the new path's total share of the traffic after that step, as in

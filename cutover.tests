@@ -18,7 +18,7 @@ fn requests() -> Text { Signalling.log.join(", ") }
 
 // Whether the library and the network agree that the flow is on this path, and on no other.
 fn is_on(flow: Flow, ids: [u64]) -> Bool {
-  flow.path() == path(ids) and Signalling.is_only_on(path(ids))
+  flow.path() == path(ids) and flow.bandwidth() == bandwidth and Signalling.is_only_on(path(ids))
 }
 
 test "the new path is reserved, then traffic moves, and then the old path is released" {

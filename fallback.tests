@@ -4,7 +4,7 @@ import sim
 import tasks
 import ./cutover { Flow }
 import ./network {
-  Network, Reply, bandwidth, committed, flow_id, hops, path, rolled_back, unfinished,
+  Network, Reply, bandwidth, committed, flow_id, holding, hops, path, rolled_back, unfinished,
   without_repeats,
 }
 import ./paths { Bandwidth, LinkId }
@@ -181,7 +181,7 @@ test "whatever the network answers, only the links whose own releases abort are 
     notice = if is_smooth { committed(to) } else { rolled_back(from) }
     expect Signalling.notices == if was_aborted { [notice] } else { [] }
     expect Signalling.carrying == [kept]
-    expect Signalling.reserved.all(link => kept.has(link) or stuck.has(u64(link)))
+    expect Signalling.reserved.all((link, _) => kept.has(link) or stuck.has(u64(link)))
   }
 }
 
@@ -336,7 +336,7 @@ test "however many releases abort, the other links are released and then the not
   stuck = from.filter(id => id % 4 != 0)
   with Signalling = Network.new(from) {
     expect is_aborted(from, [99], [100], [], stuck)
-    expect Signalling.reserved == Set.of(path(stuck + [99]))
+    expect Signalling.reserved == holding(path(stuck + [99]), bandwidth)
     expect Signalling.notices == [committed([99])] and Signalling.log.last() == "notice"
   }
 }

@@ -23,12 +23,16 @@ pub fn unfinished(from: [u64], to: [u64]) -> Unfinished {
   Unfinished { flow: flow_id, bandwidth, old_path: path(from), new_path: path(to) }
 }
 
+pub fn holding(links: [LinkId], amount: Bandwidth) -> Map<LinkId, Bandwidth> {
+  Map.of(links, link => (link, amount))
+}
+
 // How a device takes a request. A slow one acts on it at once, but takes `lag` to answer.
 pub type Reply = prompt | refuse | slow | garbled
 
 pub shared type Network {
-  // The links on which the flow has a reservation.
-  pub reserved: Set<LinkId>,
+  // What the flow holds on each link where it has a reservation.
+  pub reserved: Map<LinkId, Bandwidth>,
 
   // The paths that have some of the traffic.
   pub carrying: List<List<LinkId>>,
@@ -46,23 +50,23 @@ pub shared type Network {
 }
 
 pub fn Network.new(ids: [u64]) -> Network {
-  Network { reserved: Set.of(path(ids)), carrying: [path(ids)] }
+  Network { reserved: holding(path(ids), bandwidth), carrying: [path(ids)] }
 }
 
 // A network on which a cutover was left with some of the traffic on each path.
 pub fn Network.between(from: [u64], to: [u64]) -> Network {
-  Network { reserved: Set.of(path(from + to)), carrying: [path(from), path(to)] }
+  Network { reserved: holding(path(from + to), bandwidth), carrying: [path(from), path(to)] }
 }
 
 // Whether the flow is wholly on this path, and holds nothing anywhere else.
 pub fn Network.is_only_on(self, links: [LinkId]) -> Bool {
-  @carrying == [copy links] and @reserved == Set.of(links)
+  @carrying == [copy links] and @reserved == holding(links, bandwidth)
 }
 
 // Whether the flow holds just these two paths, and has no traffic anywhere else.
 pub fn Network.is_between(self, old_path: [LinkId], new_path: [LinkId]) -> Bool {
   @carrying.all(links => links == old_path or links == new_path)
-    and @reserved == Set.of(old_path + new_path)
+    and @reserved == holding(old_path + new_path, bandwidth)
 }
 
 fn Network.expect_no_loss(self) {
@@ -76,7 +80,7 @@ pub Network is Signalling {
     reply = @replies.pop_front() else :prompt
     if reply is :refuse { return :refused("no") }
 
-    @reserved.add(link)
+    @reserved[link] = amount
     if reply is :slow { Sim.delay(@lag.ms()) }
     if reply is :garbled { :malformed } else { :confirmed(link) }
   }

@@ -189,6 +189,10 @@ fn an_error_at_any_request_ends_the_cutover_or_hands_it_over() {
         // The flow can't be used with a path that's out of date.
         if request > 1 {
             assert_eq!(flow.path().unwrap_err().kind, ErrorKind::HandleClosed);
+            assert_eq!(flow.bandwidth().unwrap_err().kind, ErrorKind::HandleClosed);
+        } else {
+            assert_eq!(flow.path().unwrap(), [1, 2, 3].map(LinkId));
+            assert_eq!(flow.bandwidth().unwrap(), 60);
         }
     }
 }
