@@ -2,7 +2,7 @@
 
 must only panic explicitly
 
-import ./fallback { finish_with_fallback, run_with_fallback }
+import ./fallback { finish_with_fallback, is_same_cutover, run_with_fallback }
 import ./paths { Bandwidth, Hop, LinkId, first_full_hop, has_no_repeats, links_of }
 import ./progress {
   Outcome, all_confirmed, is_all_on_new_path, is_all_on_old_path, is_moved_back, make_before_break,
@@ -11,7 +11,7 @@ import ./requests { Plan, is_canceled }
 import ./signalling { FlowId, Percent, Signalling, Unfinished }
 
 // Nothing else can go around the claims on these two.
-claim never uses Signalling except [Flow.cut_over, Flow.finish]
+claim never uses Signalling except [Flow.resize, Flow.finish]
 
 // A flow, and the path that it's on. A cutover has it to itself, so two can't overlap.
 pub type Flow { id: FlowId, bandwidth: Bandwidth, links: List<LinkId> }
@@ -57,6 +57,45 @@ export fn Flow.cut_over(
   require steps.last() == 100, "the last step must be 100"
   require deadline > 0s, "the deadline must be positive"
 
+  // It's a resize to the bandwidth that the flow already has.
+  claim never uses Signalling except [Flow.resize]
+  claim Flow.resize.calls.size == 1 and Flow.resize returned result
+  claim before Flow.resize(flow, bandwidth, hops, shares, limit) {
+    flow == old self
+      and bandwidth == old @bandwidth
+      and hops == proposed
+      and shares == steps
+      and limit == deadline
+  }
+
+  // The flow takes the new path if the cutover commits, and nothing else about it changes.
+  claim @links == if result is :committed { proposed.map(hop => hop.link) } else { old @links }
+  claim @id == old @id and @bandwidth == old @bandwidth
+
+  // Resizing `self` would count as a write, and then even an error in the first request would close
+  // the Flow.
+  var draft = copy self
+  outcome = draft.resize(@bandwidth, proposed, steps, deadline)
+  if outcome is :committed { self = draft }
+  outcome
+}
+
+// Cuts the flow over as `cut_over` does, but to a new bandwidth, which it takes only if the cutover
+// commits. The proposed path may be the one that it's on.
+//
+// Keep the flow's traffic within the smaller of the two bandwidths until the cutover has ended.
+export fn Flow.resize(
+  edit self,
+  bandwidth: Bandwidth,
+  proposed: [Hop],
+  steps: [Percent],
+  deadline: Duration,
+) waits -> Outcome {
+  require not proposed.is_empty(), "the proposed path has no hops"
+  require has_no_repeats(links_of(proposed)), "the proposed path repeats a link"
+  require steps.last() == 100, "the last step must be 100"
+  require deadline > 0s, "the deadline must be positive"
+
   // No link is asked for more than its spare capacity plus what the flow holds there.
   claim before Signalling.reserve(_, link, amount) {
     any hop in proposed {
@@ -64,14 +103,14 @@ export fn Flow.cut_over(
     }
   }
 
-  // A link only counts as full if it is, so one that's shared never does.
+  // A link only counts as full if it is, so one that's shared only needs room for an increase.
   claim if result is :rolled_back(:no_room(link, spare)) {
-    proposed.has(Hop { link, spare }) and old @bandwidth > spare + (old self).held_on(link)
+    proposed.has(Hop { link, spare }) and bandwidth > spare + (old self).held_on(link)
   }
 
   // If any link is full, the first is reported and nothing is signalled.
   spec first_full =
-    proposed.first_where(hop => { old @bandwidth > hop.spare + (old self).held_on(hop.link) })
+    proposed.first_where(hop => { bandwidth > hop.spare + (old self).held_on(hop.link) })
 
   claim if first_full is some(hop) {
     result == :rolled_back(:no_room(hop.link, hop.spare)) and make_before_break never called
@@ -82,8 +121,9 @@ export fn Flow.cut_over(
   claim result is :rolled_back(:no_room(_, _)) or make_before_break returned some(result)
   claim before make_before_break(plan, _) {
     plan.flow == old @id
-      and plan.bandwidth == old @bandwidth
+      and plan.old_bandwidth == old @bandwidth
       and plan.old_path == old @links
+      and plan.new_bandwidth == bandwidth
       and plan.new_path == proposed.map(hop => hop.link)
       and plan.steps == steps
       and plan.deadline == deadline
@@ -150,25 +190,39 @@ export fn Flow.cut_over(
     }
   }
 
-  // The flow takes the new path if the cutover commits, and nothing else about it changes.
+  // The flow takes the new path and bandwidth if the cutover commits, and otherwise doesn't change.
   claim @links == if result is :committed { proposed.map(hop => hop.link) } else { old @links }
-  claim @id == old @id and @bandwidth == old @bandwidth
+  claim @bandwidth == if result is :committed { bandwidth } else { old @bandwidth }
+  claim @id == old @id
 
-  if first_full_hop(proposed, @links, @bandwidth) is some(hop) {
+  if first_full_hop(proposed, bandwidth, @links, @bandwidth) is some(hop) {
     return :rolled_back(:no_room(hop.link, hop.spare))
   }
 
   new_path = links_of(proposed)
-  plan = Plan { flow: @id, bandwidth: @bandwidth, old_path: @links, new_path, steps, deadline }
+  plan = Plan {
+    flow: @id,
+    old_bandwidth: @bandwidth,
+    old_path: @links,
+    new_bandwidth: bandwidth,
+    new_path,
+    steps,
+    deadline,
+  }
 
   // The caller has given up on the call, and has its notice. The flow is on no one path, so the
   // call ends in an abort, which closes the Flow just as an error in a step does.
   outcome = run_with_fallback(plan) else panic("the cutover was canceled, and is unfinished")
-  if outcome is :committed { @links = new_path }
+  if outcome is :committed {
+    @links = new_path
+    @bandwidth = bandwidth
+  }
+
   outcome
 }
 
-// Rolls back a cutover that a notice said was unfinished, and returns its flow, on the old path.
+// Rolls back a cutover that a notice said was unfinished, and returns its flow, on the old path and
+// with the old bandwidth.
 //
 // Finish each just once, before any other cutover of that flow. If this call is interrupted, it
 // gives a notice that takes the place of the last. The first try at moving the traffic back has
@@ -183,11 +237,7 @@ export fn Flow.finish(cutover: Unfinished, deadline: Duration) waits -> Flow {
   // One rollback, of this cutover, makes every request but the fallback's.
   claim progress.finish.calls.size <= 1
   claim before progress.finish(plan, _) {
-    plan.flow == cutover.flow
-      and plan.bandwidth == cutover.bandwidth
-      and plan.old_path == cutover.old_path
-      and plan.new_path == cutover.new_path
-      and plan.deadline == deadline
+    is_same_cutover(cutover, plan) and plan.deadline == deadline
   }
 
   claim never uses Signalling except [
@@ -203,16 +253,16 @@ export fn Flow.finish(cutover: Unfinished, deadline: Duration) waits -> Flow {
   claim if succeeds { Signalling.notify never called or is_canceled returned true }
 
   // The flow that it returns has all of its traffic on the old path, and holds nothing else.
-  claim result.id == cutover.flow and result.bandwidth == cutover.bandwidth
+  claim result.id == cutover.flow and result.bandwidth == cutover.old_bandwidth
   claim result.links == cutover.old_path and is_moved_back()
   claim every link in cutover.new_path {
     result.links.has(link) or Signalling.release(link: link) called
   }
 
-  Unfinished { flow, bandwidth, old_path, new_path } = cutover
-  plan = Plan { flow, bandwidth, old_path, new_path, steps: [], deadline }
+  Unfinished { flow, old_bandwidth, old_path, new_bandwidth, new_path } = cutover
+  plan = Plan { flow, old_bandwidth, old_path, new_bandwidth, new_path, steps: [], deadline }
   if not finish_with_fallback(plan) { panic("finishing was canceled, and is unfinished") }
-  Flow { id: flow, bandwidth, links: old_path }
+  Flow { id: flow, bandwidth: old_bandwidth, links: old_path }
 }
 
 spec fn Flow.held_on(self, link: LinkId) -> Int {

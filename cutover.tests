@@ -272,6 +272,94 @@ test "a series of cutovers commits just those with room and no bad reply" (attem
   }
 }
 
+test "a shared link keeps the old bandwidth until a smaller one commits, and is trimmed last" {
+  with Signalling = Network.new([1, 2, 3], 4) {
+    var flow = Flow.new(flow_id, bandwidth, path([1, 2, 3]))
+    expect flow.resize(4, hops([3, 4, 1], 4), [100], 1s) == :committed
+    expect requests()
+      == "reserve 3, reserve 4, reserve 1, shift 100, release 2, trim 3 to 4, trim 1 to 4"
+    expect flow.bandwidth() == 4 and Signalling.is_only_on(path([3, 4, 1]), 4)
+  }
+}
+
+test "a rollback from a larger bandwidth trims the shared links that it asked, and no others" {
+  with Signalling = Network.new([1, 2, 3], 15) {
+    reply_with([:prompt, :prompt, each(Reply.refuse, Reply.slow, Reply.garbled)])
+    var flow = Flow.new(flow_id, bandwidth, path([1, 2, 3]))
+    expect flow.resize(15, hops([3, 4, 1, 2], 15), [100], 1s) is :rolled_back(_)
+    expect requests() == "reserve 3, reserve 4, reserve 1, release 4, trim 3 to 10, trim 1 to 10"
+    expect is_on(flow, [1, 2, 3])
+  }
+}
+
+test "whatever is lost or delayed, a resized flow ends up with one path and its bandwidth" {
+  wanted: Bandwidth = each(4, 15)
+  with Signalling = Network.new([1, 2], wanted) {
+    var flow = new_flow()
+    outcome = simulate(
+      except: [:late_request],
+      () => flow.resize(wanted, hops([3, 2, 4], wanted), [50, 100], 1s),
+    )
+    expect flow.bandwidth() == if outcome is :committed { wanted } else { bandwidth }
+    expect Signalling.is_only_on(flow.path(), flow.bandwidth())
+  }
+}
+
+type Amount = Bandwidth where it <= 12
+type Resize { wanted: Amount, hops: List<(SmallId, Amount)>, replies: List<Reply> }
+
+test "each of a series of resizes starts from the last, and trims just what it should" (
+  resizes: [Resize],
+) {
+  var flow = new_flow(), current: List<u64> = [1, 2], held = bandwidth
+  for Resize { wanted, hops: spares, replies } in resizes {
+    spare_on = Map.of_pairs(spares.map(((id, spare)) => (u64(id), u64(spare))))
+    ids = spare_on.keys()
+    if ids.is_empty() { continue }
+    proposed = ids.map(id => Hop { link: LinkId(id), spare: spare_on[id] })
+    full = ids.first_where(id => wanted > spare_on[id] + if current.has(id) { held } else { 0 })
+    failure = replies.first_items(ids.size + 2).find_where(reply => reply is not :prompt)
+
+    Signalling.log.clear()
+    Signalling.replies.clear()
+    Signalling.old_bandwidth = held
+    Signalling.new_bandwidth = wanted
+    reply_with(replies)
+    outcome = flow.resize(wanted, proposed, [50, 100], 1s)
+
+    var trims = List<Text>()
+    if full is some(id) {
+      expect outcome == :rolled_back(:no_room(LinkId(id), spare_on[id])) and requests() == ""
+    } else if failure is some(at) {
+      expect outcome is :rolled_back(_)
+      asked = ids.first_items(at + 1).filter(id => current.has(id))
+      if wanted > held { trims = asked.map(id => "trim {id} to {held}") }
+    } else {
+      expect outcome == :committed
+      if wanted < held {
+        trims = ids.filter(id => current.has(id)).map(id => "trim {id} to {wanted}")
+      }
+
+      current = ids
+      held = wanted
+    }
+
+    expect Signalling.log.last_items(trims.size) == trims
+      and Signalling.log.count(request => request.starts_with("trim")) == trims.size
+    expect flow.path() == path(current) and flow.bandwidth() == held
+    expect Signalling.is_only_on(path(current), held)
+  }
+}
+
+test "finishing trims as a rollback does" {
+  (wanted, trims): (Bandwidth, Text) = each((15, ", trim 3 to 10, trim 1 to 10"), (4, ""))
+  with Signalling = Network.between([1, 2, 3], [3, 4, 1], wanted) {
+    flow = Flow.finish(unfinished([1, 2, 3], [3, 4, 1], wanted), 1s)
+    expect requests() == "shift 0, release 4" + trims
+    expect is_on(flow, [1, 2, 3])
+  }
+}
+
 test "finishing keeps the new path until the traffic is known to be back" {
   reply = each(Reply.refuse, Reply.slow, Reply.garbled)
   failures = each(0, 1, 1500)

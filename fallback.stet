@@ -99,15 +99,19 @@ spec fn has_given_notice_if_canceled(plan: Plan, is_committed: Bool, is_unfinish
     and (every Signalling.notify(notice) returned _ {
       match notice {
         :committed(flow, bandwidth, path) =>
-          is_committed and (flow, bandwidth, path) == (plan.flow, plan.bandwidth, plan.new_path)
+          is_committed and (flow, bandwidth, path) == (plan.flow, plan.new_bandwidth, plan.new_path)
         :rolled_back(flow, bandwidth, path) => not is_committed
           and not is_unfinished
-          and (flow, bandwidth, path) == (plan.flow, plan.bandwidth, plan.old_path)
-        :unfinished(cutover) => is_unfinished
-          and (cutover.flow, cutover.bandwidth) == (plan.flow, plan.bandwidth)
-          and (cutover.old_path, cutover.new_path) == (plan.old_path, plan.new_path)
+          and (flow, bandwidth, path) == (plan.flow, plan.old_bandwidth, plan.old_path)
+        :unfinished(cutover) => is_unfinished and is_same_cutover(cutover, plan)
       }
     })
+}
+
+pub spec fn is_same_cutover(cutover: Unfinished, plan: Plan) -> Bool {
+  cutover.flow == plan.flow
+    and (cutover.old_bandwidth, cutover.new_bandwidth) == (plan.old_bandwidth, plan.new_bandwidth)
+    and (cutover.old_path, cutover.new_path) == (plan.old_path, plan.new_path)
 }
 
 // An abort skips `must finish`, but it does run cleanups, and one that aborts too doesn't stop the
@@ -192,11 +196,11 @@ fn Fallback.cancel_releases(edit self) {
 }
 
 fn notice_at(plan: Plan, stage: Stage) -> Notice {
-  Plan { flow, bandwidth, old_path, new_path, .. } = plan
+  Plan { flow, old_bandwidth, old_path, new_bandwidth, new_path, .. } = plan
   match stage {
-    :reserving | :rolling_back => :rolled_back(flow, bandwidth, old_path)
-    :shifting => :unfinished(Unfinished { flow, bandwidth, old_path, new_path })
-    :committing => :committed(flow, bandwidth, new_path)
+    :reserving | :rolling_back => :rolled_back(flow, old_bandwidth, old_path)
+    :shifting => :unfinished(Unfinished { flow, old_bandwidth, old_path, new_bandwidth, new_path })
+    :committing => :committed(flow, new_bandwidth, new_path)
   }
 }
 
@@ -213,15 +217,13 @@ fn kept_and_abandoned(plan: Plan, stage: Stage) -> ([LinkId], [LinkId]) {
 spec fn Fallback.is_ready_for(self, stage: Stage) -> Bool {
   @stage == stage and @pending is some(pending) and match pending.notice {
     :committed(flow, bandwidth, path) => stage is :committing
-      and (flow, bandwidth, path) == (@plan.flow, @plan.bandwidth, @plan.new_path)
+      and (flow, bandwidth, path) == (@plan.flow, @plan.new_bandwidth, @plan.new_path)
       and @only_releases(@plan.old_path, keeping: path)
     :rolled_back(flow, bandwidth, path) => stage is :reserving | :rolling_back
-      and (flow, bandwidth, path) == (@plan.flow, @plan.bandwidth, @plan.old_path)
+      and (flow, bandwidth, path) == (@plan.flow, @plan.old_bandwidth, @plan.old_path)
       and @only_releases(@plan.new_path, keeping: path)
-    :unfinished(cutover) => stage is :shifting
-      and (cutover.flow, cutover.bandwidth) == (@plan.flow, @plan.bandwidth)
-      and (cutover.old_path, cutover.new_path) == (@plan.old_path, @plan.new_path)
-      and @releases.is_empty()
+    :unfinished(cutover) =>
+      stage is :shifting and is_same_cutover(cutover, @plan) and @releases.is_empty()
   }
 }
 

@@ -14,7 +14,7 @@ port Bugs {
   // Numbers the requests from 1, and says which of them end in a panic.
   is_next_fatal() -> Bool
 
-  // Whether every release of this link panics before it gets to the network.
+  // Whether every release or trim of this link panics before it gets to the network.
   is_stuck(link: LinkId) -> Bool
 }
 
@@ -50,6 +50,12 @@ Buggy is Signalling {
   fn release(self, flow: FlowId, link: LinkId) {
     if Bugs.is_stuck(link) { panic("a bug in the controller") }
     Signalling.release(flow, link)
+    if Bugs.is_next_fatal() { panic("a bug in the controller") }
+  }
+
+  fn trim(self, flow: FlowId, link: LinkId, amount: Bandwidth) {
+    if Bugs.is_stuck(link) { panic("a bug in the controller") }
+    Signalling.trim(flow, link, amount)
     if Bugs.is_next_fatal() { panic("a bug in the controller") }
   }
 
@@ -180,7 +186,7 @@ test "whatever the network answers, only the links whose own releases abort are 
     was_aborted = is_aborted(from, to, steps, [], stuck)
     notice = if is_smooth { committed(to) } else { rolled_back(from) }
     expect Signalling.notices == if was_aborted { [notice] } else { [] }
-    expect Signalling.carrying == [kept]
+    expect Signalling.carrying == [(kept, bandwidth)]
     expect Signalling.reserved.all((link, _) => kept.has(link) or stuck.has(u64(link)))
   }
 }
@@ -350,8 +356,9 @@ test "what stands in between two stages keeps the shared links, wherever they ar
   to = without_repeats(new_route)
   plan = Plan {
     flow: flow_id,
-    bandwidth,
+    old_bandwidth: bandwidth,
     old_path: path(from),
+    new_bandwidth: bandwidth,
     new_path: path(to),
     steps: [100],
     deadline: 1s,
@@ -360,7 +367,7 @@ test "what stands in between two stages keeps the shared links, wherever they ar
   stage = each(Stage.reserving, Stage.committing, Stage.rolling_back)
   kept = if stage is :committing { plan.new_path } else { plan.old_path }
   with Signalling = Network.between(from, to) {
-    Signalling.carrying = [kept]
+    Signalling.carrying = [(kept, bandwidth)]
     stand_in = Teardown.new(plan, stage)
     _ = take stand_in
     expect Signalling.is_only_on(kept)

@@ -13,14 +13,25 @@ pub fn path(ids: [u64]) -> List<LinkId> { ids.map(id => LinkId(id)) }
 // Makes a path of generated ids, by keeping the first of each.
 pub fn without_repeats(ids: [u64]) -> List<u64> { Set.of(ids).keys() }
 
-// Hops that have just enough room for the flow.
-pub fn hops(ids: [u64]) -> List<Hop> { ids.map(id => Hop { link: LinkId(id), spare: bandwidth }) }
+// Hops that have just enough room for the flow, if they aren't shared.
+pub fn hops(ids: [u64], spare: Bandwidth = bandwidth) -> List<Hop> {
+  ids.map(id => Hop { link: LinkId(id), spare })
+}
 
-pub fn committed(to: [u64]) -> Notice { :committed(flow_id, bandwidth, path(to)) }
+pub fn committed(to: [u64], new_bandwidth: Bandwidth = bandwidth) -> Notice {
+  :committed(flow_id, new_bandwidth, path(to))
+}
+
 pub fn rolled_back(from: [u64]) -> Notice { :rolled_back(flow_id, bandwidth, path(from)) }
 
-pub fn unfinished(from: [u64], to: [u64]) -> Unfinished {
-  Unfinished { flow: flow_id, bandwidth, old_path: path(from), new_path: path(to) }
+pub fn unfinished(from: [u64], to: [u64], new_bandwidth: Bandwidth = bandwidth) -> Unfinished {
+  Unfinished {
+    flow: flow_id,
+    old_bandwidth: bandwidth,
+    old_path: path(from),
+    new_bandwidth,
+    new_path: path(to),
+  }
 }
 
 pub fn holding(links: [LinkId], amount: Bandwidth) -> Map<LinkId, Bandwidth> {
@@ -34,8 +45,12 @@ pub shared type Network {
   // What the flow holds on each link where it has a reservation.
   pub reserved: Map<LinkId, Bandwidth>,
 
-  // The paths that have some of the traffic.
-  pub carrying: List<List<LinkId>>,
+  // The paths that have some of the traffic, each with its bandwidth.
+  pub carrying: List<(List<LinkId>, Bandwidth)>,
+
+  // The bandwidths of the two paths in the cutover that's being tested.
+  pub old_bandwidth: Bandwidth = bandwidth,
+  pub new_bandwidth: Bandwidth,
 
   // Each request so far, as in "reserve 3".
   pub log: List<Text> = [],
@@ -49,33 +64,52 @@ pub shared type Network {
   pub lag: Duration = 60s,
 }
 
-pub fn Network.new(ids: [u64]) -> Network {
-  Network { reserved: holding(path(ids), bandwidth), carrying: [path(ids)] }
+pub fn Network.new(ids: [u64], new_bandwidth: Bandwidth = bandwidth) -> Network {
+  Network {
+    reserved: holding(path(ids), bandwidth),
+    carrying: [(path(ids), bandwidth)],
+    new_bandwidth,
+  }
 }
 
 // A network on which a cutover was left with some of the traffic on each path.
-pub fn Network.between(from: [u64], to: [u64]) -> Network {
-  Network { reserved: holding(path(from + to), bandwidth), carrying: [path(from), path(to)] }
+pub fn Network.between(from: [u64], to: [u64], new_bandwidth: Bandwidth = bandwidth) -> Network {
+  carrying = [(path(from), bandwidth), (path(to), new_bandwidth)]
+  Network { reserved: needed_by(carrying), carrying, new_bandwidth }
 }
 
-// Whether the flow is wholly on this path, and holds nothing anywhere else.
-pub fn Network.is_only_on(self, links: [LinkId]) -> Bool {
-  @carrying == [copy links] and @reserved == holding(links, bandwidth)
+// Each link needs the most that any path across it does.
+fn needed_by(paths: [(List<LinkId>, Bandwidth)]) -> Map<LinkId, Bandwidth> {
+  var needed = Map<LinkId, Bandwidth>()
+  for (links, amount) in paths {
+    for link in links { needed[link] = max(amount, needed.get(link) else 0) }
+  }
+
+  needed
+}
+
+// Whether the flow is wholly on this path, holds just this much there, and nothing anywhere else.
+pub fn Network.is_only_on(self, links: [LinkId], amount: Bandwidth = bandwidth) -> Bool {
+  @carrying == [(copy links, amount)] and @reserved == holding(links, amount)
 }
 
 // Whether the flow holds just these two paths, and has no traffic anywhere else.
 pub fn Network.is_between(self, old_path: [LinkId], new_path: [LinkId]) -> Bool {
-  @carrying.all(links => links == old_path or links == new_path)
-    and @reserved == holding(old_path + new_path, bandwidth)
+  both = [(copy old_path, @old_bandwidth), (copy new_path, @new_bandwidth)]
+  @carrying.all(carried => both.has(carried)) and @reserved == needed_by(both)
+}
+
+fn Network.can_carry(self, links: [LinkId], amount: Bandwidth) -> Bool {
+  links.all(link => @reserved.get(link) is some(held) and held >= amount)
 }
 
 fn Network.expect_no_loss(self) {
-  expect @carrying.all(links => links.all(link => @reserved.has(link)))
+  expect @carrying.all(((links, amount)) => @can_carry(links, amount))
 }
 
 pub Network is Signalling {
   fn reserve(edit self, flow: FlowId, link: LinkId, amount: Bandwidth) -> Signalling.reserve {
-    expect flow == flow_id and amount == bandwidth
+    expect flow == flow_id and amount == max(@new_bandwidth, @reserved.get(link) else 0)
     @log.push("reserve {u64(link)}")
     reply = @replies.pop_front() else :prompt
     if reply is :refuse { return :refused("no") }
@@ -87,14 +121,14 @@ pub Network is Signalling {
 
   fn shift(edit self, flow: FlowId, split: Split) -> Signalling.shift {
     expect flow == flow_id and split.old_percent + split.new_percent == 100
-    expect (split.old_path + split.new_path).all(link => @reserved.has(link))
+    expect @can_carry(split.old_path, @old_bandwidth) and @can_carry(split.new_path, @new_bandwidth)
     @log.push("shift {split.new_percent}")
     reply = @replies.pop_front() else :prompt
     if reply is :refuse { return :refused("no") }
 
     @carrying = []
-    if split.old_percent > 0 { @carrying.push(split.old_path) }
-    if split.new_percent > 0 { @carrying.push(split.new_path) }
+    if split.old_percent > 0 { @carrying.push((split.old_path, @old_bandwidth)) }
+    if split.new_percent > 0 { @carrying.push((split.new_path, @new_bandwidth)) }
     @expect_no_loss()
     if reply is :slow { Sim.delay(@lag.ms()) }
     if reply is :garbled { :malformed } else { :applied }
@@ -107,9 +141,17 @@ pub Network is Signalling {
     @expect_no_loss()
   }
 
+  fn trim(edit self, flow: FlowId, link: LinkId, amount: Bandwidth) {
+    expect flow == flow_id and @old_bandwidth != @new_bandwidth
+    @log.push("trim {u64(link)} to {amount}")
+    if edit @reserved.get(link) is some(held) { held = min(held, amount) }
+    @expect_no_loss()
+  }
+
   fn notify(edit self, notice: Notice) {
     match notice {
-      :committed(_, _, links) | :rolled_back(_, _, links) => expect @carrying == [links]
+      :committed(_, amount, links) | :rolled_back(_, amount, links) =>
+        expect @carrying == [(links, amount)]
       :unfinished(cutover) => expect @is_between(cutover.old_path, cutover.new_path)
     }
 

@@ -23,8 +23,16 @@ pub fn has_no_repeats(path: [LinkId]) -> Bool {
   }
 }
 
-// Returns the first hop that has no room for a flow that now holds `bandwidth` along `current`.
-pub fn first_full_hop(proposed: [Hop], current: [LinkId], bandwidth: Bandwidth) -> Hop? {
-  // A shared link always has room, since the flow keeps the reservation that it has there.
-  proposed.first_where(hop => hop.spare < bandwidth and not current.has(hop.link))
+// Returns the first hop that has no room for `wanted`, for a flow that holds `held` along
+// `current`.
+pub fn first_full_hop(
+  proposed: [Hop],
+  wanted: Bandwidth,
+  current: [LinkId],
+  held: Bandwidth,
+) -> Hop? {
+  // A shared link only needs room for the increase.
+  proposed.first_where(hop => {
+    hop.spare < wanted and (not current.has(hop.link) or wanted - hop.spare > held)
+  })
 }

@@ -1,7 +1,7 @@
 // A cutover in progress, and the ways to end it.
 
 import ./paths { Bandwidth, LinkId, has_no_repeats }
-import ./requests { Fault, Plan, is_canceled, move_traffic_back, release, reserve, shift }
+import ./requests { Fault, Plan, is_canceled, move_traffic_back, release, reserve, shift, trim }
 import ./signalling { FlowId, Percent, Signalling, Split }
 
 // How a cutover ended.
@@ -25,11 +25,17 @@ pub type Stage = reserving | shifting | committing | rolling_back
 pub fn make_before_break(plan: Plan, on_stage: fn(Stage)) -> Outcome? {
   proved require has_no_repeats(plan.new_path) and plan.steps.last() == 100
 
-  // Each hop is asked at most once, for just the flow's bandwidth, whether or not it's shared.
+  // Each hop is asked at most once, for the new bandwidth, or if it's shared, the greater of the
+  // two.
   claim before Signalling.reserve(flow, link, amount) {
     flow == plan.flow
       and plan.new_path.has(link)
-      and amount == plan.bandwidth
+      and amount
+        == if plan.old_path.has(link) {
+          max(plan.old_bandwidth, plan.new_bandwidth)
+        } else {
+          plan.new_bandwidth
+        }
       and not Signalling.reserve(link: link) called
   } except [on_stage]
 
@@ -152,7 +158,12 @@ pub fn make_before_break(plan: Plan, on_stage: fn(Stage)) -> Outcome? {
 // Rolls back a cutover that an earlier call left unfinished, and calls `on_stage` once the traffic
 // is back. Returns false if a cancel leaves it unfinished again. The plan's steps aren't used.
 pub fn finish(plan: Plan, on_stage: fn(Stage)) -> Bool {
-  claim never uses Signalling except [Signalling.shift, Signalling.release, on_stage]
+  claim never uses Signalling except [
+    Signalling.shift,
+    Signalling.release,
+    Signalling.trim,
+    on_stage,
+  ]
 
   // It only moves traffic back, and before it releases anything or sees a cancel.
   claim before Signalling.shift(flow, split) {
@@ -281,18 +292,20 @@ fn Cutover.shift_traffic(edit self) fails Cause {
   }
 }
 
-// Releases the old path, once all of the traffic is on the new one.
+// Releases the old path and trims the shared links, once all of the traffic is on the new one.
 fn Cutover.commit(take self) {
   Cutover { plan, .. } = take self
   release(plan.flow, plan.old_path, keeping: plan.new_path)
+  trim(plan, plan.new_path, plan.new_bandwidth)
 }
 
-// Puts all of the traffic back on the old path, and then releases the new one. Returns false, and
-// releases nothing, if the call is canceled before the traffic is back.
+// Puts all of the traffic back on the old path, and then releases the new one and trims the shared
+// links. Returns false, and gives up nothing, if the call is canceled before the traffic is back.
 fn Cutover.roll_back(take self, on_stage: fn(Stage)) -> Bool {
   Cutover { plan, asked, may_have_moved } = take self
   if may_have_moved and not move_traffic_back(plan) { return false }
   on_stage(:rolling_back)
   release(plan.flow, plan.new_path[..asked], keeping: plan.old_path)
+  trim(plan, plan.new_path[..asked], plan.old_bandwidth)
   true
 }

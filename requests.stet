@@ -7,11 +7,17 @@ import ./signalling { FlowId, Percent, Signalling, Split }
 // What a cutover is to do.
 pub data Plan {
   flow: FlowId,
-  bandwidth: Bandwidth,
+  old_bandwidth: Bandwidth,
   old_path: List<LinkId>,
+  new_bandwidth: Bandwidth,
   new_path: List<LinkId>,
   steps: List<Percent>,
   deadline: Duration,
+}
+
+// Whether a shared link is asked for more than it needs if the flow ends up with this bandwidth.
+pub fn Plan.has_excess_over(self, bandwidth: Bandwidth) -> Bool {
+  max(@old_bandwidth, @new_bandwidth) > bandwidth
 }
 
 // Why a hop didn't confirm, or a step wasn't applied.
@@ -26,10 +32,10 @@ const retry_pause = 100ms
 
 // Returns none if the hop confirmed.
 pub fn reserve(plan: Plan, link: LinkId) -> Fault? {
-  match tasks.limit_waits(
-    plan.deadline,
-    () => Signalling.reserve(plan.flow, link, plan.bandwidth),
-  ) {
+  // A shared link gives up nothing yet, so a rollback never has to win any back.
+  keeps_old = plan.old_bandwidth > plan.new_bandwidth and plan.old_path.has(link)
+  amount = if keeps_old { plan.old_bandwidth } else { plan.new_bandwidth }
+  match tasks.limit_waits(plan.deadline, () => Signalling.reserve(plan.flow, link, amount)) {
     :confirmed(_) => none
     :refused(reason) => :refused(reason)
     :malformed => :malformed
@@ -83,6 +89,16 @@ pub fn release(flow: FlowId, links: [LinkId], keeping: [LinkId]) {
   as_cleanup(() => {
     for link in links {
       if not keeping.has(link) { Signalling.release(flow, link) }
+    }
+  })
+}
+
+// Lowers each of the new path's `links` that's shared to `bandwidth`, if it was asked for more.
+pub fn trim(plan: Plan, links: [LinkId], bandwidth: Bandwidth) {
+  if not plan.has_excess_over(bandwidth) { return }
+  as_cleanup(() => {
+    for link in links {
+      if plan.old_path.has(link) { Signalling.trim(plan.flow, link, bandwidth) }
     }
   })
 }

@@ -18,9 +18,9 @@ pub data Split {
 
 // Where a call that was interrupted left its flow.
 pub type Notice =
-  // All of the traffic is on this path, which is the new one.
+  // All of the traffic is on this path, which is the new one, with the new bandwidth.
   | committed(flow: FlowId, bandwidth: Bandwidth, path: List<LinkId>)
-  // All of the traffic is on this path, which is the old one.
+  // All of the traffic is on this path, which is the old one, with the old bandwidth.
   | rolled_back(flow: FlowId, bandwidth: Bandwidth, path: List<LinkId>)
   // Both paths are still reserved, and either may have some of the traffic.
   | unfinished(Unfinished)
@@ -28,8 +28,9 @@ pub type Notice =
 // All that it takes to finish a cutover that was interrupted while traffic was moving.
 pub data Unfinished {
   flow: FlowId,
-  bandwidth: Bandwidth,
+  old_bandwidth: Bandwidth,
   old_path: List<LinkId>,
+  new_bandwidth: Bandwidth,
   new_path: List<LinkId>,
 }
 
@@ -52,6 +53,10 @@ pub port Signalling {
   // Gives up the flow's reservation on the link, if it has one. The library doesn't wait for the
   // hop, which may be down, so the controller has to queue the request and see it through.
   release(flow: FlowId, link: LinkId)
+
+  // Lowers the flow's reservation on the link to `bandwidth`, and does nothing if it's no higher.
+  // As with a release, the controller has to queue the request and see it through.
+  trim(flow: FlowId, link: LinkId, bandwidth: Bandwidth)
 
   // Takes the last word of a call that was interrupted by an error, a panic, a drop or a cancel.
   // It may run inside the drop, so it has to record the notice and leave acting on it for later.

@@ -114,6 +114,15 @@ impl Signalling for Controller {
         Ok(())
     }
 
+    fn trim(&self, flow: FlowId, link: LinkId, bandwidth: u64) -> Result<(), BoxError> {
+        let mut state = self.state();
+        state.log.push(format!("trim {} to {bandwidth}", link.0));
+        if let Some(held) = state.reservations.get_mut(&link.0).and_then(|on| on.get_mut(&flow.0)) {
+            *held = bandwidth.min(*held);
+        }
+        Ok(())
+    }
+
     fn notify(&self, notice: Notice) -> Result<(), BoxError> {
         let mut state = self.state();
         state.log.push("notice".into());

@@ -96,6 +96,10 @@ impl Signalling for Mover {
         self.inner.release(flow, link)
     }
 
+    fn trim(&self, flow: FlowId, link: LinkId, bandwidth: u64) -> Result<(), BoxError> {
+        self.inner.trim(flow, link, bandwidth)
+    }
+
     fn notify(&self, notice: Notice) -> Result<(), BoxError> {
         self.inner.notify(notice)
     }

@@ -173,6 +173,10 @@ impl Signalling for Faulty {
         self.next_mishap().map(|_| ())
     }
 
+    fn trim(&self, flow: FlowId, link: LinkId, bandwidth: u64) -> Result<(), BoxError> {
+        self.inner.trim(flow, link, bandwidth)
+    }
+
     fn notify(&self, notice: Notice) -> Result<(), BoxError> {
         self.inner.notify(notice)
     }

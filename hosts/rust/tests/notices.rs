@@ -53,7 +53,7 @@ fn rolled_back() -> Notice {
 
 fn unfinished() -> Unfinished {
     let (old_path, new_path) = (links([1, 2, 3]), links([1, 4, 5]));
-    Unfinished { flow: FlowId(7), bandwidth: 10, old_path, new_path }
+    Unfinished { flow: FlowId(7), old_bandwidth: 10, old_path, new_bandwidth: 10, new_path }
 }
 
 impl Scripted {
@@ -157,6 +157,11 @@ impl Signalling for Scripted {
             return Err(format!("release {} broke", link.0).into());
         }
         self.inner.release(flow, link)
+    }
+
+    fn trim(&self, flow: FlowId, link: LinkId, bandwidth: u64) -> Result<(), BoxError> {
+        self.receive(format!("trim {}", link.0))?;
+        self.inner.trim(flow, link, bandwidth)
     }
 
     fn notify(&self, notice: Notice) -> Result<(), BoxError> {
