@@ -2,7 +2,7 @@
 
 must only panic explicitly
 
-import ./fallback { finish_with_fallback, is_same_cutover, run_with_fallback }
+import ./fallback { finish_with_fallback, has_not_fallen_back, is_same_cutover, run_with_fallback }
 import ./paths { Bandwidth, Hop, LinkId, first_full_hop, has_no_repeats, links_of }
 import ./progress {
   Outcome, all_confirmed, is_all_on_new_path, is_all_on_old_path, is_moved_back, make_before_break,
@@ -135,11 +135,11 @@ export fn Flow.resize(
     make_before_break,
     fallback.release_after_abort,
     fallback.tear_down_after_abort,
+    fallback.trim_after_abort,
+    fallback.trim_all_after_abort,
     fallback.notify,
   ]
-  claim if succeeds {
-    fallback.release_after_abort never called and fallback.tear_down_after_abort never called
-  }
+  claim if succeeds { has_not_fallen_back() }
 
   claim if succeeds { Signalling.notify never called or is_canceled returned true }
 
@@ -244,11 +244,11 @@ export fn Flow.finish(cutover: Unfinished, deadline: Duration) waits -> Flow {
     progress.finish,
     fallback.release_after_abort,
     fallback.tear_down_after_abort,
+    fallback.trim_after_abort,
+    fallback.trim_all_after_abort,
     fallback.notify,
   ]
-  claim if succeeds {
-    fallback.release_after_abort never called and fallback.tear_down_after_abort never called
-  }
+  claim if succeeds { has_not_fallen_back() }
 
   claim if succeeds { Signalling.notify never called or is_canceled returned true }
 

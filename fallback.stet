@@ -1,6 +1,6 @@
-// Sees that a call that's interrupted releases what it safely can, and then gives its notice.
+// Sees that a call that's interrupted releases and trims what it safely can, and gives its notice.
 
-import ./paths { LinkId, has_no_repeats }
+import ./paths { Bandwidth, LinkId, has_no_repeats }
 import ./progress {
   Outcome, Stage, all_confirmed, finish, is_all_on_new_path, is_all_on_old_path, is_moved_back,
   make_before_break,
@@ -108,6 +108,14 @@ spec fn has_given_notice_if_canceled(plan: Plan, is_committed: Bool, is_unfinish
     })
 }
 
+// Whether none of the cleanups that release or trim has run.
+pub spec fn has_not_fallen_back() -> Bool {
+  release_after_abort never called
+    and tear_down_after_abort never called
+    and trim_after_abort never called
+    and trim_all_after_abort never called
+}
+
 pub spec fn is_same_cutover(cutover: Unfinished, plan: Plan) -> Bool {
   cutover.flow == plan.flow
     and (cutover.old_bandwidth, cutover.new_bandwidth) == (plan.old_bandwidth, plan.new_bandwidth)
@@ -116,26 +124,49 @@ pub spec fn is_same_cutover(cutover: Unfinished, plan: Plan) -> Bool {
 
 // An abort skips `must finish`, but it does run cleanups, and one that aborts too doesn't stop the
 // others. It only runs those that were made beforehand, newest first, so the notice is made first.
-unique type Fallback { plan: Plan, stage: Stage, pending: PendingNotice?, releases: List<Release> }
+unique type Fallback {
+  plan: Plan,
+  stage: Stage,
+  pending: PendingNotice?,
+  releases: List<Release>,
+  trims: List<Trim>,
+}
 
 unique type PendingNotice { notice: Notice } cleanup notify(notice)
 
 // Each link has its own, so a router that's down doesn't strand the rest of a path.
 unique type Release { flow: FlowId, link: LinkId } cleanup release_after_abort(flow, link)
 
+unique type Trim { flow: FlowId, link: LinkId, bandwidth: Bandwidth }
+  cleanup trim_after_abort(flow, link, bandwidth)
+
 // Stands in for those while they're being made or canceled, since the caller's limit on time can
 // abort any loop. It can't replace them: in a native library, a cleanup that's made during an abort
 // doesn't run, so the first release that failed would be the last.
-unique type Teardown { plan: Plan, stage: Stage } cleanup tear_down_after_abort(plan, stage)
+unique type Teardown { plan: Plan, stage: Stage, trimming: Trimming? }
+  cleanup tear_down_after_abort(plan, stage)
+
+// It's a cleanup of its own, so that the trims are made even if a release fails.
+unique type Trimming { plan: Plan, stage: Stage } cleanup trim_all_after_abort(plan, stage)
 
 fn Teardown.new(plan: Plan, stage: Stage) -> Teardown {
   claim result.plan == plan and result.stage == stage
+  claim match result.trimming {
+    some(trimming) => trimming.plan == plan and trimming.stage == stage
+    none => every link in plan.new_path { trimmed_to(plan, stage, link) is none }
+  }
 
-  Teardown { plan, stage }
+  has_trims = plan.has_excess_over(kept_bandwidth(plan, stage))
+  Teardown { plan, stage, trimming: if has_trims { Trimming { plan, stage } } else { none } }
 }
 
-// It doesn't know how far the stage will get, so it may repeat a release, or release a hop that was
-// never asked. Neither changes anything.
+fn Teardown.cancel(take self) {
+  if @trimming.take() is some(trimming) { trimming.cancel_cleanup() }
+  @cancel_cleanup()
+}
+
+// It doesn't know how far the stage will get, so it may repeat a release or a trim, or make one for
+// a hop that was never asked. Neither changes anything.
 fn Fallback.new(take plan: Plan, stage: Stage) -> Fallback {
   claim result.plan == plan and result.is_ready_for(stage)
 
@@ -144,17 +175,27 @@ fn Fallback.new(take plan: Plan, stage: Stage) -> Fallback {
   claim stage is :shifting or Teardown.new called
 
   pending = PendingNotice { notice: notice_at(plan, stage) }
-  if stage is :shifting { return Fallback { plan, stage, pending, releases: [] } }
+  if stage is :shifting {
+    return Fallback { plan, stage, pending, releases: [], trims: [] }
+  }
 
   (kept, abandoned) = kept_and_abandoned(plan, stage)
   stand_in = Teardown.new(plan, stage)
+  bandwidth = kept_bandwidth(plan, stage)
+  var trims = List<Trim>()
+  if plan.has_excess_over(bandwidth) {
+    for link in plan.new_path {
+      if plan.old_path.has(link) { trims.push(Trim { flow: plan.flow, link, bandwidth }) }
+    }
+  }
+
   var releases = List<Release>()
   for link in abandoned {
     if not kept.has(link) { releases.push(Release { flow: plan.flow, link }) }
   }
 
-  stand_in.cancel_cleanup()
-  Fallback { plan, stage, pending, releases }
+  stand_in.cancel()
+  Fallback { plan, stage, pending, releases, trims }
 }
 
 fn Fallback.advance(edit self, stage: Stage) {
@@ -170,29 +211,31 @@ fn Fallback.advance(edit self, stage: Stage) {
 fn Fallback.leave_stage(edit self) {
   // Its notice stands until the end, so what stands in for its cleanups is for the same stage.
   claim before Teardown.new(given, at) { given == old @plan and at == old @stage }
-  claim (old @releases).is_empty() or Teardown.new called
+  claim ((old @releases).is_empty() and (old @trims).is_empty()) or Teardown.new called
 
-  if not @releases.is_empty() {
+  if not @releases.is_empty() or not @trims.is_empty() {
     stand_in = Teardown.new(@plan, @stage)
-    @cancel_releases()
-    stand_in.cancel_cleanup()
+    @cancel_requests()
+    stand_in.cancel()
   }
 
   // The old notice is now false, so it goes before a limit on memory can abort making the new one.
   if @pending.take() is some(outdated) { outdated.cancel_cleanup() }
 }
 
-// A cancel isn't an abort, so the call has made its own releases, and only the notice is left.
+// A cancel isn't an abort, so the call has made its releases and trims, and only the notice is
+// left.
 fn Fallback.dismiss(take self, was_canceled: Bool) {
-  @cancel_releases()
+  @cancel_requests()
   if @pending.take() is some(pending) {
     if was_canceled { as_cleanup(() => notify(pending.notice)) }
     pending.cancel_cleanup()
   }
 }
 
-fn Fallback.cancel_releases(edit self) {
+fn Fallback.cancel_requests(edit self) {
   for unneeded in take replace(edit @releases, []) { unneeded.cancel_cleanup() }
+  for unneeded in take replace(edit @trims, []) { unneeded.cancel_cleanup() }
 }
 
 fn notice_at(plan: Plan, stage: Stage) -> Notice {
@@ -213,18 +256,26 @@ fn kept_and_abandoned(plan: Plan, stage: Stage) -> ([LinkId], [LinkId]) {
   }
 }
 
-// Whether its cleanups only release links that the notice says have no traffic, and all of those.
+fn kept_bandwidth(plan: Plan, stage: Stage) -> Bandwidth {
+  if stage is :committing { plan.new_bandwidth } else { plan.old_bandwidth }
+}
+
+// Whether its cleanups only release links that the notice says have no traffic, and all of those,
+// and make just that stage's trims.
 spec fn Fallback.is_ready_for(self, stage: Stage) -> Bool {
-  @stage == stage and @pending is some(pending) and match pending.notice {
-    :committed(flow, bandwidth, path) => stage is :committing
-      and (flow, bandwidth, path) == (@plan.flow, @plan.new_bandwidth, @plan.new_path)
-      and @only_releases(@plan.old_path, keeping: path)
-    :rolled_back(flow, bandwidth, path) => stage is :reserving | :rolling_back
-      and (flow, bandwidth, path) == (@plan.flow, @plan.old_bandwidth, @plan.old_path)
-      and @only_releases(@plan.new_path, keeping: path)
-    :unfinished(cutover) =>
-      stage is :shifting and is_same_cutover(cutover, @plan) and @releases.is_empty()
-  }
+  @stage == stage
+    and @only_trims_for(stage)
+    and @pending is some(pending)
+    and match pending.notice {
+      :committed(flow, bandwidth, path) => stage is :committing
+        and (flow, bandwidth, path) == (@plan.flow, @plan.new_bandwidth, @plan.new_path)
+        and @only_releases(@plan.old_path, keeping: path)
+      :rolled_back(flow, bandwidth, path) => stage is :reserving | :rolling_back
+        and (flow, bandwidth, path) == (@plan.flow, @plan.old_bandwidth, @plan.old_path)
+        and @only_releases(@plan.new_path, keeping: path)
+      :unfinished(cutover) =>
+        stage is :shifting and is_same_cutover(cutover, @plan) and @releases.is_empty()
+    }
 }
 
 spec fn Fallback.only_releases(self, links: [LinkId], keeping: [LinkId]) -> Bool {
@@ -234,6 +285,26 @@ spec fn Fallback.only_releases(self, links: [LinkId], keeping: [LinkId]) -> Bool
     and (every link in links {
       keeping.has(link) or any release in @releases { release.link == link }
     })
+}
+
+spec fn Fallback.only_trims_for(self, stage: Stage) -> Bool {
+  (every trim in @trims {
+    trim.flow == @plan.flow and trimmed_to(@plan, stage, trim.link) == trim.bandwidth
+  })
+    and (every link in @plan.new_path {
+      trimmed_to(@plan, stage, link) is none or any trim in @trims { trim.link == link }
+    })
+}
+
+// What an abort at this stage has to trim a link to, if anything.
+spec fn trimmed_to(plan: Plan, stage: Stage, link: LinkId) -> Bandwidth? {
+  Plan { old_bandwidth, new_bandwidth, .. } = plan
+  is_shared = plan.old_path.has(link) and plan.new_path.has(link)
+  match stage {
+    :reserving | :rolling_back if is_shared and new_bandwidth > old_bandwidth => old_bandwidth
+    :committing if is_shared and new_bandwidth < old_bandwidth => new_bandwidth
+    else => none
+  }
 }
 
 fn release_after_abort(flow: FlowId, link: LinkId) {
@@ -268,6 +339,31 @@ spec fn is_left_behind(plan: Plan, stage: Stage, link: LinkId) -> Bool {
     :shifting => false
     :committing => plan.old_path.has(link) and not plan.new_path.has(link)
   }
+}
+
+fn trim_after_abort(flow: FlowId, link: LinkId, bandwidth: Bandwidth) {
+  claim never uses Signalling except [Signalling.trim]
+  claim before Signalling.trim(whose, trimmed, amount) {
+    whose == flow and trimmed == link and amount == bandwidth
+  }
+
+  claim Signalling.trim called
+
+  Signalling.trim(flow, link, bandwidth)
+}
+
+fn trim_all_after_abort(plan: Plan, stage: Stage) {
+  claim never uses Signalling except [Signalling.trim]
+  claim before Signalling.trim(flow, link, amount) {
+    flow == plan.flow and trimmed_to(plan, stage, link) == amount
+  }
+
+  claim every link in plan.new_path {
+    trimmed_to(plan, stage, link) is none or Signalling.trim(link: link) called
+  }
+
+  if stage is :shifting { return }
+  requests.trim(plan, plan.new_path, kept_bandwidth(plan, stage))
 }
 
 fn notify(notice: Notice) {

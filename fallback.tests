@@ -8,6 +8,7 @@ import ./network {
   without_repeats,
 }
 import ./paths { Bandwidth, LinkId }
+import ./progress { Outcome }
 import ./signalling { FlowId, Notice, Percent, Signalling, Split, Unfinished }
 
 port Bugs {
@@ -62,15 +63,34 @@ Buggy is Signalling {
   fn notify(self, notice: Notice) { Signalling.notify(notice) }
 }
 
-// Runs a cutover whose controller panics at these requests, and at each release of a stuck link.
-// Returns whether it was aborted.
-fn is_aborted(from: [u64], to: [u64], steps: [Percent], fatal: [Int], stuck: [u64] = []) -> Bool {
+// Makes the call that a controller would, to move a flow and give it this bandwidth.
+fn move(
+  edit flow: Flow,
+  to: [u64],
+  wanted: Bandwidth,
+  steps: [Percent],
+  deadline: Duration,
+) -> Outcome {
+  if wanted == bandwidth { return flow.cut_over(hops(to), steps, deadline) }
+  flow.resize(wanted, hops(to, wanted), steps, deadline)
+}
+
+// Runs a cutover whose controller panics at these requests, and at each release or trim of a stuck
+// link. Returns whether it was aborted.
+fn is_aborted(
+  from: [u64],
+  to: [u64],
+  steps: [Percent],
+  fatal: [Int],
+  stuck: [u64] = [],
+  wanted: Bandwidth = bandwidth,
+) -> Bool {
   // A stuck link may be tried once by the cutover, and once by the fallback.
   sim.allow_panics(fatal.size + 2 * stuck.size)
   with Bugs = BugsAt { fatal, stuck: path(stuck) }, Signalling = Buggy {} {
     tasks.isolated(() => {
       var flow = Flow.new(flow_id, bandwidth, path(from))
-      _ = flow.cut_over(hops(to), steps, 10s)
+      _ = move(edit flow, to, wanted, steps, 10s)
       false
     }) catch _ {
       true
@@ -124,6 +144,9 @@ type SmallId = u64 where 1 <= it <= 9
 type Route = List<SmallId> where not it.is_empty()
 type FewSteps = List<Percent> where it.size <= 3
 
+// Less than the flow holds, the same, and more.
+const demands: List<Bandwidth> = [4, bandwidth, 15]
+
 type Gap = Int where 1 <= it <= 6
 type FewGaps = List<Gap> where it.size <= 3
 
@@ -138,28 +161,32 @@ test "whatever the network answers, an abort at any request ends with one true n
   to = without_repeats(new_route)
   steps = early_steps + [100]
   is_smooth = replies.first_items(to.size + steps.size).all(reply => reply is :prompt)
+  wanted = each(demands)
 
   // Each pass aborts one request later, until the cutover has ended by then.
   var fatal = 1
   loop {
-    with Signalling = Network.new(from) {
+    with Signalling = Network.new(from, wanted) {
       for reply in replies { Signalling.replies.push_back(reply) }
-      was_aborted = is_aborted(from, to, steps, [fatal] + later_aborts.map(gap => fatal + gap))
+      was_aborted =
+        is_aborted(from, to, steps, [fatal] + later_aborts.map(gap => fatal + gap), wanted: wanted)
       expect was_aborted == (fatal <= Signalling.log.size)
 
       is_committed = is_smooth and fatal > to.size + steps.size
+      (kept, held) = if is_committed { (path(to), wanted) } else { (path(from), bandwidth) }
       if not was_aborted {
-        expect Signalling.is_only_on(path(if is_committed { to } else { from }))
+        expect Signalling.is_only_on(kept, held)
         expect Signalling.notices == []
         break
       }
 
       if Signalling.log[fatal - 1].starts_with("shift") {
-        expect Signalling.notices == [:unfinished(unfinished(from, to))]
+        expect Signalling.notices == [:unfinished(unfinished(from, to, wanted))]
         expect Signalling.log[fatal..] == ["notice"]
       } else {
-        expect Signalling.is_only_on(path(if is_committed { to } else { from }))
-        expect Signalling.notices == [if is_committed { committed(to) } else { rolled_back(from) }]
+        expect Signalling.is_only_on(kept, held)
+        expect Signalling.notices
+          == [if is_committed { committed(to, wanted) } else { rolled_back(from) }]
         expect Signalling.log.last() == "notice"
       }
     }
@@ -168,7 +195,7 @@ test "whatever the network answers, an abort at any request ends with one true n
   }
 }
 
-test "whatever the network answers, only the links whose own releases abort are left reserved" (
+test "whatever the network answers, only the links whose own requests abort are left with too much" (
   old_route: Route,
   new_route: Route,
   early_steps: FewSteps,
@@ -180,14 +207,17 @@ test "whatever the network answers, only the links whose own releases abort are 
   stuck = without_repeats(stuck_route)
   steps = early_steps + [100]
   is_smooth = replies.first_items(to.size + steps.size).all(reply => reply is :prompt)
-  kept = path(if is_smooth { to } else { from })
-  with Signalling = Network.new(from) {
+  wanted = each(demands)
+  (kept, held) = if is_smooth { (path(to), wanted) } else { (path(from), bandwidth) }
+  with Signalling = Network.new(from, wanted) {
     for reply in replies { Signalling.replies.push_back(reply) }
-    was_aborted = is_aborted(from, to, steps, [], stuck)
-    notice = if is_smooth { committed(to) } else { rolled_back(from) }
+    was_aborted = is_aborted(from, to, steps, [], stuck, wanted)
+    notice = if is_smooth { committed(to, wanted) } else { rolled_back(from) }
     expect Signalling.notices == if was_aborted { [notice] } else { [] }
-    expect Signalling.carrying == [(kept, bandwidth)]
-    expect Signalling.reserved.all((link, _) => kept.has(link) or stuck.has(u64(link)))
+    expect Signalling.carrying == [(kept, held)]
+    expect Signalling.reserved.all(
+      (link, amount) => (kept.has(link) and amount == held) or stuck.has(u64(link))
+    )
   }
 }
 
@@ -199,8 +229,9 @@ test "however often finishing is aborted, its notices lead to the old path" (
 ) {
   from = without_repeats(old_route)
   to = without_repeats(new_route)
-  cutover = unfinished(from, to)
-  with Signalling = Network.between(from, to) {
+  wanted = each(demands)
+  cutover = unfinished(from, to, wanted)
+  with Signalling = Network.between(from, to, wanted) {
     for reply in replies { Signalling.replies.push_back(reply) }
 
     // There's no request 0, so the last call isn't aborted.
@@ -212,7 +243,7 @@ test "however often finishing is aborted, its notices lead to the old path" (
         break
       }
 
-      if Signalling.log[fatal - 1].starts_with("release") {
+      if not Signalling.log[fatal - 1].starts_with("shift") {
         expect Signalling.notices == [rolled_back(from)] and Signalling.log.last() == "notice"
         break
       }
@@ -224,13 +255,19 @@ test "however often finishing is aborted, its notices lead to the old path" (
   }
 }
 
-// Runs a cutover that's canceled after this long. Returns the flow's path, unless it was aborted.
-fn path_after_cancel(from: [u64], to: [u64], steps: [Percent], after: Duration) -> List<LinkId>? {
+// Runs a cutover that's canceled after this long. Returns the flow, unless it was aborted.
+fn flow_after_cancel(
+  from: [u64],
+  to: [u64],
+  wanted: Bandwidth,
+  steps: [Percent],
+  after: Duration,
+) -> Flow? {
   sim.allow_panics(1)
   tasks.isolated(() => {
     var flow = Flow.new(flow_id, bandwidth, path(from))
-    _ = tasks.limit_waits(after, () => flow.cut_over(hops(to), steps, 100ms))
-    some(flow.path())
+    _ = tasks.limit_waits(after, () => move(edit flow, to, wanted, steps, 100ms))
+    some(flow)
   }) catch _ {
     none
   }
@@ -251,17 +288,19 @@ test "a cancel during any wait ends the cutover at once, with one true notice" (
   sim.set_max_delay(0ms)
   from = without_repeats(old_route)
   to = without_repeats(new_route)
+  wanted = each(demands)
 
   // Each pass cancels later, until the cutover has ended by then.
   var pass = 0
   loop {
-    with Signalling = Network.new(from) {
+    with Signalling = Network.new(from, wanted) {
       Signalling.lag = if is_lag_too_long { 150ms } else { 50ms }
       for reply in replies { Signalling.replies.push_back(reply) }
       start = Clock.monotonic()
-      kept = path_after_cancel(from, to, early_steps + [100], cancel_time(pass))
+      kept = flow_after_cancel(from, to, wanted, early_steps + [100], cancel_time(pass))
       if Clock.monotonic() - start < cancel_time(pass) {
-        expect kept is some(links) and Signalling.is_only_on(links) and Signalling.notices == []
+        expect kept is some(flow) and Signalling.is_only_on(flow.path(), flow.bandwidth())
+        expect Signalling.notices == []
         break
       }
 
@@ -269,9 +308,10 @@ test "a cancel during any wait ends the cutover at once, with one true notice" (
       expect Clock.monotonic() - start == cancel_time(pass)
       expect Signalling.log.last() == "notice"
       if Signalling.log.any(request => request.starts_with("shift")) {
-        expect kept is none and Signalling.notices == [:unfinished(unfinished(from, to))]
+        expect kept is none and Signalling.notices == [:unfinished(unfinished(from, to, wanted))]
       } else {
-        expect kept == path(from) and Signalling.is_only_on(path(from))
+        expect kept == Flow.new(flow_id, bandwidth, path(from))
+          and Signalling.is_only_on(path(from))
         expect Signalling.notices == [rolled_back(from)]
       }
     }
@@ -310,8 +350,9 @@ test "however often finishing is canceled, it ends at once with the same notice"
   passes: FewGaps,
 ) {
   sim.set_max_delay(0ms)
-  cutover = unfinished([1, 2], [3, 2])
-  with Signalling = Network.between([1, 2], [3, 2]) {
+  wanted = each(demands)
+  cutover = unfinished([1, 2], [3, 2], wanted)
+  with Signalling = Network.between([1, 2], [3, 2], wanted) {
     Signalling.lag = 150ms
     for reply in replies { Signalling.replies.push_back(reply) }
     for after in passes.map(pass => cancel_time(pass - 1)) + [1h] {
@@ -348,28 +389,29 @@ test "however many releases abort, the other links are released and then the not
 }
 
 // A test can't aim a stop at the loops that this covers, so it runs the cleanup by dropping it.
-test "what stands in between two stages keeps the shared links, wherever they are" (
+test "what stands in between two stages leaves shared links just enough, wherever they are" (
   old_route: Route,
   new_route: Route,
 ) {
   from = without_repeats(old_route)
   to = without_repeats(new_route)
+  wanted = each(demands)
   plan = Plan {
     flow: flow_id,
     old_bandwidth: bandwidth,
     old_path: path(from),
-    new_bandwidth: bandwidth,
+    new_bandwidth: wanted,
     new_path: path(to),
     steps: [100],
     deadline: 1s,
   }
 
   stage = each(Stage.reserving, Stage.committing, Stage.rolling_back)
-  kept = if stage is :committing { plan.new_path } else { plan.old_path }
-  with Signalling = Network.between(from, to) {
-    Signalling.carrying = [(kept, bandwidth)]
+  (kept, held) = if stage is :committing { (path(to), wanted) } else { (path(from), bandwidth) }
+  with Signalling = Network.between(from, to, wanted) {
+    Signalling.carrying = [(kept, held)]
     stand_in = Teardown.new(plan, stage)
     _ = take stand_in
-    expect Signalling.is_only_on(kept)
+    expect Signalling.is_only_on(kept, held)
   }
 }

@@ -228,6 +228,35 @@ fn an_unfinished_resize_trims_nothing_until_its_finished() {
 }
 
 #[test]
+fn a_trim_or_a_release_that_fails_doesnt_stop_the_others() {
+    for (failing, reserved) in [("trim 1 to 4", [10, 0, 4, 4]), ("release 2", [4, 10, 4, 4])] {
+        let (controller, mut flow) = Resizer::new(&[(failing, Reply::Error)]);
+        let error = block_on(controller.resize(&mut flow, 4)).unwrap_err();
+        assert_eq!(error.cause.unwrap().to_string(), format!("{failing} broke"));
+        assert_eq!(controller.reserved(), reserved);
+        assert!(controller.take_log().ends_with(", notice"));
+        let notice = Notice::Committed { flow: FlowId(7), bandwidth: 4, path: links([1, 4, 3]) };
+        assert_eq!(controller.inner.take_notices(), [notice]);
+    }
+}
+
+#[test]
+fn a_trim_that_fails_while_rolling_back_doesnt_stop_the_others() {
+    for reply in [Reply::Refuse, Reply::Error, Reply::Hang] {
+        let (controller, mut flow) =
+            Resizer::new(&[("reserve 15 on 3", reply), ("trim 1 to 10", Reply::Error)]);
+        match reply {
+            Reply::Hang => drop_at_first_wait(controller.resize(&mut flow, 15)),
+            _ => assert!(block_on(controller.resize(&mut flow, 15)).is_err()),
+        }
+        assert_eq!(controller.reserved(), [15, 10, 10, 0]);
+        assert!(controller.take_log().ends_with(", notice"));
+        let notice = Notice::RolledBack { flow: FlowId(7), bandwidth: 10, path: links([1, 2, 3]) };
+        assert_eq!(controller.inner.take_notices(), [notice]);
+    }
+}
+
+#[test]
 fn a_drop_in_a_reservation_trims_before_its_notice() {
     let (mut controller, mut flow) = Resizer::new(&[("reserve 15 on 4", Reply::Hang)]);
     drop_at_first_wait(controller.resize(&mut flow, 15));
