@@ -18,7 +18,11 @@ struct Mover {
     inner: Controller,
     old_path: Vec<u64>,
     new_path: Vec<u64>,
+    /// What the flow is to hold on the new path. It holds 60 on the old one.
+    bandwidth: u64,
     is_last_step_refused: bool,
+    /// Every release of this link is an error.
+    unreachable: Option<u64>,
     /// It raises `stop` as it answers the shift that gives the new path this share.
     stop_at: Option<i64>,
     /// It raises `stop` as it confirms this link.
@@ -32,7 +36,9 @@ impl Mover {
             inner: Controller::new(100),
             old_path: old_path.collect(),
             new_path: new_path.collect(),
+            bandwidth: 60,
             is_last_step_refused,
+            unreachable: None,
             stop_at: None,
             stop_at_hop: None,
             stop: Arc::default(),
@@ -40,10 +46,10 @@ impl Mover {
     }
 
     /// Every third link is shared, but neither end is.
-    #[cfg(feature = "cancelable")]
-    fn with_shared_links(size: u64, is_last_step_refused: bool) -> Self {
+    fn with_shared_links(size: u64, bandwidth: u64, is_last_step_refused: bool) -> Self {
         let new_path = (0..size).map(|link| if link % 3 == 1 { link } else { size + link });
-        Mover { new_path: new_path.collect(), ..Mover::new(0..size, 0..0, is_last_step_refused) }
+        let apart = Mover::new(0..size, 0..0, is_last_step_refused);
+        Mover { new_path: new_path.collect(), bandwidth, ..apart }
     }
 
     fn raise_stop(&self) {
@@ -54,14 +60,34 @@ impl Mover {
     fn is_aborted(&self, limits: Limits) -> bool {
         let mut flow: Flow = self.inner.add_flow(7, 60, &self.old_path).unwrap();
         let hops = self.inner.hops(&self.new_path);
-        let cutover = flow.cut_over(&hops, &[50, 100], Micros::from_secs(60), self);
-        block_on(limits.over(cutover)).is_err()
+        let (steps, deadline) = (&[50, 100], Micros::from_secs(60));
+        let result = match self.bandwidth {
+            60 => block_on(limits.over(flow.cut_over(&hops, steps, deadline, self))),
+            other => block_on(limits.over(flow.resize(other, &hops, steps, deadline, self))),
+        };
+        result.is_err()
     }
 
     /// Returns how many links of the old path are reserved, and how many of the new.
+    #[cfg(feature = "cancelable")]
     fn held(&self) -> [usize; 2] {
         [&self.old_path, &self.new_path]
             .map(|path| path.iter().filter(|&&link| self.inner.reserved(link) == 60).count())
+    }
+
+    /// Returns whether each link of the old path has enough for it, and the same of the new.
+    fn are_up(&self) -> [bool; 2] {
+        [(&self.old_path, 60), (&self.new_path, self.bandwidth)]
+            .map(|(path, needed)| path.iter().all(|&link| self.inner.reserved(link) >= needed))
+    }
+
+    /// Returns whether the flow holds just what these paths need, given each one's bandwidth.
+    #[cfg(feature = "cancelable")]
+    fn holds_only(&self, on_old: u64, on_new: u64) -> bool {
+        self.old_path.iter().zip(&self.new_path).all(|(&old, &new)| {
+            let needed = if old == new { [on_old.max(on_new); 2] } else { [on_old, on_new] };
+            [old, new].map(|link| self.inner.reserved(link)) == needed
+        })
     }
 
     fn last_applied_shift(&self) -> Option<String> {
@@ -93,6 +119,9 @@ impl Signalling for Mover {
     }
 
     fn release(&self, flow: FlowId, link: LinkId) -> Result<(), BoxError> {
+        if self.unreachable == Some(link.0) {
+            return Err("there's no session with that router".into());
+        }
         self.inner.release(flow, link)
     }
 
@@ -109,13 +138,20 @@ impl Signalling for Mover {
 fn a_cutover_that_runs_out_of_memory_keeps_its_traffic_and_gives_no_false_notice() {
     // With the longest old path, some of these limits are reached as the commit begins.
     let mut aborted_commits = 0;
-    for (old_size, new_size, is_last_step_refused) in
-        [(24_000, 1, false), (1, 6_000, true), (6_000, 6_000, false), (6_000, 6_000, true)]
-    {
+    let movers: [fn() -> Mover; 6] = [
+        || Mover::new(0..24_000, 24_000..24_001, false),
+        || Mover::new(0..1, 1..6_001, true),
+        || Mover::new(0..6_000, 6_000..12_000, false),
+        || Mover::new(0..6_000, 6_000..12_000, true),
+        || Mover::with_shared_links(6_000, 40, false),
+        || Mover::with_shared_links(6_000, 80, true),
+    ];
+    for new_mover in movers {
         // Each limit is higher by half, until it's enough.
-        for limit in successors(Some(4 * (old_size + new_size)), |limit| Some(limit * 3 / 2)) {
-            let new_path = old_size..old_size + new_size;
-            let mover = Mover::new(0..old_size, new_path, is_last_step_refused);
+        let Mover { old_path, new_path, .. } = new_mover();
+        let least = 4 * (old_path.len() + new_path.len()) as u64;
+        for limit in successors(Some(least), |limit| Some(limit * 3 / 2)) {
+            let mover = new_mover();
             if !mover.is_aborted(Limits::new().memory(limit)) {
                 break;
             }
@@ -123,16 +159,16 @@ fn a_cutover_that_runs_out_of_memory_keeps_its_traffic_and_gives_no_false_notice
             let shift = mover.last_applied_shift();
             let is_all_on_old = matches!(shift.as_deref(), None | Some("shift 100/0"));
             let is_all_on_new = shift.as_deref() == Some("shift 0/100");
-            let [old_held, new_held] = mover.held();
-            let is_old_up = old_held == mover.old_path.len();
-            let is_new_up = new_held == mover.new_path.len();
+            let [is_old_up, is_new_up] = mover.are_up();
             assert!(is_old_up || is_all_on_new, "within {limit}");
             assert!(is_new_up || is_all_on_old, "within {limit}");
 
             let is_true = match mover.inner.take_notices()[..] {
                 [] => true,
-                [Notice::Committed { .. }] => is_all_on_new,
-                [Notice::RolledBack { .. }] => is_all_on_old,
+                [Notice::Committed { bandwidth, .. }] => {
+                    is_all_on_new && bandwidth == mover.bandwidth
+                }
+                [Notice::RolledBack { bandwidth, .. }] => is_all_on_old && bandwidth == 60,
                 [Notice::Unfinished(_)] => {
                     is_old_up && is_new_up && !is_all_on_old && !is_all_on_new
                 }
@@ -170,23 +206,35 @@ fn a_cutover_thats_stopped_releases_all_that_its_notice_says() {
 
 #[cfg(feature = "cancelable")]
 #[test]
-fn a_cutover_thats_stopped_between_stages_keeps_its_shared_links() {
-    for size in [3, 21_000] {
+fn a_cutover_thats_stopped_between_stages_leaves_its_shared_links_just_enough() {
+    for (size, bandwidth) in [(3, 40), (3, 60), (3, 80), (21_000, 40), (21_000, 60), (21_000, 80)] {
         // It's stopped as it starts to shift, to commit, and to roll back.
         for (stop_at, is_last_step_refused) in [(None, false), (Some(100), false), (Some(0), true)] {
-            let mut mover = Mover::with_shared_links(size, is_last_step_refused);
+            let mut mover = Mover::with_shared_links(size, bandwidth, is_last_step_refused);
             mover.stop_at = stop_at;
             mover.stop_at_hop = stop_at.is_none().then_some(2 * size - 1);
             assert!(mover.is_aborted(Limits::new().stop_when(mover.stop.clone())));
 
-            let (all, shared) = (size as usize, size as usize / 3);
-            let held = match (stop_at, &mover.inner.take_notices()[..]) {
-                (Some(100), [Notice::Committed { .. }]) => [shared, all],
-                (None | Some(0), [Notice::RolledBack { .. }]) => [all, shared],
-                (None, [Notice::Unfinished(_)]) => [all; 2],
-                _ => panic!("at {stop_at:?}, on {size} hops, it gave the wrong notices"),
+            let case = format!("at {stop_at:?}, on {size} hops, to {bandwidth}");
+            let (on_old, on_new) = match (stop_at, &mover.inner.take_notices()[..]) {
+                (Some(100), [Notice::Committed { .. }]) => (0, bandwidth),
+                (None | Some(0), [Notice::RolledBack { .. }]) => (60, 0),
+                (None, [Notice::Unfinished(_)]) => (60, bandwidth),
+                _ => panic!("{case}, it gave the wrong notices"),
             };
-            assert_eq!(mover.held(), held, "at {stop_at:?}, on {size} hops");
+            assert!(mover.holds_only(on_old, on_new), "{case}");
+            assert_eq!(mover.inner.take_log().last().unwrap(), "notice", "{case}");
         }
     }
+}
+
+#[cfg(feature = "cancelable")]
+#[test]
+fn a_cutover_thats_stopped_between_stages_trims_even_if_a_release_fails() {
+    let mut mover = Mover::with_shared_links(21_000, 40, false);
+    mover.stop_at = Some(100);
+    mover.unreachable = Some(0);
+    assert!(mover.is_aborted(Limits::new().stop_when(mover.stop.clone())));
+    assert!(matches!(mover.inner.take_notices()[..], [Notice::Committed { .. }]));
+    assert!(mover.new_path.iter().all(|&link| mover.inner.reserved(link) == 40));
 }
