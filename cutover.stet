@@ -146,11 +146,16 @@ export fn Flow.resize(
   // The rest is what the controller sees of a call that returns. These can't be `before` rules,
   // since a proof can't cover the calls that a cleanup makes after an abort.
 
-  // All of the reservations come first, then the shifts, and then the releases.
+  // All of the reservations come first, then the shifts, the releases and the trims.
   claim if succeeds {
     (after Signalling.shift(_, _) returned _ { Signalling.reserve never called })
       and (after Signalling.release(_, _) returned _ {
         Signalling.reserve never called and Signalling.shift never called
+      })
+      and (after Signalling.trim(_, _, _) returned _ {
+        Signalling.reserve never called
+          and Signalling.shift never called
+          and Signalling.release never called
       })
   }
 
@@ -187,6 +192,25 @@ export fn Flow.resize(
   claim if succeeds {
     after Signalling.reserve(_, link, _) returned _ {
       @links.has(link) or Signalling.release(link: link) called
+    }
+  }
+
+  // It holds exactly its bandwidth on that path, since any link that was asked for more is trimmed.
+  claim if succeeds {
+    every Signalling.reserve(_, link, amount) returned _ {
+      not @links.has(link) or amount >= @bandwidth
+    }
+  }
+
+  claim if succeeds {
+    after Signalling.reserve(_, link, amount) returned _ {
+      not @links.has(link) or amount == @bandwidth or Signalling.trim(link: link) called
+    }
+  }
+
+  claim if succeeds {
+    every Signalling.trim(flow, link, amount) returned _ {
+      flow == @id and @links.has(link) and amount == @bandwidth
     }
   }
 
@@ -257,6 +281,13 @@ export fn Flow.finish(cutover: Unfinished, deadline: Duration) waits -> Flow {
   claim result.links == cutover.old_path and is_moved_back()
   claim every link in cutover.new_path {
     result.links.has(link) or Signalling.release(link: link) called
+  }
+
+  // Each shared link that held more is trimmed to the flow's bandwidth.
+  claim if cutover.new_bandwidth > result.bandwidth {
+    every link in cutover.new_path {
+      not result.links.has(link) or Signalling.trim(result.id, link, result.bandwidth) called
+    }
   }
 
   Unfinished { flow, old_bandwidth, old_path, new_bandwidth, new_path } = cutover

@@ -2,8 +2,8 @@
 
 import ./paths { Bandwidth, LinkId, has_no_repeats }
 import ./progress {
-  Outcome, Stage, all_confirmed, finish, is_all_on_new_path, is_all_on_old_path, is_moved_back,
-  make_before_break,
+  Outcome, Stage, all_confirmed, finish, has_left_intact, is_all_on_new_path, is_all_on_old_path,
+  is_moved_back, make_before_break,
 }
 import ./requests { Plan, is_canceled }
 import ./signalling { FlowId, Notice, Signalling, Unfinished }
@@ -46,11 +46,24 @@ pub fn run_with_fallback(plan: Plan) -> Outcome? {
     }
   }
 
-  // It's out of the shifting stage for good before the first release, so a cutover is never
+  // It's out of the shifting stage for good before the first release or trim, so a cutover is never
   // called unfinished once a path is being torn down.
-  claim before Fallback.advance(_, _) { Signalling.release never called }
+  claim before Fallback.advance(_, _) {
+    Signalling.release never called and Signalling.trim never called
+  }
+
   claim if succeeds {
     (result is none) == (last Fallback.advance(_, stage) returned _ and stage is :shifting)
+  }
+
+  // Without an abort, the fallback adds no release or trim to the cutover's own.
+  claim if succeeds { has_not_fallen_back() }
+  claim if result is some(:committed) {
+    has_left_intact(plan.flow, plan.new_path, plan.new_bandwidth)
+  }
+
+  claim if result is some(:rolled_back(_)) {
+    has_left_intact(plan.flow, plan.old_path, plan.old_bandwidth)
   }
 
   // If the call was canceled, its notice says how it ended.
@@ -74,12 +87,16 @@ pub fn finish_with_fallback(plan: Plan) -> Bool {
 
   claim before Fallback.dismiss(_, _) { finish returned _ }
 
-  // It leaves that stage once the traffic is back, and before the first release.
+  // It leaves that stage once the traffic is back, and before the first release or trim.
   claim before Fallback.advance(_, stage) {
-    stage is :rolling_back and is_moved_back() and Signalling.release never called
+    stage is :rolling_back
+      and is_moved_back()
+      and Signalling.release never called
+      and Signalling.trim never called
   }
 
   claim if succeeds { result == (Fallback.advance called) }
+  claim if succeeds { has_not_fallen_back() }
   claim if succeeds { has_given_notice_if_canceled(plan, false, not result) }
 
   var fallback = Fallback.new(plan, :shifting)
@@ -95,6 +112,7 @@ spec fn has_given_notice_if_canceled(plan: Plan, is_committed: Bool, is_unfinish
       Signalling.reserve never called
         and Signalling.shift never called
         and Signalling.release never called
+        and Signalling.trim never called
     })
     and (every Signalling.notify(notice) returned _ {
       match notice {
@@ -106,6 +124,14 @@ spec fn has_given_notice_if_canceled(plan: Plan, is_committed: Bool, is_unfinish
         :unfinished(cutover) => is_unfinished and is_same_cutover(cutover, plan)
       }
     })
+}
+
+// Whether nothing at all has been asked of the controller.
+spec fn is_silent() -> Bool {
+  has_not_fallen_back()
+    and Signalling.release never called
+    and Signalling.trim never called
+    and Signalling.notify never called
 }
 
 // Whether none of the cleanups that release or trim has run.
@@ -169,6 +195,7 @@ fn Teardown.cancel(take self) {
 // a hop that was never asked. Neither changes anything.
 fn Fallback.new(take plan: Plan, stage: Stage) -> Fallback {
   claim result.plan == plan and result.is_ready_for(stage)
+  claim if succeeds { is_silent() }
 
   // Until then, what stands in for its cleanups is for the same stage.
   claim before Teardown.new(given, at) { given == plan and at == stage }
@@ -200,6 +227,7 @@ fn Fallback.new(take plan: Plan, stage: Stage) -> Fallback {
 
 fn Fallback.advance(edit self, stage: Stage) {
   claim @plan == old @plan and @is_ready_for(stage)
+  claim if succeeds { is_silent() }
   claim never uses Teardown.new except [Fallback.leave_stage, Fallback.new]
   claim before Fallback.leave_stage(left) { left.plan == old @plan and left.stage == old @stage }
   claim before Fallback.new(given, at) { given == old @plan and at == stage }
@@ -209,6 +237,9 @@ fn Fallback.advance(edit self, stage: Stage) {
 }
 
 fn Fallback.leave_stage(edit self) {
+  claim @plan == old @plan and @pending is none and @releases.is_empty() and @trims.is_empty()
+  claim if succeeds { is_silent() }
+
   // Its notice stands until the end, so what stands in for its cleanups is for the same stage.
   claim before Teardown.new(given, at) { given == old @plan and at == old @stage }
   claim ((old @releases).is_empty() and (old @trims).is_empty()) or Teardown.new called
@@ -226,6 +257,10 @@ fn Fallback.leave_stage(edit self) {
 // A cancel isn't an abort, so the call has made its releases and trims, and only the notice is
 // left.
 fn Fallback.dismiss(take self, was_canceled: Bool) {
+  claim if succeeds {
+    has_not_fallen_back() and Signalling.release never called and Signalling.trim never called
+  }
+
   @cancel_requests()
   if @pending.take() is some(pending) {
     if was_canceled { as_cleanup(() => notify(pending.notice)) }

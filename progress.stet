@@ -30,12 +30,7 @@ pub fn make_before_break(plan: Plan, on_stage: fn(Stage)) -> Outcome? {
   claim before Signalling.reserve(flow, link, amount) {
     flow == plan.flow
       and plan.new_path.has(link)
-      and amount
-        == if plan.old_path.has(link) {
-          max(plan.old_bandwidth, plan.new_bandwidth)
-        } else {
-          plan.new_bandwidth
-        }
+      and amount == to_reserve(plan, link)
       and not Signalling.reserve(link: link) called
   } except [on_stage]
 
@@ -88,6 +83,50 @@ pub fn make_before_break(plan: Plan, on_stage: fn(Stage)) -> Outcome? {
     }
   } except [on_stage]
 
+  // Only a shared link that was asked is trimmed, to the smaller bandwidth once that's the flow's.
+  claim before Signalling.trim(flow, link, amount) {
+    flow == plan.flow
+      and plan.old_path.has(link)
+      and Signalling.reserve(link: link) called
+      and if plan.new_bandwidth < plan.old_bandwidth {
+        amount == plan.new_bandwidth and all_confirmed(plan.new_path) and is_all_on_new_path()
+      } else {
+        plan.new_bandwidth > plan.old_bandwidth
+          and amount == plan.old_bandwidth
+          and is_all_on_old_path()
+      }
+  } except [on_stage]
+
+  // No request leaves a link with less than a path that may be carrying traffic needs.
+  claim before Signalling.reserve(_, link, amount) {
+    amount >= plan.new_bandwidth and (amount >= plan.old_bandwidth or not plan.old_path.has(link))
+  } except [on_stage]
+
+  claim before Signalling.trim(_, _, amount) {
+    (amount >= plan.old_bandwidth or is_all_on_new_path())
+      and (amount >= plan.new_bandwidth or is_all_on_old_path())
+  } except [on_stage]
+
+  // The trims come last, so no traffic moves onto a link that has been trimmed.
+  claim after Signalling.trim(_, _, _) returned _ {
+    Signalling.reserve never called
+      and Signalling.shift never called
+      and Signalling.release never called
+  } except [on_stage]
+
+  // A commit to less, or a rollback from more, trims each shared link that it asked, in order.
+  spec is_trimming = match result {
+    some(:committed) => plan.new_bandwidth < plan.old_bandwidth
+    some(:rolled_back(_)) => plan.new_bandwidth > plan.old_bandwidth
+    none => false
+  }
+
+  claim if is_trimming {
+    has_trimmed_shared(plan, plan.new_path[..Signalling.reserve.calls.size])
+  } else {
+    Signalling.trim never called
+  } except [on_stage]
+
   // A commit has taken the operator's steps, and left nothing on the old path.
   claim if result is some(:committed) {
     all_confirmed(plan.new_path)
@@ -122,7 +161,21 @@ pub fn make_before_break(plan: Plan, on_stage: fn(Stage)) -> Outcome? {
     is_canceled returned true and Signalling.shift called and Signalling.release never called
   } except [on_stage]
 
-  // `cut_over` says these of the whole call, and its proof needs them in this form.
+  // `resize` says these of the whole call, and its proof needs them in this form.
+  spec kept_path = if result is some(:committed) { plan.new_path } else { plan.old_path }
+  spec kept_bandwidth = if result is some(:committed) {
+    plan.new_bandwidth
+  } else {
+    plan.old_bandwidth
+  }
+
+  claim has_left_intact(plan.flow, kept_path, kept_bandwidth) except [on_stage]
+  claim if result is not none {
+    after Signalling.reserve(_, link, amount) returned _ {
+      not kept_path.has(link) or amount == kept_bandwidth or Signalling.trim(link: link) called
+    }
+  } except [on_stage]
+
   claim every Signalling.shift(flow, split) returned _ {
     is_between_paths(plan, flow, split)
   } except [on_stage]
@@ -145,6 +198,17 @@ pub fn make_before_break(plan: Plan, on_stage: fn(Stage)) -> Outcome? {
     if not cutover.roll_back(on_stage) { return none }
     prove every link in asked {
       plan.old_path.has(link) or Signalling.release(link: link) called
+    }
+
+    prove if plan.new_bandwidth > plan.old_bandwidth {
+      every link in asked {
+        not plan.old_path.has(link) or Signalling.trim(link: link) called
+      }
+    }
+
+    prove every Signalling.reserve(_, link, amount) returned _ {
+      asked.has(link)
+        and (not plan.old_path.has(link) or amount == max(plan.old_bandwidth, plan.new_bandwidth))
     }
 
     return :rolled_back(cause)
@@ -184,6 +248,28 @@ pub fn finish(plan: Plan, on_stage: fn(Stage)) -> Bool {
   // Nothing is released until the controller says that the traffic is back.
   claim before Signalling.release(_, _) { is_moved_back() } except [on_stage]
 
+  // Once the traffic is back, it trims just the shared links that hold too much, last and in order.
+  claim before Signalling.trim(flow, link, amount) {
+    flow == plan.flow
+      and plan.old_path.has(link)
+      and plan.new_path.has(link)
+      and amount == plan.old_bandwidth
+      and is_moved_back()
+  } except [on_stage]
+
+  claim after Signalling.trim(_, _, _) returned _ {
+    Signalling.shift never called and Signalling.release never called
+  } except [on_stage]
+
+  claim if result and plan.new_bandwidth > plan.old_bandwidth {
+    has_trimmed_shared(plan, plan.new_path)
+      and (every link in plan.new_path {
+        not plan.old_path.has(link) or Signalling.trim(plan.flow, link, plan.old_bandwidth) called
+      })
+  } else {
+    Signalling.trim never called
+  } except [on_stage]
+
   // It ends with the traffic back, and with nothing left on the new path.
   claim if result {
     is_moved_back()
@@ -205,6 +291,26 @@ spec fn is_between_paths(plan: Plan, flow: FlowId, split: Split) -> Bool {
     and split.old_path == plan.old_path
     and split.new_path == plan.new_path
     and split.old_percent + split.new_percent == 100
+}
+
+// Whether no link of this path was released, and each trim left one of them with this bandwidth.
+pub spec fn has_left_intact(flow: FlowId, path: [LinkId], bandwidth: Bandwidth) -> Bool {
+  (every Signalling.release(whose, link) returned _ { whose == flow and not path.has(link) })
+    and (every Signalling.trim(whose, link, amount) returned _ {
+      whose == flow and path.has(link) and amount == bandwidth
+    })
+}
+
+spec fn to_reserve(plan: Plan, link: LinkId) -> Bandwidth {
+  if plan.old_path.has(link) {
+    max(plan.old_bandwidth, plan.new_bandwidth)
+  } else {
+    plan.new_bandwidth
+  }
+}
+
+spec fn has_trimmed_shared(plan: Plan, links: [LinkId]) -> Bool {
+  Signalling.trim.calls.map(call => call.args.link) == links.filter(link => plan.old_path.has(link))
 }
 
 pub spec fn all_confirmed(links: [LinkId]) -> Bool {
@@ -259,6 +365,11 @@ unique type Cutover {
 
 // Reserves the new path one hop at a time, and stops at the first that doesn't confirm.
 fn Cutover.reserve_new_path(edit self) fails Cause {
+  claim if (old @asked) == 0 { @asked == Signalling.reserve.calls.size }
+  claim every Signalling.reserve(_, link, amount) returned _ {
+    @plan.new_path[..@asked].has(link) and amount == to_reserve(@plan, link)
+  }
+
   for at, link in @plan.new_path {
     invariant every Signalling.reserve(_, asked, _) returned _ { @plan.new_path[..at].has(asked) }
 
@@ -294,6 +405,10 @@ fn Cutover.shift_traffic(edit self) fails Cause {
 
 // Releases the old path and trims the shared links, once all of the traffic is on the new one.
 fn Cutover.commit(take self) {
+  claim every link in @plan.old_path {
+    @plan.new_path.has(link) or Signalling.release(link: link) called
+  }
+
   Cutover { plan, .. } = take self
   release(plan.flow, plan.old_path, keeping: plan.new_path)
   trim(plan, plan.new_path, plan.new_bandwidth)

@@ -85,6 +85,8 @@ pub fn move_traffic_back(plan: Plan) -> Bool {
 
 // Releases each of `links` that isn't on the path that the flow is keeping.
 pub fn release(flow: FlowId, links: [LinkId], keeping: [LinkId]) {
+  claim every link in links { keeping.has(link) or Signalling.release(link: link) called }
+
   // A canceled call may only reach the controller from a cleanup.
   as_cleanup(() => {
     for link in links {
@@ -95,6 +97,19 @@ pub fn release(flow: FlowId, links: [LinkId], keeping: [LinkId]) {
 
 // Lowers each of the new path's `links` that's shared to `bandwidth`, if it was asked for more.
 pub fn trim(plan: Plan, links: [LinkId], bandwidth: Bandwidth) {
+  claim if plan.has_excess_over(bandwidth) {
+    Signalling.trim.calls.map(call => call.args.link)
+      == links.filter(link => plan.old_path.has(link))
+  } else {
+    Signalling.trim never called
+  }
+
+  claim if plan.has_excess_over(bandwidth) {
+    every link in links {
+      not plan.old_path.has(link) or Signalling.trim(plan.flow, link, bandwidth) called
+    }
+  }
+
   if not plan.has_excess_over(bandwidth) { return }
   as_cleanup(() => {
     for link in links {
