@@ -50,8 +50,8 @@
 - A link has room if the new bandwidth is at most its spare capacity plus what the flow holds there,
   so a shared link can be full.
 - A link that's only on the new path is asked for the new bandwidth.
-- A trim lowers the flow's reservation on a link, and does nothing if it's no higher. Like a release,
-  it doesn't wait.
+- A trim lowers the flow's reservation on a link, and does nothing if it's no higher. Like a
+  release, it doesn't wait.
 - A commit to a smaller bandwidth trims every shared link to the new one. A rollback from a larger
   bandwidth trims to the old one every shared link that it asked, including a hop that failed.
 - Trims come after the releases, in the new path's order, and there are no others.
@@ -60,7 +60,7 @@
 - A call is interrupted if, once it has made a request, the controller returns `Err` or panics, or
   the caller drops or cancels it. It then gives one notice, after all of its other requests. No
   other call gives one.
-- A notice that fails needn't be repeated. After a drop it's given once more, and otherwise it isn't.
+- A notice that fails needn't be repeated. After a drop it's given once more, but not otherwise.
 - The notice is committed if the last step had been applied, and rolled back if no shift had been
   requested or a rollback had all of the traffic on the old path. That ending's releases and trims
   come first, and one that fails doesn't stop the others.

@@ -3,7 +3,8 @@
 A library that a Rust network controller calls to move a flow to a new path without dropping
 packets. It reserves each hop of the new path, shifts traffic in the operator's steps, and only then
 releases the old path. If a hop or a step fails, it rolls back and says which. If the call is
-interrupted, it gives the controller a notice of where it left the flow.
+interrupted, it gives the controller a notice of where it left the flow. A cutover can also change
+the flow's bandwidth.
 
 ## Try it
 Build the crate, and run the demo, whose network is kept in memory:
@@ -16,6 +17,8 @@ Build the crate, and run the demo, whose network is kept in memory:
   reserve 1, reserve 3, shift 90/10, shift 50/50, shift 0/100, release 2
 [1, 5]: rolled back, HopFailed { link: LinkId(5), fault: TimedOut }
   reserve 1, reserve 5, release 5
+[1, 4] at 30: Committed
+  reserve 1, reserve 4, shift 0/100, release 3, trim 1 to 30
 ```
 `test/hosts.sh` runs the Rust tests, which need Rust 1.85 or later.
 
@@ -47,6 +50,7 @@ Your controller implements `Signalling`, as [hosts/rust/src/lib.rs](hosts/rust/s
 | `async reserve` | Make the flow's reservation on a link this much **in total**, so that a shared link isn't charged again. Answer `Confirmed` with that link, or `Refused`. |
 | `async shift` | Set both paths' weights at once. Answer `Applied` when they're in force, or `Refused`. |
 | `release` | Queue the teardown of the flow's reservation on a link, if it has one, and see it through. |
+| `trim` | Queue lowering the flow's reservation on a link to this much, if it's higher, and see it through. |
 | `notify` | Record the `Notice` of an interrupted call, to act on once that call has ended. |
 
 - **Keep a flow's requests to each device in order,** even those that timed out.
@@ -58,6 +62,32 @@ Your controller implements `Signalling`, as [hosts/rust/src/lib.rs](hosts/rust/s
 - **If `shift` can't reach its router, you can answer `TimedOut`.** The call then rolls back by
   itself, where an `Err` would interrupt it.
 
+## Change a flow's bandwidth
+`resize` is a cutover to a new bandwidth, larger or smaller. The proposed path may be the one that
+the flow is on.
+```rust
+use stet_cutover::stet::{CallError, Micros};
+use stet_cutover::{Flow, FlowId, Hop, LinkId, Signalling};
+
+async fn grow(controller: &impl Signalling) -> Result<(), CallError> {
+    let mut flow = Flow::new(FlowId(7), 10, &[LinkId(1), LinkId(2)])?;
+
+    // To grow to 15, the flow needs 5 to spare on link 1, where it holds 10, and 15 on link 3.
+    let proposed = [Hop { link: LinkId(1), spare: 5 }, Hop { link: LinkId(3), spare: 15 }];
+    let outcome = flow.resize(15, &proposed, &[50, 100], Micros(2_000_000), controller).await?;
+
+    // It has 15 if the cutover committed, and otherwise still has 10.
+    println!("{outcome:?}, with {}", flow.bandwidth()?);
+    Ok(())
+}
+```
+**Keep the flow's traffic within the smaller of the two bandwidths until the cutover has ended.** An
+unfinished cutover hasn't ended until you finish it.
+
+A shared link is asked for the greater of the two, so a rollback never has to win any back. After
+the releases, a commit to a smaller bandwidth trims the shared links to the new one, and a rollback
+from a larger bandwidth trims those that it asked to the old one.
+
 ## If a call is interrupted
 Once a call has made a request, it's interrupted if one of your methods returns `Err` or panics, or
 if you drop its future or cancel it. You still get your own error or panic. The call's last request
@@ -65,9 +95,11 @@ is then `notify`, which comes before the call or the drop returns:
 
 | Notice | When | What the call did |
 |-|-|-|
-| `Committed` | The last step had been applied. | It released the old path. |
-| `RolledBack` | No shift had been requested, or a rollback had the traffic back. | It released the new path. |
-| `Unfinished` | Any other time. | It kept both paths, and the traffic may be on either. |
+| `Committed` | The last step had been applied. | It released the old path, and made a commit's trims. |
+| `RolledBack` | No shift had been requested, or a rollback had the traffic back. | It released the new path, and made a rollback's trims. |
+| `Unfinished` | Any other time. | It kept both paths and trimmed nothing. The traffic may be on either. |
+
+`Committed` has the new bandwidth, `RolledBack` has the old, and `Unfinished` has both.
 
 An interruption usually closes the `Flow`, and always does if the cutover is unfinished. So get the
 next one from the notice:
@@ -80,7 +112,7 @@ async fn recover(notice: Notice, controller: &impl Signalling) -> Result<Flow, C
         Notice::Committed { flow, bandwidth, path }
         | Notice::RolledBack { flow, bandwidth, path } => Flow::new(flow, bandwidth, &path),
 
-        // This moves the traffic back as a rollback does, and then releases the new path.
+        // This moves the traffic back, and then releases and trims, as a rollback does.
         Notice::Unfinished(cutover) => Flow::finish(&cutover, Micros(2_000_000), controller).await,
     }
 }
@@ -90,62 +122,77 @@ async fn recover(notice: Notice, controller: &impl Signalling) -> Result<Flow, C
 - **Keep the notice until `finish` returns its `Flow`, or gives you another in its place.** That one
   is `Unfinished` until the traffic is back, and `RolledBack` after that. A notice is plain data, so
   you can save it and finish after a restart.
+- **If you saved an `Unfinished` that has just one `bandwidth`,** from before `resize` was added,
+  finish it by giving that as both `old_bandwidth` and `new_bandwidth`.
 - **Don't let `notify` fail,** since the notice may not be given again. It can run inside a drop, so
-  don't drop a call while you hold a lock that `notify` or `release` needs.
-- A link whose `release` keeps failing stays reserved, and the others are still released.
+  don't drop a call while you hold a lock that `notify`, `release` or `trim` needs.
+- A link whose `release` or `trim` keeps failing keeps what it holds, and the others are still
+  released and trimmed. But if `Limits` has just stopped the call between two stages, a release that
+  fails can stop the later releases, and a trim the later trims.
 - To cancel a call by `Limits::time` or `stop_when`, build with `--cancelable`. One that's stopped
   just before its first shift may then be `Unfinished`, and you finish it like any other.
-- A call that reaches `Limits::memory` may leave links reserved or give no notice, but never gives a
-  false one.
+- A call that reaches `Limits::memory` may leave links reserved or untrimmed, or give no notice, but
+  never gives a false one.
 
 ## What's proved
-These hold of `Flow::cut_over` whatever the controller answers, and however late, up to any `Err` or
-panic of its own:
+These hold of `Flow::resize` whatever the controller answers, and however late, up to any `Err` or
+panic of its own. They hold of `Flow::cut_over` too, which is a resize to the same bandwidth.
 - No traffic moves, and no link of the old path is released, until every new hop has confirmed.
-- Hops are asked in order until one fails, each at most once and for just the flow's bandwidth. A
-  shared link is never released, and never counts as full.
+- Hops are asked in order until one fails, each at most once, for the new bandwidth or, on a shared
+  link, the greater of the two. A shared link is never released.
 - No link is asked for more than the spare capacity that you gave, plus what the flow holds there.
-  If any has no room, the first is reported and nothing is signalled.
+  A link is only full if the new bandwidth is more than that. If any is, the first is reported and
+  nothing is signalled.
 - The weights in each request add up to 100. They follow your steps until one fails or the call is
   canceled, and after that they only put all of the traffic back on the old path.
 - A link is only released once the controller's answers say that its path has none of the traffic.
+- No reservation or trim leaves a link with less than the bandwidth of a path across it that may,
+  by the controller's answers, have some of the traffic.
+- A commit to a smaller bandwidth, or a rollback from a larger one, trims each shared link that it
+  asked, after the releases and in the new path's order. There are no other trims.
 - A call that returns has either committed or rolled back. A commit has taken all of your steps, and
   asked to release every link that's only on the old path. A rollback has all of the traffic on the
   old path, and has asked to release every new link that it tried to reserve. `Flow::path` is then
-  the path that has the traffic.
+  the path that has the traffic, and `Flow::bandwidth` is that path's. Each link of it that was
+  asked for more has been trimmed to exactly that.
 - It only rolls back for a link that had no room, a hop that didn't confirm, a step that wasn't
   applied or a cancel. Unless it was a cancel, it names that link or step, and says whether the
   answer was a refusal (with your reason), invalid or missing.
 
 These hold of `Flow::finish` in the same way:
-- It only asks to put all of the traffic on the old path, and releases nothing until you answer that
-  it's there. It never releases a link of the old path.
-- If it returns, it has asked to release every link that's only on the new path, and its `Flow` has
-  the notice's id, bandwidth and old path.
+- It only asks to put all of the traffic on the old path, and releases and trims nothing until you
+  answer that it's there. It never releases a link of the old path, or trims one below the old
+  bandwidth.
+- If it returns, it has asked to release every link that's only on the new path, and made a
+  rollback's trims. Its `Flow` has the notice's id, old bandwidth and old path.
 
-**After a drop,** which either call sees as a cancel, and if none of your methods then fails:
-- It gives one notice, after its other requests, with the flow, its bandwidth and the right paths.
+**After a drop,** which a call sees as a cancel, and if none of your methods then fails:
+- It gives one notice, after its other requests, with the flow and the right paths and bandwidths.
   `Committed` and `RolledBack` name the path that your answers say has all of the traffic, and
-  `Unfinished` means that it has released nothing.
+  `Unfinished` means that it has released and trimmed nothing.
 - A call that isn't canceled or aborted gives no notice, and is never left unfinished.
 
-**After an abort,** by an `Err`, a panic or `Limits`, a fallback makes the releases and gives the
-notice. No proof covers an aborted call as a whole, but these two parts of it are proved:
+**After an abort,** by an `Err`, a panic or `Limits`, a fallback makes the releases and trims, and
+gives the notice. No proof covers an aborted call as a whole, but these parts of it are proved:
 - The fallback is told the cutover's paths, and is told of each stage (reserving, shifting, and
   then committing or rolling back) after the one before is complete and before the stage's first
   request.
-- Given those, it has the right notice ready for each stage. While shifting, it has no release
-  ready. At the other stages it has a separate one for just those links that are only on the path
-  that the flow isn't keeping. It never moves traffic.
+- Given those, it has the right notice ready for each stage. While shifting, it has no release or
+  trim ready. At the other stages it has a separate release for just those links that are only on
+  the path that the flow isn't keeping, and a separate trim, to the bandwidth that it's keeping, for
+  just those shared links that may hold more. It never moves traffic.
+- What stands in for those while it changes stage makes just the same releases and trims, so it
+  never releases a shared link.
 
 **Checked on every call:** that each confirmation names the hop that was asked, and the arguments.
 Paths can't be empty or repeat a link, steps run from 0 to 100 and end at 100, and the deadline has
 to be positive.
 
 **Only tested:**
-- That an abort runs the fallback, with what it was last told, that a release that fails doesn't
-  stop the others, and that the notice comes once and last. The same goes for an abort by `Limits`
-  between two stages, and for the state of the `Flow` after any interruption.
+- That an abort runs the fallback, with what it was last told, that a release or a trim that fails
+  doesn't stop the others, and that the notice comes once and last. The same goes for the stand-in
+  being there whenever `Limits` aborts a call between two stages, and for the state of the `Flow`
+  after any interruption.
 - That a drop is seen as a cancel, and that the call then ends without waiting or asking for another
   shift.
 - That each hop and step gets its whole deadline and no more, for deadlines from 2 ms to 23 hours,

@@ -1,4 +1,4 @@
-//! Moves a flow once, and then tries a path with a hop that never answers.
+//! Moves a flow once, tries a path with a hop that never answers, and then shrinks the flow.
 
 use controller::Controller;
 use stet_cutover::stet::{block_on, CallError, Micros};
@@ -20,5 +20,10 @@ fn main() -> Result<(), CallError> {
         }
         println!("  {}", controller.take_log().join(", "));
     }
+
+    let hops = controller.hops(&[1, 4]);
+    let outcome = block_on(flow.resize(30, &hops, &[100], deadline, &controller))?;
+    println!("[1, 4] at 30: {outcome:?}");
+    println!("  {}", controller.take_log().join(", "));
     Ok(())
 }
