@@ -1,11 +1,11 @@
 # Notes
 
 ## Open questions about the spec
-- **May a second failure strand links after a stop by `Limits`?** The ticket says that a trim that
-  fails doesn't stop the others. It can, if `Limits` has just stopped the call between two stages:
-  the trims after it may then not be made, though the releases and the notice are. The same goes
-  for a release that fails, and the releases after it. A native library can't carry on there. No
-  traffic is lost, but those links keep too much.
+- **May a call overrun its window to move the traffic back?** The ticket says that a call whose
+  window closes waits for nothing more, and releases at once. If the new path may have some of the
+  traffic by then, that would drop it, against rules 5, 6 and 8. So in just that case the call first
+  moves the traffic back, with a rollback's tries, however long they take. The other safe choice is
+  to return on time and hand over an unfinished cutover, but the ticket rules out a notice.
 
 ## What must always hold
 1. No traffic moves to the new path, and the old path isn't released, until every hop of the new
@@ -25,10 +25,13 @@
    however often a call is interrupted.
 9. Once a commit's or a rollback's requests are carried out, the flow holds exactly its bandwidth on
    each link of its path, and nothing elsewhere.
+10. A cutover that ends within its window makes just the requests that it would make without one,
+    and has the same outcome.
+11. A cutover that runs out of time leaves the flow's path and bandwidth as they were.
 
 ## Other rules
-- Hops are reserved one at a time, in the path's order, and each has the whole deadline. Those after
-  one that fails aren't asked.
+- Hops are reserved one at a time, in the path's order, and each has the whole deadline unless a
+  window closes first. Those after one that fails aren't asked.
 - An answer that's there when the library looks counts, even if it's late.
 - A controller's own answer of `TimedOut` or `Canceled` is reported as `TimedOut`, and doesn't
   interrupt the call.
@@ -41,7 +44,8 @@
   step, the controller delays its answer, within the deadline.
 - A rollback moves the traffic back in one step, and pauses for 100 ms between tries. Each try has
   the whole deadline, or twice as long as the longest try before it took, if that's more. The tries
-  only end when one is applied or the call is interrupted, and both paths stay reserved meanwhile.
+  only end when one is applied or the call is interrupted (but see Windows), and both paths stay
+  reserved meanwhile.
 - A flow may move to the links that it's already on, which releases nothing.
 - Links are only ids, so the controller has to see that a proposed path joins the flow's two ends.
 
@@ -56,6 +60,22 @@
   bandwidth trims to the old one every shared link that it asked, including a hop that failed.
 - Trims come after the releases, in the new path's order, and there are no others.
 
+### Windows
+- A cutover or a resize may have a window, which has to be positive, and counts from the call's
+  start. Finishing has none.
+- A hop or a step has until its deadline passes or the window closes. It has timed out if the
+  deadline came first, and is otherwise out of time, even in a tie.
+- Once the window has closed, no further hop or step is asked. The call rolls back, and names the
+  one that it was waiting for, or was about to ask, as out of time. A hop that wasn't asked isn't
+  released or trimmed.
+- A late answer still counts, so a late refusal is a refusal, and a last step that's applied late
+  commits.
+- A full link is reported as that, however short the window is.
+- A rollback that began for another cause keeps that cause if the window then closes.
+- After the window has closed, a rollback only shifts or waits if the new path may have some of the
+  traffic. That's when a step above 0 was asked and not refused, and no 0 has been applied since.
+- Running out of time isn't an interruption. There's no notice, and the flow can be cut over again.
+
 ### Interrupted calls
 - A call is interrupted if, once it has made a request, the controller returns `Err` or panics, or
   the caller drops or cancels it. It then gives one notice, after all of its other requests. No
@@ -66,6 +86,8 @@
   come first, and one that fails doesn't stop the others.
 - Otherwise it's unfinished, and has both bandwidths. The call asks for no further shift, releases
   and trims nothing, and its `Flow` rejects any further cutover.
+- Just after `Limits` stops a call between two stages, though, a release that fails may stop the
+  later releases, and a trim the later trims.
 - A call that `Limits` stops just before its first shift may be unfinished.
 - Finishing an unfinished cutover rolls it back, with a rollback's tries and trims. If that's
   interrupted, its notice is unfinished until the traffic is back, and rolled back after that.
