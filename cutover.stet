@@ -11,7 +11,7 @@ import ./requests { Plan, is_canceled }
 import ./signalling { FlowId, Percent, Signalling, Unfinished }
 
 // Nothing else can go around the claims on these two.
-claim never uses Signalling except [Flow.resize, Flow.finish]
+claim never uses Signalling except [Flow.move_to, Flow.finish]
 
 // A flow, and the path that it's on. A cutover has it to itself, so two can't overlap.
 pub type Flow { id: FlowId, bandwidth: Bandwidth, links: List<LinkId> }
@@ -57,25 +57,15 @@ export fn Flow.cut_over(
   require steps.last() == 100, "the last step must be 100"
   require deadline > 0s, "the deadline must be positive"
 
-  // It's a resize to the bandwidth that the flow already has.
-  claim never uses Signalling except [Flow.resize]
-  claim Flow.resize.calls.size == 1 and Flow.resize returned result
-  claim before Flow.resize(flow, bandwidth, hops, shares, limit) {
-    flow == old self
-      and bandwidth == old @bandwidth
-      and hops == proposed
-      and shares == steps
-      and limit == deadline
+  // It's one move, to the bandwidth that the flow already has.
+  claim @has_moved_once(old self, proposed, old @bandwidth, result)
+  claim before Flow.move_to(flow, wanted, hops, shares, limit) {
+    (flow, wanted) == (old self, old @bandwidth)
+      and (hops, shares, limit) == (proposed, steps, deadline)
   }
 
-  // The flow takes the new path if the cutover commits, and nothing else about it changes.
-  claim @links == if result is :committed { proposed.map(hop => hop.link) } else { old @links }
-  claim @id == old @id and @bandwidth == old @bandwidth
-
-  // Resizing `self` would count as a write, and then even an error in the first request would close
-  // the Flow.
   var draft = copy self
-  outcome = draft.resize(@bandwidth, proposed, steps, deadline)
+  outcome = draft.move_to(@bandwidth, proposed, steps, deadline)
   if outcome is :committed { self = draft }
   outcome
 }
@@ -95,6 +85,48 @@ export fn Flow.resize(
   require has_no_repeats(links_of(proposed)), "the proposed path repeats a link"
   require steps.last() == 100, "the last step must be 100"
   require deadline > 0s, "the deadline must be positive"
+
+  claim @has_moved_once(old self, proposed, bandwidth, result)
+  claim before Flow.move_to(flow, wanted, hops, shares, limit) {
+    (flow, wanted) == (old self, bandwidth) and (hops, shares, limit) == (proposed, steps, deadline)
+  }
+
+  var draft = copy self
+  outcome = draft.move_to(bandwidth, proposed, steps, deadline)
+  if outcome is :committed { self = draft }
+  outcome
+}
+
+// Whether one move had this outcome. The flow takes the new path and bandwidth if that committed,
+// and otherwise doesn't change.
+spec fn Flow.has_moved_once(
+  self,
+  former: Flow,
+  proposed: [Hop],
+  bandwidth: Bandwidth,
+  outcome: Outcome,
+) -> Bool {
+  Flow.move_to.calls.size == 1
+    and Flow.move_to returned outcome
+    and if outcome is :committed {
+      @id == former.id and @bandwidth == bandwidth and @links == proposed.map(hop => hop.link)
+    } else {
+      self == former
+    }
+}
+
+// Makes the cutover for each of the exports above.
+//
+// They call it on a draft. A call on `self` would count as a write, and then even an error in the
+// first request would close the Flow.
+fn Flow.move_to(
+  edit self,
+  bandwidth: Bandwidth,
+  proposed: [Hop],
+  steps: [Percent],
+  deadline: Duration,
+) -> Outcome {
+  proved require has_no_repeats(links_of(proposed)) and steps.last() == 100
 
   // No link is asked for more than its spare capacity plus what the flow holds there.
   claim before Signalling.reserve(_, link, amount) {

@@ -161,7 +161,7 @@ pub fn make_before_break(plan: Plan, on_stage: fn(Stage)) -> Outcome? {
     is_canceled returned true and Signalling.shift called and Signalling.release never called
   } except [on_stage]
 
-  // `resize` says these of the whole call, and its proof needs them in this form.
+  // `move_to` says these of the whole call, and its proof needs them in this form.
   spec kept_path = if result is some(:committed) { plan.new_path } else { plan.old_path }
   spec kept_bandwidth = if result is some(:committed) {
     plan.new_bandwidth

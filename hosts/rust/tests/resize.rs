@@ -274,6 +274,13 @@ fn a_drop_in_a_reservation_trims_before_its_notice() {
 }
 
 #[test]
+fn an_error_in_the_first_request_keeps_the_flow() {
+    let (controller, mut flow) = Resizer::new(&[("reserve 15 on 1", Reply::Error)]);
+    block_on(controller.resize(&mut flow, 15)).unwrap_err();
+    controller.assert_has(&flow, 10, [1, 2, 3]);
+}
+
+#[test]
 fn a_flow_shrinks_to_nothing_where_it_is() {
     let (controller, mut flow) = Resizer::new(&[]);
     assert_eq!(controller.resize_along(&mut flow, 0, hops([1, 2, 3], [0; 3])), Outcome::Committed);
