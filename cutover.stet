@@ -9,6 +9,7 @@ import ./progress {
 }
 import ./requests { Plan, is_canceled }
 import ./signalling { FlowId, Percent, Signalling, Unfinished }
+import ./window { WindowEnd }
 
 // Nothing else can go around the claims on these two.
 claim never uses Signalling except [Flow.move_to, Flow.finish]
@@ -59,13 +60,14 @@ export fn Flow.cut_over(
 
   // It's one move, to the bandwidth that the flow already has.
   claim @has_moved_once(old self, proposed, old @bandwidth, result)
-  claim before Flow.move_to(flow, wanted, hops, shares, limit) {
+  claim before Flow.move_to(flow, wanted, hops, shares, limit, end) {
     (flow, wanted) == (old self, old @bandwidth)
       and (hops, shares, limit) == (proposed, steps, deadline)
+      and end is none
   }
 
   var draft = copy self
-  outcome = draft.move_to(@bandwidth, proposed, steps, deadline)
+  outcome = draft.move_to(@bandwidth, proposed, steps, deadline, window_end: none)
   if outcome is :committed { self = draft }
   outcome
 }
@@ -87,12 +89,77 @@ export fn Flow.resize(
   require deadline > 0s, "the deadline must be positive"
 
   claim @has_moved_once(old self, proposed, bandwidth, result)
-  claim before Flow.move_to(flow, wanted, hops, shares, limit) {
-    (flow, wanted) == (old self, bandwidth) and (hops, shares, limit) == (proposed, steps, deadline)
+  claim before Flow.move_to(flow, wanted, hops, shares, limit, end) {
+    (flow, wanted) == (old self, bandwidth)
+      and (hops, shares, limit) == (proposed, steps, deadline)
+      and end is none
   }
 
   var draft = copy self
-  outcome = draft.move_to(bandwidth, proposed, steps, deadline)
+  outcome = draft.move_to(bandwidth, proposed, steps, deadline, window_end: none)
+  if outcome is :committed { self = draft }
+  outcome
+}
+
+// Cuts the flow over as `cut_over` does, but rolls back as out of time if it hasn't committed when
+// `window` has passed since the call began.
+//
+// If the new path may have some of the traffic by then, the call overruns its window for as long as
+// it takes to move that back.
+export fn Flow.cut_over_within(
+  edit self,
+  proposed: [Hop],
+  steps: [Percent],
+  deadline: Duration,
+  window: Duration,
+) waits -> Outcome {
+  require not proposed.is_empty(), "the proposed path has no hops"
+  require has_no_repeats(links_of(proposed)), "the proposed path repeats a link"
+  require steps.last() == 100, "the last step must be 100"
+  require deadline > 0s, "the deadline must be positive"
+  require window > 0s, "the window must be positive"
+
+  claim @has_moved_once(old self, proposed, old @bandwidth, result)
+  claim before Flow.move_to(flow, wanted, hops, shares, limit, end) {
+    (flow, wanted) == (old self, old @bandwidth)
+      and (hops, shares, limit) == (proposed, steps, deadline)
+      and last Clock.monotonic returned start
+      and end == start + window
+  }
+
+  window_end = Clock.monotonic() + window
+  var draft = copy self
+  outcome = draft.move_to(@bandwidth, proposed, steps, deadline, window_end)
+  if outcome is :committed { self = draft }
+  outcome
+}
+
+// Changes the flow's bandwidth as `resize` does, with a window as `cut_over_within` has.
+export fn Flow.resize_within(
+  edit self,
+  bandwidth: Bandwidth,
+  proposed: [Hop],
+  steps: [Percent],
+  deadline: Duration,
+  window: Duration,
+) waits -> Outcome {
+  require not proposed.is_empty(), "the proposed path has no hops"
+  require has_no_repeats(links_of(proposed)), "the proposed path repeats a link"
+  require steps.last() == 100, "the last step must be 100"
+  require deadline > 0s, "the deadline must be positive"
+  require window > 0s, "the window must be positive"
+
+  claim @has_moved_once(old self, proposed, bandwidth, result)
+  claim before Flow.move_to(flow, wanted, hops, shares, limit, end) {
+    (flow, wanted) == (old self, bandwidth)
+      and (hops, shares, limit) == (proposed, steps, deadline)
+      and last Clock.monotonic returned start
+      and end == start + window
+  }
+
+  window_end = Clock.monotonic() + window
+  var draft = copy self
+  outcome = draft.move_to(bandwidth, proposed, steps, deadline, window_end)
   if outcome is :committed { self = draft }
   outcome
 }
@@ -125,6 +192,7 @@ fn Flow.move_to(
   proposed: [Hop],
   steps: [Percent],
   deadline: Duration,
+  window_end: WindowEnd,
 ) -> Outcome {
   proved require has_no_repeats(links_of(proposed)) and steps.last() == 100
 
@@ -159,6 +227,7 @@ fn Flow.move_to(
       and plan.new_path == proposed.map(hop => hop.link)
       and plan.steps == steps
       and plan.deadline == deadline
+      and plan.window_end == window_end
   }
 
   // That cutover makes every request, so its rules hold even for a call that never returns. The
@@ -264,6 +333,7 @@ fn Flow.move_to(
     new_path,
     steps,
     deadline,
+    window_end,
   }
 
   // The caller has given up on the call, and has its notice. The flow is on no one path, so the

@@ -3,6 +3,7 @@
 import ./paths { Bandwidth, LinkId, has_no_repeats }
 import ./requests { Fault, Plan, is_canceled, move_traffic_back, release, reserve, shift, trim }
 import ./signalling { FlowId, Percent, Signalling, Split }
+import ./window { allowance }
 
 // How a cutover ended.
 pub type Outcome =
@@ -373,8 +374,9 @@ fn Cutover.reserve_new_path(edit self) fails Cause {
   for at, link in @plan.new_path {
     invariant every Signalling.reserve(_, asked, _) returned _ { @plan.new_path[..at].has(asked) }
 
+    allowed = allowance(@plan.deadline, @plan.window_end) else fail :hop_failed(link, :out_of_time)
     @asked = at + 1
-    if reserve(@plan, link) is some(fault) { fail :hop_failed(link, fault) }
+    if reserve(@plan, link, allowed) is some(fault) { fail :hop_failed(link, fault) }
   }
 }
 
@@ -395,7 +397,9 @@ fn Cutover.shift_traffic(edit self) fails Cause {
     // A canceled request never reaches the controller, so it mustn't count as one that moved
     // traffic.
     if is_canceled() { fail :step_failed(percent, :canceled) }
-    outcome = shift(@plan, percent, @plan.deadline)
+    allowed =
+      allowance(@plan.deadline, @plan.window_end) else fail :step_failed(percent, :out_of_time)
+    outcome = shift(@plan, percent, allowed)
 
     // Only a refusal says that nothing moved. A step that timed out may have been applied.
     if outcome is not some(:refused(_)) { @may_have_moved = true }

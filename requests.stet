@@ -3,6 +3,7 @@
 import tasks
 import ./paths { Bandwidth, LinkId }
 import ./signalling { FlowId, Percent, Signalling, Split }
+import ./window { Allowance, WindowEnd }
 
 // What a cutover is to do.
 pub data Plan {
@@ -13,6 +14,7 @@ pub data Plan {
   new_path: List<LinkId>,
   steps: List<Percent>,
   deadline: Duration,
+  window_end: WindowEnd = none,
 }
 
 // Whether a shared link is asked for more than it needs if the flow ends up with this bandwidth.
@@ -26,26 +28,29 @@ pub type Fault =
   | timed_out      // There was no answer within the deadline.
   | malformed      // The answer was invalid, such as a confirmation that named another link.
   | canceled       // The caller gave up on the cutover.
+  | out_of_time    // The cutover's window closed first, so the router isn't to blame.
 
 // Keeps a controller that refuses at once from being asked again in a tight loop.
 const retry_pause = 100ms
 
 // Returns none if the hop confirmed.
-pub fn reserve(plan: Plan, link: LinkId) -> Fault? {
+pub fn reserve(plan: Plan, link: LinkId, allowed: Allowance) -> Fault? {
   // A shared link gives up nothing yet, so a rollback never has to win any back.
   keeps_old = plan.old_bandwidth > plan.new_bandwidth and plan.old_path.has(link)
   amount = if keeps_old { plan.old_bandwidth } else { plan.new_bandwidth }
-  match tasks.limit_waits(plan.deadline, () => Signalling.reserve(plan.flow, link, amount)) {
+  waited = tasks.within(allowed.time, () => Signalling.reserve(plan.flow, link, amount))
+  (:whole(answer) | :cut_short(answer)) = waited
+  match answer {
     :confirmed(_) => none
     :refused(reason) => :refused(reason)
     :malformed => :malformed
-    :timed_out | :canceled => unanswered()
+    :timed_out | :canceled => unanswered(allowed, was_cut_short: waited is :cut_short(_))
   }
 }
 
 // Puts `new_percent` of the traffic on the new path, and the rest on the old. Returns none if that
 // was applied.
-pub fn shift(plan: Plan, new_percent: Percent, deadline: Duration) -> Fault? {
+pub fn shift(plan: Plan, new_percent: Percent, allowed: Allowance) -> Fault? {
   split = Split {
     old_path: plan.old_path,
     old_percent: 100 - new_percent,
@@ -53,16 +58,18 @@ pub fn shift(plan: Plan, new_percent: Percent, deadline: Duration) -> Fault? {
     new_percent,
   }
 
-  match tasks.limit_waits(deadline, () => Signalling.shift(plan.flow, split)) {
+  waited = tasks.within(allowed.time, () => Signalling.shift(plan.flow, split))
+  (:whole(answer) | :cut_short(answer)) = waited
+  match answer {
     :applied => none
     :refused(reason) => :refused(reason)
     :malformed => :malformed
-    :timed_out | :canceled => unanswered()
+    :timed_out | :canceled => unanswered(allowed, was_cut_short: waited is :cut_short(_))
   }
 }
 
 // Returns whether the traffic is back. It only gives up if the call is canceled, since neither path
-// can be released while it may be carrying traffic.
+// can be released while it may be carrying traffic. That outranks the window.
 pub fn move_traffic_back(plan: Plan) -> Bool {
   claim if result {
     last Signalling.shift(_, split) returned :applied and split.old_percent == 100
@@ -73,7 +80,9 @@ pub fn move_traffic_back(plan: Plan) -> Bool {
   var deadline = plan.deadline
   while not is_canceled() {
     start = Clock.monotonic()
-    if shift(plan, 0, deadline) is none { return true }
+    if shift(plan, 0, Allowance { time: deadline, is_rest_of_window: false }) is none {
+      return true
+    }
 
     // A step may have failed because the router needs longer than the deadline for every shift.
     deadline = max(deadline, (Clock.monotonic() - start) * 2)
@@ -122,6 +131,8 @@ pub fn trim(plan: Plan, links: [LinkId], bandwidth: Bandwidth) {
 pub fn is_canceled() -> Bool { tasks.is_canceled() }
 
 // The caller's own deadline ends a wait just as ours does, but the network isn't to blame for it.
-fn unanswered() -> Fault {
-  if is_canceled() { :canceled } else { :timed_out }
+// A wait that wasn't cut short ended in the controller's own answer that it had timed out.
+fn unanswered(allowed: Allowance, was_cut_short: Bool) -> Fault {
+  if is_canceled() { return :canceled }
+  if was_cut_short and allowed.is_rest_of_window { :out_of_time } else { :timed_out }
 }
