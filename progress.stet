@@ -284,7 +284,14 @@ pub fn finish(plan: Plan, on_stage: fn(Stage)) -> Bool {
     is_canceled returned true and Signalling.release never called
   } except [on_stage]
 
-  Cutover { plan, asked: plan.new_path.size, may_have_moved: true }.roll_back(on_stage)
+  cutover = Cutover {
+    plan,
+    asked: plan.new_path.size,
+    may_have_moved: true,
+    may_be_on_new_path: true,
+  }
+
+  cutover.roll_back(on_stage)
 }
 
 spec fn is_between_paths(plan: Plan, flow: FlowId, split: Split) -> Bool {
@@ -362,6 +369,9 @@ unique type Cutover {
   asked: Size = 0,
 
   may_have_moved: Bool = false,
+
+  // Unlike that, this stays false through a step of 0, and is false again once one is applied.
+  may_be_on_new_path: Bool = false,
 } where asked <= plan.new_path.size must finish
 
 // Reserves the new path one hop at a time, and stops at the first that doesn't confirm.
@@ -402,7 +412,11 @@ fn Cutover.shift_traffic(edit self) fails Cause {
     outcome = shift(@plan, percent, allowed)
 
     // Only a refusal says that nothing moved. A step that timed out may have been applied.
-    if outcome is not some(:refused(_)) { @may_have_moved = true }
+    if outcome is not some(:refused(_)) {
+      @may_have_moved = true
+      @may_be_on_new_path = percent > 0 or (@may_be_on_new_path and outcome is not none)
+    }
+
     if outcome is some(fault) { fail :step_failed(percent, fault) }
   }
 }
@@ -421,8 +435,9 @@ fn Cutover.commit(take self) {
 // Puts all of the traffic back on the old path, and then releases the new one and trims the shared
 // links. Returns false, and gives up nothing, if the call is canceled before the traffic is back.
 fn Cutover.roll_back(take self, on_stage: fn(Stage)) -> Bool {
-  Cutover { plan, asked, may_have_moved } = take self
-  if may_have_moved and not move_traffic_back(plan) { return false }
+  Cutover { plan, asked, may_have_moved, may_be_on_new_path } = take self
+  window_end = if may_be_on_new_path { none } else { plan.window_end }
+  if may_have_moved and not move_traffic_back(plan, window_end) { return false }
   on_stage(:rolling_back)
   release(plan.flow, plan.new_path[..asked], keeping: plan.old_path)
   trim(plan, plan.new_path[..asked], plan.old_bandwidth)

@@ -3,7 +3,7 @@
 import tasks
 import ./paths { Bandwidth, LinkId }
 import ./signalling { FlowId, Percent, Signalling, Split }
-import ./window { Allowance, WindowEnd }
+import ./window { Allowance, WindowEnd, allowance }
 
 // What a cutover is to do.
 pub data Plan {
@@ -69,10 +69,12 @@ pub fn shift(plan: Plan, new_percent: Percent, allowed: Allowance) -> Fault? {
 }
 
 // Returns whether the traffic is back. It only gives up if the call is canceled, since neither path
-// can be released while it may be carrying traffic. That outranks the window.
-pub fn move_traffic_back(plan: Plan) -> Bool {
+// can be released while it may be carrying traffic. That outranks the window, so only pass its end
+// if the traffic is known to be back already.
+pub fn move_traffic_back(plan: Plan, window_end: WindowEnd) -> Bool {
   claim if result {
-    last Signalling.shift(_, split) returned :applied and split.old_percent == 100
+    (last Signalling.shift(_, split) returned :applied and split.old_percent == 100)
+      or (window_end is not none and allowance returned none)
   } else {
     is_canceled returned true
   }
@@ -80,13 +82,12 @@ pub fn move_traffic_back(plan: Plan) -> Bool {
   var deadline = plan.deadline
   while not is_canceled() {
     start = Clock.monotonic()
-    if shift(plan, 0, Allowance { time: deadline, is_rest_of_window: false }) is none {
-      return true
-    }
+    allowed = allowance(deadline, window_end) else return true
+    if shift(plan, 0, allowed) is none { return true }
 
     // A step may have failed because the router needs longer than the deadline for every shift.
     deadline = max(deadline, (Clock.monotonic() - start) * 2)
-    _ = tasks.sleep(retry_pause)
+    if allowance(retry_pause, window_end) is some(pause) { _ = tasks.sleep(pause.time) }
   }
 
   false

@@ -85,3 +85,26 @@ test "a rollback keeps its cause if the window closes while it moves the traffic
   reply_with([:prompt, :prompt, :prompt, :prompt, :refuse, :slow])
   expect timed_cutover(10s, 1s) == (:rolled_back(:step_failed(100, :refused("no"))), 2s)
 }
+
+test "a rollback only overruns the window if the new path may have some of the traffic" {
+  // Each slow answer takes 2 s, so the window closes during the first.
+  (steps, replies, shifts, took): (List<Percent>, List<Reply>, List<Percent>, Duration) = each(
+    ([0, 100], [:slow], [0], 1s),
+    ([50, 0, 0, 100], [:prompt, :prompt, :slow], [50, 0, 0], 1s),
+    ([0, 100], [:prompt, :refuse, :slow], [0, 100, 0], 1s),
+    ([0, 100], [:prompt, :slow, :slow], [0, 100, 0], 3s),
+    ([50, 0, 100], [:prompt, :slow, :slow], [50, 0, 0], 3s),
+    ([50, 0, 100], [:prompt, :refuse, :slow], [50, 0, 0], 2s),
+    ([50, 0, 100], [:prompt, :garbled, :slow], [50, 0, 0], 2s),
+  )
+  Signalling.lag = 2s
+  reply_with(List.filled(3, Reply.prompt) + replies)
+  expect timed_cutover(10s, 1s, steps).1 == took
+  expect Signalling.shift.calls.map(call => call.args.split.new_percent) == shifts
+}
+
+test "the window cuts a pause short, if the traffic never left the old path" {
+  reply_with([:prompt, :prompt, :prompt, :garbled, :refuse, :refuse])
+  expect timed_cutover(10s, 150ms, [0, 100]) == (:rolled_back(:step_failed(0, :malformed)), 150ms)
+  expect requests() == "reserve 1, reserve 4, reserve 3, shift 0, shift 0, shift 0, release 4"
+}
