@@ -1,9 +1,9 @@
-// Cutovers with a window. Each flow holds 10 on links 1, 2 and 3, and is moved to links 1, 4 and 3.
+// Cutovers with a window. Most flows hold 10 on links 1, 2 and 3, and move to links 1, 4 and 3.
 
 import sim
 import ./cutover { Flow }
-import ./network { Network, Reply, bandwidth, flow_id, hops, path }
-import ./paths { LinkId }
+import ./network { Network, Reply, bandwidth, flow_id, hops, path, without_repeats }
+import ./paths { Bandwidth, LinkId }
 import ./progress { Cause, Outcome }
 import ./requests { Fault }
 import ./signalling { Percent, Signalling }
@@ -107,4 +107,126 @@ test "the window cuts a pause short, if the traffic never left the old path" {
   reply_with([:prompt, :prompt, :prompt, :garbled, :refuse, :refuse])
   expect timed_cutover(10s, 150ms, [0, 100]) == (:rolled_back(:step_failed(0, :malformed)), 150ms)
   expect requests() == "reserve 1, reserve 4, reserve 3, shift 0, shift 0, shift 0, release 4"
+}
+
+test "whatever is lost or delayed, a flow with a window ends up with one path and its bandwidth" {
+  wanted: Bandwidth = each(4, 15)
+  with Signalling = Network.new([1, 2, 3], wanted) {
+    // Some of these windows close just as an answer comes.
+    Signalling.lag = 100ms
+    reply_with([Reply.slow; 5])
+    window = each(100ms, 300ms, 450ms, 500ms)
+    var flow = Flow.new(flow_id, bandwidth, path([1, 2, 3]))
+    outcome = simulate(
+      except: [:late_request],
+      () => flow.resize_within(wanted, hops([1, 4, 3], wanted), [50, 100], 200ms, window),
+    )
+    expect flow.bandwidth() == if outcome is :committed { wanted } else { bandwidth }
+    expect Signalling.is_only_on(flow.path(), flow.bandwidth()) and Signalling.notices == []
+  }
+}
+
+type SmallId = u64 where 1 <= it <= 6
+type Route = List<SmallId> where not it.is_empty()
+type Share = Int where 0 <= it <= 2
+type FewShares = List<Share> where it.size <= 3
+type FewReplies = List<Reply> where it.size <= 12
+
+type Trial {
+  from: List<u64>,
+  to: List<u64>,
+  wanted: Bandwidth,
+  steps: List<Percent>,
+  replies: List<Reply>,
+  lag: Duration,
+}
+
+type Run { outcome: Outcome, log: List<Text>, took: Duration }
+
+const trial_deadline = 100ms
+
+// Runs it on a network of its own, which fails the test if a packet could drop.
+fn Trial.run(self, window: Duration?) -> Run {
+  with Signalling = Network.new(@from, @wanted) {
+    Signalling.lag = @lag
+    reply_with(@replies)
+    var flow = Flow.new(flow_id, bandwidth, path(@from))
+    proposed = hops(@to, @wanted)
+    start = Clock.monotonic()
+    outcome = match window {
+      some(limit) => flow.resize_within(@wanted, proposed, @steps, trial_deadline, limit)
+      none => flow.resize(@wanted, proposed, @steps, trial_deadline)
+    }
+
+    (kept, held) = if outcome is :committed { (@to, @wanted) } else { (@from, bandwidth) }
+    expect flow.path() == path(kept) and flow.bandwidth() == held
+    expect Signalling.is_only_on(path(kept), held) and Signalling.notices == []
+    Run { outcome, log: Signalling.log, took: Clock.monotonic() - start }
+  }
+}
+
+// Counting hops and then steps, returns the one that's waiting when the window closes, if any is.
+fn Trial.waiting_at(self, window: Duration) -> Size? {
+  var now = 0s
+  for at, reply in @replies.first_items(@to.size + @steps.size) {
+    if reply is :slow { now += min(@lag, trial_deadline) }
+    if now > window { return at }
+    if reply is :refuse | :garbled or (reply is :slow and @lag > trial_deadline) { break }
+  }
+
+  none
+}
+
+test "a window changes nothing until it closes, and then the cutover only undoes its work" (
+  old_route: Route,
+  new_route: Route,
+  shares: FewShares,
+  slow_start: Share,
+  replies: FewReplies,
+  is_lag_too_long: Bool,
+) {
+  sim.set_max_delay(0ms)
+  to = without_repeats(new_route)
+  trial = Trial {
+    from: without_repeats(old_route),
+    to,
+    wanted: each(4, bandwidth, 15),
+    steps: shares.map(share => Percent(50 * share)) + [100],
+
+    // With a bad reply among the first few, the window would seldom close in a step.
+    replies: List.filled(slow_start * to.size, Reply.slow) + replies,
+    lag: if is_lag_too_long { 150ms } else { 50ms },
+  }
+
+  unlimited = trial.run(none)
+
+  // Each lag, deadline and pause is a multiple of 50 ms, so a window closes inside every wait.
+  var window = 25ms
+  while window < unlimited.took {
+    run = trial.run(window)
+    if trial.waiting_at(window) is some(at) {
+      cause: Cause = if at < to.size {
+        :hop_failed(LinkId(to[at]), :out_of_time)
+      } else {
+        :step_failed(trial.steps[at - to.size], :out_of_time)
+      }
+
+      expect run.outcome == :rolled_back(cause) and run.log[..at + 1] == unlimited.log[..at + 1]
+
+      // The new path may have traffic from the step that's waiting, or from the one before it.
+      may_carry = at >= to.size and trial.steps[..at - to.size + 1].last_items(2).sum() > 0
+      expect may_carry or run.took == window
+      expect run.log[at + 1..].all(request => {
+        request.starts_with("release")
+          or request.starts_with("trim")
+          or (may_carry and request == "shift 0")
+      })
+    } else {
+      expect run.outcome == unlimited.outcome and window <= run.took <= unlimited.took
+    }
+
+    window += 50ms
+  }
+
+  expect trial.run(window) == unlimited
 }

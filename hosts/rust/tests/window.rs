@@ -311,3 +311,15 @@ fn a_window_of_a_few_microseconds_only_undoes_what_was_asked() {
     }
     assert!(out_of_time > 0);
 }
+
+#[test]
+fn a_drop_while_the_window_is_overrun_leaves_the_cutover_unfinished() {
+    let (slow, mut flow) =
+        Slow::new(&[("shift 50/50", Reply::Block(500)), ("shift 100/0", Reply::Hang)]);
+    let mut call = Box::pin(slow.cut_over(&mut flow, ms(10_000), ms(300)));
+    assert!(call.as_mut().poll(&mut Context::from_waker(Waker::noop())).is_pending());
+    drop(call);
+    assert_eq!(slow.take_log(), format!("{RESERVING}, shift 50/50, shift 100/0, notice"));
+    assert!(matches!(slow.inner.take_notices()[..], [Notice::Unfinished(_)]));
+    assert_eq!([1, 2, 3, 4].map(|link| slow.inner.reserved(link)), [10; 4]);
+}
