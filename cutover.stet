@@ -66,9 +66,9 @@ export fn Flow.cut_over(
       and end is none
   }
 
-  var draft = copy self
-  outcome = draft.move_to(@bandwidth, proposed, steps, deadline, window_end: none)
-  if outcome is :committed { self = draft }
+  new_path = links_of(proposed)
+  outcome = @move_to(@bandwidth, proposed, steps, deadline, window_end: none)
+  if outcome is :committed { @links = new_path }
   outcome
 }
 
@@ -95,9 +95,13 @@ export fn Flow.resize(
       and end is none
   }
 
-  var draft = copy self
-  outcome = draft.move_to(bandwidth, proposed, steps, deadline, window_end: none)
-  if outcome is :committed { self = draft }
+  new_path = links_of(proposed)
+  outcome = @move_to(bandwidth, proposed, steps, deadline, window_end: none)
+  if outcome is :committed {
+    @links = new_path
+    @bandwidth = bandwidth
+  }
+
   outcome
 }
 
@@ -128,9 +132,9 @@ export fn Flow.cut_over_within(
   }
 
   window_end = Clock.monotonic() + window
-  var draft = copy self
-  outcome = draft.move_to(@bandwidth, proposed, steps, deadline, window_end)
-  if outcome is :committed { self = draft }
+  new_path = links_of(proposed)
+  outcome = @move_to(@bandwidth, proposed, steps, deadline, window_end)
+  if outcome is :committed { @links = new_path }
   outcome
 }
 
@@ -158,9 +162,13 @@ export fn Flow.resize_within(
   }
 
   window_end = Clock.monotonic() + window
-  var draft = copy self
-  outcome = draft.move_to(bandwidth, proposed, steps, deadline, window_end)
-  if outcome is :committed { self = draft }
+  new_path = links_of(proposed)
+  outcome = @move_to(bandwidth, proposed, steps, deadline, window_end)
+  if outcome is :committed {
+    @links = new_path
+    @bandwidth = bandwidth
+  }
+
   outcome
 }
 
@@ -184,10 +192,11 @@ spec fn Flow.has_moved_once(
 
 // Makes the cutover for each of the exports above.
 //
-// They call it on a draft. A call on `self` would count as a write, and then even an error in the
-// first request would close the Flow.
+// It leaves updating the Flow to them. Passing that as `edit` would count as a write, and then even
+// an error in the first request would close it. They make its new path beforehand, since a limit
+// that aborted them afterward would give no notice.
 fn Flow.move_to(
-  edit self,
+  self,
   bandwidth: Bandwidth,
   proposed: [Hop],
   steps: [Percent],
@@ -198,19 +207,16 @@ fn Flow.move_to(
 
   // No link is asked for more than its spare capacity plus what the flow holds there.
   claim before Signalling.reserve(_, link, amount) {
-    any hop in proposed {
-      hop.link == link and amount <= hop.spare + (old self).held_on(link)
-    }
+    any hop in proposed { hop.link == link and amount <= hop.spare + @held_on(link) }
   }
 
   // A link only counts as full if it is, so one that's shared only needs room for an increase.
   claim if result is :rolled_back(:no_room(link, spare)) {
-    proposed.has(Hop { link, spare }) and bandwidth > spare + (old self).held_on(link)
+    proposed.has(Hop { link, spare }) and bandwidth > spare + @held_on(link)
   }
 
   // If any link is full, the first is reported and nothing is signalled.
-  spec first_full =
-    proposed.first_where(hop => { bandwidth > hop.spare + (old self).held_on(hop.link) })
+  spec first_full = proposed.first_where(hop => { bandwidth > hop.spare + @held_on(hop.link) })
 
   claim if first_full is some(hop) {
     result == :rolled_back(:no_room(hop.link, hop.spare)) and make_before_break never called
@@ -220,9 +226,9 @@ fn Flow.move_to(
   claim make_before_break.calls.size <= 1
   claim result is :rolled_back(:no_room(_, _)) or make_before_break returned some(result)
   claim before make_before_break(plan, _) {
-    plan.flow == old @id
-      and plan.old_bandwidth == old @bandwidth
-      and plan.old_path == old @links
+    plan.flow == @id
+      and plan.old_bandwidth == @bandwidth
+      and plan.old_path == @links
       and plan.new_bandwidth == bandwidth
       and plan.new_path == proposed.map(hop => hop.link)
       and plan.steps == steps
@@ -268,69 +274,67 @@ fn Flow.move_to(
   claim if succeeds {
     every Signalling.shift(flow, split) returned _ {
       flow == @id
-        and split.old_path == old @links
+        and split.old_path == @links
         and split.new_path == links_of(proposed)
         and split.old_percent + split.new_percent == 100
     }
   }
 
+  // The flow takes the new path and bandwidth if the cutover commits.
+  spec kept_path = if result is :committed { proposed.map(hop => hop.link) } else { @links }
+  spec kept_bandwidth = if result is :committed { bandwidth } else { @bandwidth }
+
   // The flow ends up with all of its traffic on one path, and has released no link of that path.
   claim if result is :committed {
-    all_confirmed(@links) and is_all_on_new_path()
+    all_confirmed(kept_path) and is_all_on_new_path()
   } else {
     is_all_on_old_path()
   }
 
   claim if succeeds {
-    every Signalling.release(flow, link) returned _ { flow == @id and not @links.has(link) }
+    every Signalling.release(flow, link) returned _ { flow == @id and not kept_path.has(link) }
   }
 
   // It has released every other link that it held or asked for.
   claim if succeeds {
-    every link in old @links { @links.has(link) or Signalling.release(link: link) called }
+    every link in @links { kept_path.has(link) or Signalling.release(link: link) called }
   }
 
   claim if succeeds {
     after Signalling.reserve(_, link, _) returned _ {
-      @links.has(link) or Signalling.release(link: link) called
+      kept_path.has(link) or Signalling.release(link: link) called
     }
   }
 
   // It holds exactly its bandwidth on that path, since any link that was asked for more is trimmed.
   claim if succeeds {
     every Signalling.reserve(_, link, amount) returned _ {
-      not @links.has(link) or amount >= @bandwidth
+      not kept_path.has(link) or amount >= kept_bandwidth
     }
   }
 
   claim if succeeds {
     after Signalling.reserve(_, link, amount) returned _ {
-      not @links.has(link) or amount == @bandwidth or Signalling.trim(link: link) called
+      not kept_path.has(link) or amount == kept_bandwidth or Signalling.trim(link: link) called
     }
   }
 
   claim if succeeds {
     every Signalling.trim(flow, link, amount) returned _ {
-      flow == @id and @links.has(link) and amount == @bandwidth
+      flow == @id and kept_path.has(link) and amount == kept_bandwidth
     }
   }
-
-  // The flow takes the new path and bandwidth if the cutover commits, and otherwise doesn't change.
-  claim @links == if result is :committed { proposed.map(hop => hop.link) } else { old @links }
-  claim @bandwidth == if result is :committed { bandwidth } else { old @bandwidth }
-  claim @id == old @id
 
   if first_full_hop(proposed, bandwidth, @links, @bandwidth) is some(hop) {
     return :rolled_back(:no_room(hop.link, hop.spare))
   }
 
-  new_path = links_of(proposed)
   plan = Plan {
     flow: @id,
     old_bandwidth: @bandwidth,
     old_path: @links,
     new_bandwidth: bandwidth,
-    new_path,
+    new_path: links_of(proposed),
     steps,
     deadline,
     window_end,
@@ -338,13 +342,7 @@ fn Flow.move_to(
 
   // The caller has given up on the call, and has its notice. The flow is on no one path, so the
   // call ends in an abort, which closes the Flow just as an error in a step does.
-  outcome = run_with_fallback(plan) else panic("the cutover was canceled, and is unfinished")
-  if outcome is :committed {
-    @links = new_path
-    @bandwidth = bandwidth
-  }
-
-  outcome
+  run_with_fallback(plan) else panic("the cutover was canceled, and is unfinished")
 }
 
 // Rolls back a cutover that a notice said was unfinished, and returns its flow, on the old path and
