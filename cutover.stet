@@ -59,6 +59,7 @@ export fn Flow.cut_over(
   require deadline > 0s, "the deadline must be positive"
 
   // It's one move, to the bandwidth that the flow already has.
+  claim never uses Signalling except [Flow.move_to]
   claim @has_moved_once(old self, proposed, old @bandwidth, result)
   claim before Flow.move_to(flow, wanted, hops, shares, limit, end) {
     (flow, wanted) == (old self, old @bandwidth)
@@ -88,6 +89,7 @@ export fn Flow.resize(
   require steps.last() == 100, "the last step must be 100"
   require deadline > 0s, "the deadline must be positive"
 
+  claim never uses Signalling except [Flow.move_to]
   claim @has_moved_once(old self, proposed, bandwidth, result)
   claim before Flow.move_to(flow, wanted, hops, shares, limit, end) {
     (flow, wanted) == (old self, bandwidth)
@@ -123,6 +125,7 @@ export fn Flow.cut_over_within(
   require deadline > 0s, "the deadline must be positive"
   require window > 0s, "the window must be positive"
 
+  claim never uses Signalling except [Flow.move_to]
   claim @has_moved_once(old self, proposed, old @bandwidth, result)
   claim before Flow.move_to(flow, wanted, hops, shares, limit, end) {
     (flow, wanted) == (old self, old @bandwidth)
@@ -153,6 +156,7 @@ export fn Flow.resize_within(
   require deadline > 0s, "the deadline must be positive"
   require window > 0s, "the window must be positive"
 
+  claim never uses Signalling except [Flow.move_to]
   claim @has_moved_once(old self, proposed, bandwidth, result)
   claim before Flow.move_to(flow, wanted, hops, shares, limit, end) {
     (flow, wanted) == (old self, bandwidth)

@@ -3,7 +3,7 @@
 import ./paths { Bandwidth, LinkId, has_no_repeats }
 import ./requests { Fault, Plan, is_canceled, move_traffic_back, release, reserve, shift, trim }
 import ./signalling { FlowId, Percent, Signalling, Split }
-import ./window { allowance }
+import ./window { Allowance, allowance }
 
 // How a cutover ended.
 pub type Outcome =
@@ -51,11 +51,12 @@ pub fn make_before_break(plan: Plan, on_stage: fn(Stage)) -> Outcome? {
     all_confirmed(plan.new_path) and not Signalling.release called
   } except [on_stage]
 
-  // Each shift is the operator's next step until one fails or is canceled. After that, traffic only
-  // moves back.
+  // Each shift is the operator's next step until one fails or is canceled, or the window closes.
+  // After that, traffic only moves back.
   claim before Signalling.shift(_, split) {
     if (every Signalling.shift(_, _) returned answer { answer is :applied })
-        and not is_canceled returned true {
+        and not is_canceled returned true
+        and not has_seen_window_close() {
       plan.steps.get(Signalling.shift.calls.size) == split.new_percent
     } else {
       split.new_percent == 0
@@ -64,6 +65,31 @@ pub fn make_before_break(plan: Plan, on_stage: fn(Stage)) -> Outcome? {
 
   // It asks for no shift once it has seen a cancel.
   claim before Signalling.shift(_, _) { last is_canceled returned false } except [on_stage]
+
+  // Each hop and step has its own look at the window, and the time that's left then.
+  claim before requests.reserve(_, _, allowed) { was_just_allowed(plan, allowed) } except [on_stage]
+  claim before requests.shift(_, _, allowed) {
+    was_just_allowed(plan, allowed) or Cutover.shift_traffic failed _
+  } except [on_stage]
+
+  // A shift only disregards the window to save traffic that may be on the new path.
+  claim before requests.shift(_, percent, allowed) {
+    last allowance(_, plan.window_end) returned some(allowed)
+      or (percent == 0 and not is_every_move_undone())
+  } except [on_stage]
+
+  // Once the window has closed, it asks for no hop, and puts no traffic on the new path.
+  claim before Signalling.reserve(_, _, _) { not has_seen_window_close() } except [on_stage]
+  claim before Signalling.shift(_, split) {
+    not has_seen_window_close() or split.new_percent == 0
+  } except [on_stage]
+
+  // Without a window, it never runs out of time.
+  claim if plan.window_end is none {
+    not has_seen_window_close()
+      and result
+        is not some(:rolled_back(:hop_failed(_, :out_of_time) | :step_failed(_, :out_of_time)))
+  } except [on_stage]
 
   // A link is only released if it's on just one of the two paths.
   claim before Signalling.release(flow, link) {
@@ -149,8 +175,9 @@ pub fn make_before_break(plan: Plan, on_stage: fn(Stage)) -> Outcome? {
     }
   } except [on_stage]
 
-  // It only rolls back because a hop or a step failed or was canceled, and it says which, and how.
-  claim if result is some(:rolled_back(cause)) { really_happened(cause) } except [on_stage]
+  // It only rolls back because a hop or a step failed, was canceled or ran out of time, and it says
+  // which, and how.
+  claim if result is some(:rolled_back(cause)) { really_happened(plan, cause) } except [on_stage]
 
   // It blames the step that failed, and not a later try at moving the traffic back.
   claim if result is some(:rolled_back(cause)) and cause is :step_failed(_, _) {
@@ -196,6 +223,7 @@ pub fn make_before_break(plan: Plan, on_stage: fn(Stage)) -> Outcome? {
     cutover.shift_traffic()
   } catch cause {
     spec asked = plan.new_path[..cutover.asked]
+    prove cutover.may_be_on_new_path == not is_every_move_undone()
     if not cutover.roll_back(on_stage) { return none }
     prove every link in asked {
       plan.old_path.has(link) or Signalling.release(link: link) called
@@ -329,34 +357,59 @@ pub spec fn is_all_on_new_path() -> Bool {
   last Signalling.shift(_, split) returned :applied and split.new_percent == 100
 }
 
-// Either nothing has moved, or it has been moved back.
+// Either nothing has moved, or it has been moved back. Once the window has closed, later requests
+// for that needn't have been answered.
 pub spec fn is_all_on_old_path() -> Bool {
-  (every Signalling.shift(_, _) returned answer { answer is :refused(_) }) or is_moved_back()
+  (every Signalling.shift(_, _) returned answer { answer is :refused(_) })
+    or is_moved_back()
+    or (has_seen_window_close() and is_every_move_undone())
+}
+
+// Whether each shift that may have put traffic on the new path was followed by one that moved it
+// all back.
+spec fn is_every_move_undone() -> Bool {
+  after Signalling.shift(_, split) returned answer {
+    answer is :refused(_)
+      or split.new_percent == 0
+      or any Signalling.shift(_, later) returned :applied { later.new_percent == 0 }
+  }
+}
+
+spec fn has_seen_window_close() -> Bool { allowance returned none }
+
+spec fn was_just_allowed(plan: Plan, allowed: Allowance) -> Bool {
+  last allowance(plan.deadline, plan.window_end) returned some(allowed)
+    and (after requests.reserve(_, _, _) returned _ { allowance called })
+    and (after requests.shift(_, _, _) returned _ { allowance called })
 }
 
 pub spec fn is_moved_back() -> Bool {
   last Signalling.shift(_, split) returned :applied and split.old_percent == 100
 }
 
-spec fn really_happened(cause: Cause) -> Bool {
+spec fn really_happened(plan: Plan, cause: Cause) -> Bool {
   match cause {
     :no_room(_, _) => false  // A plan is only made if there's room.
     :hop_failed(link, fault) => Signalling.shift never called
-      and (any Signalling.reserve(_, asked, _) returned answer {
-        asked == link and match answer {
-          :confirmed(_) => false
-          :refused(reason) => fault == :refused(reason)
-          :malformed => fault is :malformed
-          :timed_out | :canceled => fault is :timed_out | :canceled
-        }
-      })
+      and ((fault is :out_of_time
+          and has_seen_window_close()
+          and plan.new_path.get(Signalling.reserve.calls.size) == link)
+        or any Signalling.reserve(_, asked, _) returned answer {
+          asked == link and match answer {
+            :confirmed(_) => false
+            :refused(reason) => fault == :refused(reason)
+            :malformed => fault is :malformed
+            :timed_out | :canceled => fault is :timed_out | :canceled | :out_of_time
+          }
+        })
     :step_failed(percent, fault) => (fault is :canceled and is_canceled returned true)
+      or (fault is :out_of_time and has_seen_window_close())
       or any Signalling.shift(_, split) returned answer {
         split.new_percent == percent and match answer {
           :applied => false
           :refused(reason) => fault == :refused(reason)
           :malformed => fault is :malformed
-          :timed_out | :canceled => fault is :timed_out | :canceled
+          :timed_out | :canceled => fault is :timed_out | :canceled | :out_of_time
         }
       }
   }
@@ -393,6 +446,7 @@ fn Cutover.reserve_new_path(edit self) fails Cause {
 // Takes the operator's steps in order, and stops at the first that isn't applied.
 fn Cutover.shift_traffic(edit self) fails Cause {
   claim @may_have_moved or every Signalling.shift(_, _) returned answer { answer is :refused(_) }
+  claim if not old @may_be_on_new_path { @may_be_on_new_path == not is_every_move_undone() }
   claim if succeeds and @plan.steps.last() == 100 { is_all_on_new_path() }
   claim if succeeds {
     Signalling.shift.calls.map(call => call.args.split.new_percent) == @plan.steps
@@ -401,6 +455,12 @@ fn Cutover.shift_traffic(edit self) fails Cause {
   // It asks for nothing after a step that fails, so that's the only one that it can blame.
   claim before Signalling.shift(_, _) {
     every Signalling.shift(_, _) returned answer { answer is :applied }
+  }
+
+  // If the window has closed between two steps, it names the next.
+  claim if has_seen_window_close() {
+    fails :step_failed(percent, :out_of_time)
+      and @plan.steps.get(Signalling.shift.calls.size) == percent
   }
 
   for percent in @plan.steps {

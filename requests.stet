@@ -79,8 +79,12 @@ pub fn move_traffic_back(plan: Plan, window_end: WindowEnd) -> Bool {
     is_canceled returned true
   }
 
+  claim every Signalling.shift(_, split) returned _ { split.new_percent == 0 }
+
   var deadline = plan.deadline
   while not is_canceled() {
+    invariant every Signalling.shift(_, _) returned answer { answer is not :applied }
+
     start = Clock.monotonic()
     allowed = allowance(deadline, window_end) else return true
     if shift(plan, 0, allowed) is none { return true }

@@ -12,6 +12,17 @@ pub data Allowance {
 
 // Returns how long a request that's made now may wait, or none if the window has closed.
 pub fn allowance(deadline: Duration, window_end: WindowEnd) -> Allowance? {
+  claim match window_end {
+    none => result == Allowance { time: deadline, is_rest_of_window: false }
+    some(end) => last Clock.monotonic returned now and match result {
+      none => now >= end
+      some(allowed) => now < end
+        and allowed.time <= deadline
+        and allowed.time <= end - now
+        and allowed.time == if allowed.is_rest_of_window { end - now } else { deadline }
+    }
+  }
+
   end = window_end else return Allowance { time: deadline, is_rest_of_window: false }
   left = end - Clock.monotonic()
   if left <= 0s { return none }
