@@ -4,7 +4,7 @@ A library that a Rust network controller calls to move a flow to a new path with
 packets. It reserves each hop of the new path, shifts traffic in the operator's steps, and only then
 releases the old path. If a hop or a step fails, it rolls back and says which. If the call is
 interrupted, it gives the controller a notice of where it left the flow. A cutover can also change
-the flow's bandwidth.
+the flow's bandwidth, and can be given a window for the whole call.
 
 ## Try it
 Build the crate, and run the demo, whose network is kept in memory:
@@ -19,6 +19,8 @@ Build the crate, and run the demo, whose network is kept in memory:
   reserve 1, reserve 5, release 5
 [1, 4] at 30: Committed
   reserve 1, reserve 4, shift 0/100, release 3, trim 1 to 30
+[1, 5] within 50 ms: RolledBack(HopFailed { link: LinkId(5), fault: OutOfTime })
+  reserve 1, reserve 5, release 5
 ```
 `test/hosts.sh` runs the Rust tests, which need Rust 1.85 or later.
 
@@ -88,6 +90,43 @@ A shared link is asked for the greater of the two, so a rollback never has to wi
 the releases, a commit to a smaller bandwidth trims the shared links to the new one, and a rollback
 from a larger bandwidth trims those that it asked to the old one.
 
+## Keep a cutover within a window
+The deadline is for each answer, so a long path can take many times that. `cut_over_within` and
+`resize_within` also take a window, which is for the whole call and starts when it's first polled.
+```rust
+use stet_cutover::stet::{CallError, Micros};
+use stet_cutover::{Cause, Fault, Flow, Hop, Outcome, Signalling};
+
+async fn maintain(
+    flow: &mut Flow,
+    proposed: &[Hop],
+    controller: &impl Signalling,
+) -> Result<(), CallError> {
+    // Each answer may take 2 s, and all of them together 10 s.
+    let (deadline, window) = (Micros::from_secs(2), Micros::from_secs(10));
+    match flow.cut_over_within(proposed, &[50, 100], deadline, window, controller).await? {
+        Outcome::Committed => println!("now on {:?}", flow.path()?),
+        Outcome::RolledBack(
+            Cause::HopFailed { fault: Fault::OutOfTime, .. }
+            | Cause::StepFailed { fault: Fault::OutOfTime, .. },
+        ) => println!("no router is to blame, so try again in the next window"),
+        Outcome::RolledBack(cause) => println!("still on the old path: {cause:?}"),
+    }
+    Ok(())
+}
+```
+Once the window closes, the call asks for no further hop or step. It rolls back, and names the one
+that it was waiting for, or was about to ask, as `OutOfTime`. One that missed its own deadline first
+has `TimedOut`. There's no notice, and the flow can be cut over again.
+- **Leave time after the window to move the traffic back.** If the new path may have some of the
+  traffic when the window closes, releasing it would drop packets. So the call first moves the
+  traffic back, and overruns its window for as long as your controller takes to apply that.
+  Otherwise it waits for nothing more.
+- An answer that's already there counts, even if it's late. If it's the last step's, that commits.
+- The window can't interrupt a method of yours that blocks, or the library's own work of checking
+  the arguments and undoing the reservations. That adds about 5 ms on a path of 1,000 hops, and
+  1.6 s on one of 40,000.
+
 ## If a call is interrupted
 Once a call has made a request, it's interrupted if one of your methods returns `Err` or panics, or
 if you drop its future or cancel it. You still get your own error or panic. The call's last request
@@ -135,16 +174,17 @@ async fn recover(notice: Notice, controller: &impl Signalling) -> Result<Flow, C
   never gives a false one.
 
 ## What's proved
-These hold of `Flow::resize` whatever the controller answers, and however late, up to any `Err` or
-panic of its own. They hold of `Flow::cut_over` too, which is a resize to the same bandwidth.
+These hold of `Flow::resize` and `Flow::resize_within` whatever the controller answers, and however
+late, up to any `Err` or panic of its own. They hold of `Flow::cut_over` and `Flow::cut_over_within`
+too, which resize to the same bandwidth.
 - No traffic moves, and no link of the old path is released, until every new hop has confirmed.
 - Hops are asked in order until one fails, each at most once, for the new bandwidth or, on a shared
   link, the greater of the two. A shared link is never released.
 - No link is asked for more than the spare capacity that you gave, plus what the flow holds there.
   A link is only full if the new bandwidth is more than that. If any is, the first is reported and
   nothing is signalled.
-- The weights in each request add up to 100. They follow your steps until one fails or the call is
-  canceled, and after that they only put all of the traffic back on the old path.
+- The weights in each request add up to 100. They follow your steps until one fails, the call is
+  canceled or the window closes, and after that they only put all of the traffic on the old path.
 - A link is only released once the controller's answers say that its path has none of the traffic.
 - No reservation or trim leaves a link with less than the bandwidth of a path across it that may,
   by the controller's answers, have some of the traffic.
@@ -156,8 +196,13 @@ panic of its own. They hold of `Flow::cut_over` too, which is a resize to the sa
   the path that has the traffic, and `Flow::bandwidth` is that path's. Each link of it that was
   asked for more has been trimmed to exactly that.
 - It only rolls back for a link that had no room, a hop that didn't confirm, a step that wasn't
-  applied or a cancel. Unless it was a cancel, it names that link or step, and says whether the
-  answer was a refusal (with your reason), invalid or missing.
+  applied, a cancel or a window that had closed. Unless it was a cancel, it names that link or step,
+  or the one that was next, and says whether the answer was a refusal (with your reason), invalid or
+  missing.
+- It reads the clock before each hop and step, and asks for none if the window has closed. A shift
+  only disregards the window to move back traffic that may be on the new path.
+- A cutover that runs out of time leaves the flow's path and bandwidth as they were, like any other
+  rollback. One without a window never runs out of time.
 
 These hold of `Flow::finish` in the same way:
 - It only asks to put all of the traffic on the old path, and releases and trims nothing until you
@@ -185,8 +230,8 @@ gives the notice. No proof covers an aborted call as a whole, but these parts of
   never releases a shared link.
 
 **Checked on every call:** that each confirmation names the hop that was asked, and the arguments.
-Paths can't be empty or repeat a link, steps run from 0 to 100 and end at 100, and the deadline has
-to be positive.
+Paths can't be empty or repeat a link, steps run from 0 to 100 and end at 100, and the deadline and
+the window have to be positive.
 
 **Only tested:**
 - That an abort runs the fallback, with what it was last told, that a release or a trim that fails
@@ -197,7 +242,9 @@ to be positive.
   shift.
 - That each hop and step gets its whole deadline and no more, for deadlines from 2 ms to 23 hours,
   and the timing of the tries at moving the traffic back.
-- Whether a missing answer is reported as `TimedOut` or as `Canceled`.
+- That a wait ends when the window closes, and that a cutover that ends within its window makes just
+  the requests that it would make without one, and has the same outcome.
+- Whether a missing answer is reported as `TimedOut`, `OutOfTime` or `Canceled`.
 - That a call does return, once the controller lets the traffic move back, however slowly.
 
 Nothing here can check that your controller does what it answers, or that it finishes each

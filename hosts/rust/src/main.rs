@@ -1,4 +1,5 @@
-//! Moves a flow once, tries a path with a hop that never answers, and then shrinks the flow.
+//! Moves a flow once, tries a path with a hop that never answers, and then shrinks the flow. Last,
+//! it tries that hop again, with a window that closes before the deadline.
 
 use controller::Controller;
 use stet_cutover::stet::{block_on, CallError, Micros};
@@ -24,6 +25,11 @@ fn main() -> Result<(), CallError> {
     let hops = controller.hops(&[1, 4]);
     let outcome = block_on(flow.resize(30, &hops, &[100], deadline, &controller))?;
     println!("[1, 4] at 30: {outcome:?}");
+    println!("  {}", controller.take_log().join(", "));
+
+    let (hops, window) = (controller.hops(&[1, 5]), Micros(50_000));
+    let outcome = block_on(flow.cut_over_within(&hops, &[100], deadline, window, &controller))?;
+    println!("[1, 5] within 50 ms: {outcome:?}");
     println!("  {}", controller.take_log().join(", "));
     Ok(())
 }
