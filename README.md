@@ -174,9 +174,9 @@ async fn recover(notice: Notice, controller: &impl Signalling) -> Result<Flow, C
   never gives a false one.
 
 ## What's proved
-These hold of `Flow::resize` and `Flow::resize_within` whatever the controller answers, and however
-late, up to any `Err` or panic of its own. They hold of `Flow::cut_over` and `Flow::cut_over_within`
-too, which resize to the same bandwidth.
+These hold of `cut_over`, `resize` and their `_within` forms, whatever your controller answers and
+however late, until the call ends or is aborted. An *abort* is when an `Err`, a panic or `Limits`
+cuts it short.
 - No traffic moves, and no link of the old path is released, until every new hop has confirmed.
 - Hops are asked in order until one fails, each at most once, for the new bandwidth or, on a shared
   link, the greater of the two. A shared link is never released.
@@ -184,7 +184,7 @@ too, which resize to the same bandwidth.
   A link is only full if the new bandwidth is more than that. If any is, the first is reported and
   nothing is signalled.
 - The weights in each request add up to 100. They follow your steps until one fails, the call is
-  canceled or the window closes, and after that they only put all of the traffic on the old path.
+  canceled or it finds the window closed. After that they only put all traffic on the old path.
 - A link is only released once the controller's answers say that its path has none of the traffic.
 - No reservation or trim leaves a link with less than the bandwidth of a path across it that may,
   by the controller's answers, have some of the traffic.
@@ -197,12 +197,15 @@ too, which resize to the same bandwidth.
   asked for more has been trimmed to exactly that.
 - It only rolls back for a link that had no room, a hop that didn't confirm, a step that wasn't
   applied, a cancel or a window that had closed. Unless it was a cancel, it names that link or step,
-  or the one that was next, and says whether the answer was a refusal (with your reason), invalid or
-  missing.
-- It reads the clock before each hop and step, and asks for none if the window has closed. A shift
-  only disregards the window to move back traffic that may be on the new path.
+  and says whether the answer was a refusal (with your reason), invalid or missing. If the window
+  closed between two requests, it names the next.
+- It reads the clock before each hop and step, and doesn't ask if the window had closed by then. The
+  only exception is a shift that moves back traffic that may be on the new path. The request itself
+  can still go out after the window closes (see Known gap, below).
 - A cutover that runs out of time leaves the flow's path and bandwidth as they were, like any other
   rollback. One without a window never runs out of time.
+- A call that isn't canceled or aborted gives no notice, and is never left unfinished. That goes for
+  `Flow::finish` too.
 
 These hold of `Flow::finish` in the same way:
 - It only asks to put all of the traffic on the old path, and releases and trims nothing until you
@@ -211,41 +214,44 @@ These hold of `Flow::finish` in the same way:
 - If it returns, it has asked to release every link that's only on the new path, and made a
   rollback's trims. Its `Flow` has the notice's id, old bandwidth and old path.
 
-**After a drop,** which a call sees as a cancel, and if none of your methods then fails:
+**After a drop,** which normally cancels the call, and as long as it isn't aborted:
 - It gives one notice, after its other requests, with the flow and the right paths and bandwidths.
-  `Committed` and `RolledBack` name the path that your answers say has all of the traffic, and
+- `Committed` and `RolledBack` name the path that your answers say has all of the traffic.
   `Unfinished` means that it has released and trimmed nothing.
-- A call that isn't canceled or aborted gives no notice, and is never left unfinished.
 
-**After an abort,** by an `Err`, a panic or `Limits`, a fallback makes the releases and trims, and
-gives the notice. No proof covers an aborted call as a whole, but these parts of it are proved:
-- The fallback is told the cutover's paths, and is told of each stage (reserving, shifting, and
-  then committing or rolling back) after the one before is complete and before the stage's first
-  request.
-- Given those, it has the right notice ready for each stage. While shifting, it has no release or
-  trim ready. At the other stages it has a separate release for just those links that are only on
-  the path that the flow isn't keeping, and a separate trim, to the bandwidth that it's keeping, for
-  just those shared links that may hold more. It never moves traffic.
-- What stands in for those while it changes stage makes just the same releases and trims, so it
-  never releases a shared link.
+**After an abort,** a cleanup that was prepared beforehand makes the releases and trims, and gives
+the notice. It's proved that the right cleanup is prepared for each stage, before that stage's first
+request. That it then runs is only tested.
+- While hops are being reserved, or once a rollback has the traffic back, it releases just the links
+  that are only on the new path, and says `RolledBack`.
+- While traffic is moving either way, it releases and trims nothing, and says `Unfinished`.
+- Once the last step is applied, it releases just the links that are only on the old path, and says
+  `Committed`.
+- With `RolledBack` or `Committed`, it trims just the shared links that may hold too much, to the
+  bandwidth that the flow keeps. It never releases a shared link, or moves traffic.
 
 **Checked on every call:** that each confirmation names the hop that was asked, and the arguments.
 Paths can't be empty or repeat a link, steps run from 0 to 100 and end at 100, and the deadline and
 the window have to be positive.
 
 **Only tested:**
-- That an abort runs the fallback, with what it was last told, that a release or a trim that fails
-  doesn't stop the others, and that the notice comes once and last. The same goes for the stand-in
-  being there whenever `Limits` aborts a call between two stages, and for the state of the `Flow`
-  after any interruption.
-- That a drop is seen as a cancel, and that the call then ends without waiting or asking for another
-  shift.
+- That an abort runs the cleanup, even between two stages, that a release or a trim that fails
+  doesn't stop the others, and that the notice comes once and last.
+- Whether the `Flow` stays open after an interruption.
+- That a drop cancels the call, which then ends without waiting or asking for another shift.
 - That each hop and step gets its whole deadline and no more, for deadlines from 2 ms to 23 hours,
   and the timing of the tries at moving the traffic back.
 - That a wait ends when the window closes, and that a cutover that ends within its window makes just
   the requests that it would make without one, and has the same outcome.
 - Whether a missing answer is reported as `TimedOut`, `OutOfTime` or `Canceled`.
 - That a call does return, once the controller lets the traffic move back, however slowly.
+
+**Known gap:** on a busy machine or a very long path, a call can pause just before a request, after
+it has looked at the clock. No proof covers that pause, and [REVIEWS.md](REVIEWS.md) has the cases.
+- The request goes out at the next poll, even if the window has closed, and a last step that's asked
+  then can commit.
+- The pause comes out of the request's deadline, so a healthy router can be reported as `TimedOut`.
+- A drop in the pause can abort the call, and leave it `Unfinished` though no shift was requested.
 
 Nothing here can check that your controller does what it answers, or that it finishes each
 unfinished cutover just once.
