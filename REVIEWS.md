@@ -67,3 +67,46 @@ This is minor, since the notice is true and the requests change nothing.
 - **Only about 32,700 calls can wait at once,** with Linux's default `vm.max_map_count`, and no page
   says so. Of 40,000, the last 7,255 failed with an error that blames `Limits::memory`, though none
   was set. They signalled nothing, and their flows stayed open.
+
+## 2027-01-07, at aa790eb
+A second review of the same code, which looked where the first hadn't. I called released crates from
+Rust, and for slow cleanups, leaks and file descriptors a plain `--cancelable` build:
+- 500,000 resizes, each compared with the exact requests and outcome that NOTES.md gives. They had
+  the largest ids and bandwidths, links with just enough room or one short, and odd or long reasons.
+  Any thread could poll any call, threads ended while calls waited, and some were hit by signals.
+- 25,200 runs with one or two interruptions, at each request of a resize or of `finish`, such as a
+  stop by `Limits` in the cleanup after an `Err`, or a drop after a stop. None starved a link, lost
+  a notice, gave a false one or left an open `Flow` on the wrong path.
+- A poll 6 s after a stop, cleanups that take 10 s, and 30,000 calls stopped or dropped together.
+  A request that's given up is always dropped before the releases that undo it.
+- Deadlines under 2 ms, which are rounded up to whole milliseconds. None ended early.
+- No file descriptors left, a fork, small stacks, a drop as a thread ends, and 900,000 calls, most
+  of them failed or dropped, which leaked no memory. An idle `Flow` takes about 4 KB.
+
+### Bugs
+I found no new bug. The three above are still open, and bug 3 has a case that needs no timing and no
+`--cancelable`. A `cut_over` from links 0..10,000 to 10,000..20,000, with `Limits::memory(500_000)`,
+reserves nothing, but releases all 10,000 new links and gives a notice of `RolledBack`.
+
+### For the owner to decide
+README.md or NOTES.md allows each of these. Flow 7 holds 10, and every link has room.
+- **`Limits::memory` does leave links reserved, and its notice doesn't say so.** Move from links
+  0..12,000 to three new ones, with a limit of 100,000 bytes, steps `[50, 100]`, and 100 refused.
+  The traffic moves back and the notice is `RolledBack`, but none of the three is released. In a
+  resize, I also saw `Committed` with none of 11,999 old links released. The notice only names the
+  path that's kept, so README.md's `recover` can't free them. I only saw this on paths of 10,000
+  hops or more, and never saw a notice go missing.
+- **A release that fails just once can leave its link reserved.** Move from 1, 2, 3 to 1, 4, 3, and
+  return `Err` from reserve 4 and from the first release 4. That release is never asked again, the
+  notice is `RolledBack`, and the call's error is the first one. README.md only warns of a release
+  that "keeps failing", and one that's the call's first error is asked again.
+- **After an outage, a rollback can wait nearly as long again, past the window.** Take a deadline of
+  100 ms, a window of 16 s, and a router that loses every shift for 15 s and then applies each at
+  once. The try at 13.6 s was given 13 s, so the call returned at 26.7 s, with both paths reserved
+  and the traffic's place unknown until then. Nothing caps the doubling. README.md says that a
+  window is overrun "for as long as your controller takes to apply that", which here is no time.
+- **A resize in place overruns its window, though there's nothing to release.** Grow to 15 on the
+  same 1, 2, 3, with a window of 100 ms and a router that never answers a shift. It was still asking
+  for 100/0 when I dropped it after 5 s, and was then `Unfinished`. The reason that NOTES.md gives
+  for overrunning doesn't apply, since every split puts all of the traffic on the same links. So
+  this case could return on time, as the ticket asks, however the open question is settled.
