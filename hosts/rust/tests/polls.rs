@@ -1,9 +1,12 @@
 //! Calls whose poll ends between two requests, though the controller has answered every one.
 //!
-//! That happens once the library has run for about a millisecond, as it does on a long path.
+//! That happens once the library has run for about a millisecond, as it does on a long path or a
+//! busy machine.
 
 use std::future::{poll_fn, ready, Future};
+use std::panic::{catch_unwind, resume_unwind, AssertUnwindSafe};
 use std::pin::Pin;
+use std::sync::atomic::{AtomicBool, Ordering};
 use std::sync::{Arc, Mutex};
 use std::task::{Context, Poll, Waker};
 use std::thread;
@@ -184,6 +187,55 @@ impl Signalling for Mover {
     }
 }
 
+/// Runs `work` as a busy machine would, by stalling this thread at any instruction for over 1 ms.
+fn with_stalls<T>(work: impl FnOnce() -> T) -> T {
+    const SIGALRM: i32 = 14;
+    extern "C" {
+        fn signal(number: i32, handler: extern "C" fn(i32)) -> usize;
+        fn pthread_self() -> usize;
+        fn pthread_kill(thread: usize, number: i32) -> i32;
+    }
+    extern "C" fn stall(_: i32) {
+        thread::sleep(Duration::from_micros(1_200));
+    }
+
+    // SAFETY: The handler only sleeps, and this thread outlives the one that signals it.
+    unsafe { signal(SIGALRM, stall) };
+    let (this_thread, is_done) = (unsafe { pthread_self() }, AtomicBool::new(false));
+    thread::scope(|scope| {
+        scope.spawn(|| {
+            while !is_done.load(Ordering::SeqCst) {
+                unsafe { pthread_kill(this_thread, SIGALRM) };
+                thread::sleep(ms(2));
+            }
+        });
+        let result = catch_unwind(AssertUnwindSafe(work));
+        is_done.store(true, Ordering::SeqCst);
+        result.unwrap_or_else(|panic| resume_unwind(panic))
+    })
+}
+
+/// Returns moves from 1, 2, 3 to 1, 4, 3 that have been polled once, and haven't ended. At least 20
+/// of them have paused before each hop and step after the first.
+fn paused_moves(deadline: Duration, window: Duration) -> Vec<(Arc<Mover>, Call)> {
+    with_stalls(|| {
+        let (mut paused, mut counts, start) = (Vec::new(), [0; 6], Instant::now());
+        for bandwidth in [4, 10, 15].into_iter().cycle() {
+            if counts[1..5].iter().all(|&count| count >= 20) {
+                break;
+            }
+            assert!(start.elapsed() < ms(60_000), "too few calls have paused: {counts:?}");
+            let mover = Mover::new(&[1, 2, 3], &[1, 4, 3], bandwidth, &[50, 100]);
+            let mut call = mover.start(deadline, window);
+            if poll_once(&mut call).is_pending() {
+                counts[mover.asked()] += 1;
+                paused.push((mover, call));
+            }
+        }
+        paused
+    })
+}
+
 #[test]
 fn a_long_move_thats_polled_after_its_window_has_closed_moves_no_traffic() {
     let mover = Mover::long(&[100]);
@@ -202,4 +254,25 @@ fn a_long_move_thats_polled_late_gives_its_shift_the_whole_deadline() {
     assert_eq!(block_on(call), Outcome::Committed);
     let shifts = mover.log().into_iter().filter(|request| matches!(request, Request::Shift(_)));
     assert_eq!(Vec::from_iter(shifts), [Request::Shift(100)]);
+}
+
+#[test]
+fn wherever_a_poll_ends_one_that_begins_after_the_window_only_rolls_back() {
+    let paused = paused_moves(ms(60_000), ms(2_000));
+    thread::sleep(ms(2_000));
+    for (mover, call) in paused {
+        let asked = mover.asked();
+        mover.assert_out_of_time(asked, block_on(call));
+    }
+}
+
+#[test]
+fn wherever_a_poll_ends_the_next_request_has_its_whole_deadline() {
+    let paused = paused_moves(ms(2_000), ms(600_000));
+    thread::sleep(ms(2_000));
+    for (mover, call) in paused {
+        mover.set_lags(ms(2), ms(2));
+        assert_eq!(block_on(call), Outcome::Committed);
+        assert_eq!(mover.asked(), 5);
+    }
 }
