@@ -28,10 +28,13 @@
 10. A cutover that ends within its window makes just the requests that it would make without one,
     and has the same outcome.
 11. A cutover that runs out of time leaves the flow's path and bandwidth as they were.
+12. A poll that begins after the window has closed asks for no hop, and no shift except one that
+    moves the traffic back.
 
 ## Other rules
 - Hops are reserved one at a time, in the path's order, and each has the whole deadline unless a
   window closes first. Those after one that fails aren't asked.
+- A request's deadline counts from when the controller is asked, however late the call is polled.
 - An answer that's there when the library looks counts, even if it's late.
 - A controller's own answer of `TimedOut` or `Canceled` is reported as `TimedOut`, and doesn't
   interrupt the call.

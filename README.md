@@ -200,8 +200,7 @@ cuts it short.
   and says whether the answer was a refusal (with your reason), invalid or missing. If the window
   closed between two requests, it names the next.
 - It reads the clock before each hop and step, and doesn't ask if the window had closed by then. The
-  only exception is a shift that moves back traffic that may be on the new path. The request itself
-  can still go out after the window closes (see Known gap, below).
+  only exception is a shift that moves back traffic that may be on the new path.
 - A cutover that runs out of time leaves the flow's path and bandwidth as they were, like any other
   rollback. One without a window never runs out of time.
 - A call that isn't canceled or aborted gives no notice, and is never left unfinished. That goes for
@@ -243,14 +242,13 @@ the window have to be positive.
   and the timing of the tries at moving the traffic back.
 - That a wait ends when the window closes, and that a cutover that ends within its window makes just
   the requests that it would make without one, and has the same outcome.
+- That a request goes out in the same poll that read the clock for it. So however late a poll is,
+  it asks for no hop or step after the window has closed, and takes nothing from a deadline.
 - Whether a missing answer is reported as `TimedOut`, `OutOfTime` or `Canceled`.
 - That a call does return, once the controller lets the traffic move back, however slowly.
 
-**Known gap:** on a busy machine or a very long path, a call can pause just before a request, after
-it has looked at the clock. No proof covers that pause, and [REVIEWS.md](REVIEWS.md) has the cases.
-- The request goes out at the next poll, even if the window has closed, and a last step that's asked
-  then can commit.
-- The pause comes out of the request's deadline, so a healthy router can be reported as `TimedOut`.
+**Known gap:** on a busy machine or a very long path, a call can pause between two
+requests. No proof covers that pause, and [REVIEWS.md](REVIEWS.md) has the cases.
 - A drop in the pause can abort the call, and leave it `Unfinished` though no shift was requested.
 
 Nothing here can check that your controller does what it answers, or that it finishes each

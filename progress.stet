@@ -1,7 +1,9 @@
 // A cutover in progress, and the ways to end it.
 
 import ./paths { Bandwidth, LinkId, has_no_repeats }
-import ./requests { Fault, Plan, is_canceled, move_traffic_back, release, reserve, shift, trim }
+import ./requests {
+  Fault, Plan, is_canceled, let_poll_end, move_traffic_back, release, reserve, shift, trim,
+}
 import ./signalling { FlowId, Percent, Signalling, Split }
 import ./window { Allowance, allowance }
 
@@ -224,6 +226,7 @@ pub fn make_before_break(plan: Plan, on_stage: fn(Stage)) -> Outcome? {
   } catch cause {
     spec asked = plan.new_path[..cutover.asked]
     prove cutover.may_be_on_new_path == not is_every_move_undone()
+    if cutover.may_have_moved { let_poll_end() }
     if not cutover.roll_back(on_stage) { return none }
     prove every link in asked {
       plan.old_path.has(link) or Signalling.release(link: link) called
@@ -437,6 +440,7 @@ fn Cutover.reserve_new_path(edit self) fails Cause {
   for at, link in @plan.new_path {
     invariant every Signalling.reserve(_, asked, _) returned _ { @plan.new_path[..at].has(asked) }
 
+    if at > 0 { let_poll_end() }
     allowed = allowance(@plan.deadline, @plan.window_end) else fail :hop_failed(link, :out_of_time)
     @asked = at + 1
     if reserve(@plan, link, allowed) is some(fault) { fail :hop_failed(link, fault) }
@@ -464,6 +468,8 @@ fn Cutover.shift_traffic(edit self) fails Cause {
   }
 
   for percent in @plan.steps {
+    let_poll_end()
+
     // A canceled request never reaches the controller, so it mustn't count as one that moved
     // traffic.
     if is_canceled() { fail :step_failed(percent, :canceled) }

@@ -132,6 +132,14 @@ pub fn trim(plan: Plan, links: [LinkId], bandwidth: Bandwidth) {
   })
 }
 
+// Goes between two requests, before the look at the clock.
+//
+// After a millisecond of work, the runtime ends the caller's poll at the next wait. If that's a
+// request, it goes out at the next poll, however late that is. This takes the pause in its place,
+// and the runtime doesn't pause at the first wait after it, or at a call's first. `yield_now` won't
+// do, since the millisecond can run out just after it.
+pub fn let_poll_end() { _ = tasks.sleep(0s) }
+
 // Whether the caller has dropped or canceled the call. Claims can't name the one in `tasks`.
 pub fn is_canceled() -> Bool { tasks.is_canceled() }
 
