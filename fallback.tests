@@ -320,9 +320,28 @@ test "a cancel during any wait ends the cutover at once, with one true notice" (
   }
 }
 
+test "a cancel that ties with a hop's confirmation doesn't release the next hop" {
+  sim.set_max_delay(0ms)
+  with Signalling = Network.new([1, 2]) {
+    Signalling.lag = 50ms
+    for _ in 0..2 { Signalling.replies.push_back(:slow) }
+    simulate(only: [], () => {
+      var flow = Flow.new(flow_id, bandwidth, path([1, 2]))
+      _ = tasks.cancel_when(
+        () => flow.cut_over(hops([3, 4]), [100], 1s),
+        () => { _ = tasks.sleep(50ms) },
+      )
+    })
+
+    expect Signalling.log.has("release 4") == Signalling.log.has("reserve 4")
+    expect Signalling.notices == [rolled_back([1, 2])] and Signalling.is_only_on(path([1, 2]))
+  }
+}
+
 test "a cancel that ties with the last hop's confirmation is a rollback, if no shift went out" {
   sim.set_max_delay(0ms)
   sim.allow_panics(1)
+  after = each(50ms, 51ms)
   with Signalling = Network.new([1, 2]) {
     Signalling.lag = 50ms
     for _ in 0..2 { Signalling.replies.push_back(:slow) }
@@ -332,7 +351,7 @@ test "a cancel that ties with the last hop's confirmation is a rollback, if no s
         var flow = Flow.new(flow_id, bandwidth, path([1, 2]))
         _ = tasks.cancel_when(
           () => flow.cut_over(hops([3]), [100], 1s),
-          () => { _ = tasks.sleep(50ms) },
+          () => { _ = tasks.sleep(after) },
         )
       }) catch _ {},
     )

@@ -15,7 +15,7 @@ use std::time::{Duration, Instant};
 use stet_cutover::stet::{block_on, BoxError, Micros};
 use stet_cutover::{
     Cause, Fault, Flow, FlowId, Hop, LinkId, Notice, Outcome, Signalling, SignallingReserve,
-    SignallingShift, Split,
+    SignallingShift, Split, Unfinished,
 };
 
 #[derive(Clone, Debug, PartialEq)]
@@ -149,6 +149,23 @@ impl Mover {
         assert_eq!(outcome, Outcome::RolledBack(expected));
         assert!(self.log() == self.rolled_back_after(asked), "after {asked} requests");
     }
+
+    /// Drops a call, which has to undo just the hops that were asked, unless a shift was too.
+    fn assert_dropping_ends(&self, call: Call) {
+        let asked = self.asked();
+        drop(call);
+        let (flow, old_path, new_path) = (FlowId(7), self.old_path.clone(), self.new_path.clone());
+        let (mut requests, notice) = if asked <= new_path.len() {
+            let notice = Notice::RolledBack { flow, bandwidth: 10, path: old_path };
+            (self.rolled_back_after(asked), notice)
+        } else {
+            let (old_bandwidth, new_bandwidth) = (10, self.bandwidth);
+            let cutover = Unfinished { flow, old_bandwidth, old_path, new_bandwidth, new_path };
+            (self.forward()[..asked].to_vec(), Notice::Unfinished(cutover))
+        };
+        requests.push(Request::Notify(notice));
+        assert!(self.log() == requests, "after {asked} requests");
+    }
 }
 
 impl Signalling for Mover {
@@ -275,4 +292,12 @@ fn wherever_a_poll_ends_the_next_request_has_its_whole_deadline() {
         assert_eq!(block_on(call), Outcome::Committed);
         assert_eq!(mover.asked(), 5);
     }
+}
+
+#[test]
+fn a_long_move_thats_dropped_before_its_first_shift_is_rolled_back() {
+    let mover = Mover::long(&[50, 100]);
+    mover.set_lags(ms(0), Duration::MAX);
+    let call = after_one_poll(mover.start(ms(10_000), ms(600_000)));
+    mover.assert_dropping_ends(call);
 }
