@@ -65,10 +65,12 @@ pub fn make_before_break(plan: Plan, on_stage: fn(Stage)) -> Outcome? {
     }
   } except [on_stage]
 
-  // It asks for no shift once it has seen a cancel.
+  // It asks for no hop or shift once it has seen a cancel.
+  claim before Signalling.reserve(_, _, _) { last is_canceled returned false } except [on_stage]
   claim before Signalling.shift(_, _) { last is_canceled returned false } except [on_stage]
 
-  // Each hop and step has its own look at the window, and the time that's left then.
+  // Each hop and step has the time that's left once the caller's poll has had its chance to end,
+  // and is only asked if the call hasn't been dropped by then.
   claim before requests.reserve(_, _, allowed) { was_just_allowed(plan, allowed) } except [on_stage]
   claim before requests.shift(_, _, allowed) {
     was_just_allowed(plan, allowed) or Cutover.shift_traffic failed _
@@ -382,8 +384,9 @@ spec fn has_seen_window_close() -> Bool { allowance returned none }
 
 spec fn was_just_allowed(plan: Plan, allowed: Allowance) -> Bool {
   last allowance(plan.deadline, plan.window_end) returned some(allowed)
-    and (after requests.reserve(_, _, _) returned _ { allowance called })
-    and (after requests.shift(_, _, _) returned _ { allowance called })
+    and (after requests.reserve(_, _, _) returned _ { let_poll_end called })
+    and (after requests.shift(_, _, _) returned _ { let_poll_end called })
+    and (after let_poll_end returned _ { is_canceled called and allowance called })
 }
 
 pub spec fn is_moved_back() -> Bool {

@@ -301,3 +301,11 @@ fn a_long_move_thats_dropped_before_its_first_shift_is_rolled_back() {
     let call = after_one_poll(mover.start(ms(10_000), ms(600_000)));
     mover.assert_dropping_ends(call);
 }
+
+#[test]
+fn wherever_a_poll_ends_a_drop_undoes_just_the_hops_that_were_asked() {
+    for (mover, call) in paused_moves(ms(60_000), ms(600_000)) {
+        mover.assert_dropping_ends(call);
+        assert_eq!(mover.flow.lock().unwrap().path().is_ok(), mover.asked() <= 3);
+    }
+}
