@@ -30,6 +30,8 @@
 11. A cutover that runs out of time leaves the flow's path and bandwidth as they were.
 12. A poll that begins after the window has closed asks for no hop, and no shift except one that
     moves the traffic back.
+13. Unless `Limits` stopped it, a call that's dropped before it has asked for any shift is never
+    unfinished.
 
 ## Other rules
 - Hops are reserved one at a time, in the path's order, and each has the whole deadline unless a
@@ -70,7 +72,7 @@
   deadline came first, and is otherwise out of time, even in a tie.
 - Once the window has closed, no further hop or step is asked. The call rolls back, and names the
   one that it was waiting for, or was about to ask, as out of time. A hop that wasn't asked isn't
-  released or trimmed.
+  released or trimmed, and the same goes after a drop.
 - A late answer still counts, so a late refusal is a refusal, and a last step that's applied late
   commits.
 - A full link is reported as that, however short the window is.

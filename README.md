@@ -237,7 +237,8 @@ the window have to be positive.
 - That an abort runs the cleanup, even between two stages, that a release or a trim that fails
   doesn't stop the others, and that the notice comes once and last.
 - Whether the `Flow` stays open after an interruption.
-- That a drop cancels the call, which then ends without waiting or asking for another shift.
+- That a drop cancels the call, which then ends without waiting or asking for another hop or shift.
+  So one that's dropped before its first shift is rolled back, even between two requests.
 - That each hop and step gets its whole deadline and no more, for deadlines from 2 ms to 23 hours,
   and the timing of the tries at moving the traffic back.
 - That a wait ends when the window closes, and that a cutover that ends within its window makes just
@@ -246,10 +247,6 @@ the window have to be positive.
   it asks for no hop or step after the window has closed, and takes nothing from a deadline.
 - Whether a missing answer is reported as `TimedOut`, `OutOfTime` or `Canceled`.
 - That a call does return, once the controller lets the traffic move back, however slowly.
-
-**Known gap:** on a busy machine or a very long path, a call can pause between two
-requests. No proof covers that pause, and [REVIEWS.md](REVIEWS.md) has the cases.
-- A drop in the pause can abort the call, and leave it `Unfinished` though no shift was requested.
 
 Nothing here can check that your controller does what it answers, or that it finishes each
 unfinished cutover just once.

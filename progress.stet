@@ -397,9 +397,7 @@ spec fn really_happened(plan: Plan, cause: Cause) -> Bool {
   match cause {
     :no_room(_, _) => false  // A plan is only made if there's room.
     :hop_failed(link, fault) => Signalling.shift never called
-      and ((fault is :out_of_time
-          and has_seen_window_close()
-          and plan.new_path.get(Signalling.reserve.calls.size) == link)
+      and ((is_stopped_by(fault) and plan.new_path.get(Signalling.reserve.calls.size) == link)
         or any Signalling.reserve(_, asked, _) returned answer {
           asked == link and match answer {
             :confirmed(_) => false
@@ -408,8 +406,7 @@ spec fn really_happened(plan: Plan, cause: Cause) -> Bool {
             :timed_out | :canceled => fault is :timed_out | :canceled | :out_of_time
           }
         })
-    :step_failed(percent, fault) => (fault is :canceled and is_canceled returned true)
-      or (fault is :out_of_time and has_seen_window_close())
+    :step_failed(percent, fault) => is_stopped_by(fault)
       or any Signalling.shift(_, split) returned answer {
         split.new_percent == percent and match answer {
           :applied => false
@@ -419,6 +416,12 @@ spec fn really_happened(plan: Plan, cause: Cause) -> Bool {
         }
       }
   }
+}
+
+// Whether this kept the next request from being asked.
+spec fn is_stopped_by(fault: Fault) -> Bool {
+  (fault is :canceled and is_canceled returned true)
+    or (fault is :out_of_time and has_seen_window_close())
 }
 
 unique type Cutover {
@@ -444,6 +447,9 @@ fn Cutover.reserve_new_path(edit self) fails Cause {
     invariant every Signalling.reserve(_, asked, _) returned _ { @plan.new_path[..at].has(asked) }
 
     if at > 0 { let_poll_end() }
+
+    // A canceled request never reaches the controller, so it mustn't count as one that was asked.
+    if is_canceled() { fail :hop_failed(link, :canceled) }
     allowed = allowance(@plan.deadline, @plan.window_end) else fail :hop_failed(link, :out_of_time)
     @asked = at + 1
     if reserve(@plan, link, allowed) is some(fault) { fail :hop_failed(link, fault) }
