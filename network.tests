@@ -62,6 +62,12 @@ pub shared type Network {
 
   // Unless a test changes it, this is longer than the deadline.
   pub lag: Duration = 60s,
+
+  // Shifts that are asked before this are lost.
+  pub outage_end: MonotonicTime? = none,
+
+  // When each shift was asked.
+  pub shift_times: List<MonotonicTime> = [],
 }
 
 pub fn Network.new(ids: [u64], new_bandwidth: Bandwidth = bandwidth) -> Network {
@@ -123,6 +129,13 @@ pub Network is Signalling {
     expect flow == flow_id and split.old_percent + split.new_percent == 100
     expect @can_carry(split.old_path, @old_bandwidth) and @can_carry(split.new_path, @new_bandwidth)
     @log.push("shift {split.new_percent}")
+    now = Clock.monotonic()
+    @shift_times.push(now)
+    if @outage_end is some(end) and now < end {
+      Sim.delay(23h.ms())
+      return :timed_out
+    }
+
     reply = @replies.pop_front() else :prompt
     if reply is :refuse { return :refused("no") }
 

@@ -86,6 +86,24 @@ test "a rollback keeps its cause if the window closes while it moves the traffic
   expect timed_cutover(10s, 1s) == (:rolled_back(:step_failed(100, :refused("no"))), 2s)
 }
 
+test "after an outage of 4 s, a rollback asks again within a second" {
+  start = Clock.monotonic()
+  Signalling.outage_end = start + 4s
+  expect timed_cutover(100ms, 5s) == (:rolled_back(:step_failed(50, :timed_out)), 4500ms)
+  expect requests()
+    == "reserve 1, reserve 4, reserve 3, shift 50, " + "shift 0, ".repeat(9) + "release 4"
+  expect Signalling.shift_times.map(time => (time - start).ms())
+    == [0, 100, 300, 600, 1000, 1500, 2100, 2800, 3600, 4500]
+}
+
+test "a router that needs 450 ms gets that on the fifth try, if the deadline is 100 ms" {
+  Signalling.lag = 450ms
+  reply_with(List.filled(3, Reply.prompt) + List.filled(10, Reply.slow))
+  expect timed_cutover(100ms, 1h) == (:rolled_back(:step_failed(50, :timed_out)), 1950ms)
+  expect requests()
+    == "reserve 1, reserve 4, reserve 3, shift 50, " + "shift 0, ".repeat(5) + "release 4"
+}
+
 test "a rollback only overruns the window if the new path may have some of the traffic" {
   // Each slow answer takes 2 s, so the window closes during the first.
   (steps, replies, shifts, took): (List<Percent>, List<Reply>, List<Percent>, Duration) = each(
