@@ -214,6 +214,32 @@ test "a rollback ends if the controller keeps applying requests, however slowly"
   expect not Signalling.replies.is_empty()
 }
 
+type ShortMillis = Int where 1 <= it <= 10_000
+type OutageSeconds = Int where 1 <= it <= 600
+
+test "after any outage, the traffic is back as soon as README.md says" (
+  deadline_ms: ShortMillis,
+  outage_seconds: OutageSeconds,
+  is_finishing: Bool,
+) {
+  sim.set_max_delay(0ms)
+  (deadline, outage) = (deadline_ms * 1ms, outage_seconds * 1s)
+  with Signalling = if is_finishing { Network.between([1, 2], [3]) } else { Network.new([1, 2]) } {
+    recovery = Clock.monotonic() + outage
+    Signalling.outage_end = recovery
+    if is_finishing {
+      _ = Flow.finish(unfinished([1, 2], [3]), deadline)
+    } else {
+      var flow = new_flow()
+      expect flow.cut_over(hops([3]), [100], deadline) is :rolled_back(_)
+    }
+
+    most_lag = deadline + 100ms + (2 * deadline.ms() * outage.ms()).isqrt() * 1ms
+    expect recovery <= Clock.monotonic() <= recovery + most_lag
+    expect Signalling.is_only_on(path([1, 2]))
+  }
+}
+
 test "however many tries have failed at once, one that gets no answer is given up on time" {
   sim.set_max_delay(0ms)
   reply = each(Reply.refuse, Reply.garbled)
