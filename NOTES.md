@@ -48,9 +48,8 @@
 - Steps needn't rise, and each is requested as soon as the one before is applied. To linger on a
   step, the controller delays its answer, within the deadline.
 - A rollback moves the traffic back in one step, and pauses for 100 ms between tries. Each try has
-  the whole deadline, or twice as long as the longest try before it took, if that's more. The tries
-  only end when one is applied or the call is interrupted (but see Windows), and both paths stay
-  reserved meanwhile.
+  the deadline plus as long as the longest try before it took. The tries only end when one is
+  applied or the call is interrupted (but see Windows), and both paths stay reserved meanwhile.
 - A flow may move to the links that it's already on, which releases nothing.
 - Links are only ids, so the controller has to see that a proposed path joins the flow's two ends.
 

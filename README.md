@@ -60,7 +60,12 @@ Your controller implements `Signalling`, as [hosts/rust/src/lib.rs](hosts/rust/s
   method's answer counts however late it is.
 - **Only answer `Refused` if nothing changed.** If you can't tell, let the request time out.
 - **A rollback waits until the traffic is back.** It asks again for as long as that takes, and keeps
-  both paths reserved meanwhile. If a try runs out of time, the next gets twice as long.
+  both paths reserved meanwhile. Each try has the deadline plus as long as the longest try before it
+  took, so any router gets long enough in the end. There's a pause of 100 ms between tries.
+- **A rollback can lag behind a router's recovery** by one try and one pause, since it can't tell a
+  lost request from a slow one. If you poll promptly, that's at most the deadline + 100 ms +
+  √(2 × the deadline × the outage). With a deadline of 100 ms, it asks again within 2 s of the end
+  of a 15 s outage, and within 30 s of the end of an hour's. The same goes for `Flow::finish`.
 - **If `shift` can't reach its router, you can answer `TimedOut`.** The call then rolls back by
   itself, where an `Err` would interrupt it.
 
@@ -120,7 +125,7 @@ that it was waiting for, or was about to ask, as `OutOfTime`. One that missed it
 has `TimedOut`. There's no notice, and the flow can be cut over again.
 - **Leave time after the window to move the traffic back.** If the new path may have some of the
   traffic when the window closes, releasing it would drop packets. So the call first moves the
-  traffic back, and overruns its window for as long as your controller takes to apply that.
+  traffic back, and overruns its window until your controller has applied one of its tries.
   Otherwise it waits for nothing more.
 - An answer that's already there counts, even if it's late. If it's the last step's, that commits.
 - The window can't interrupt a method of yours that blocks, or the library's own work of checking
@@ -240,7 +245,7 @@ the window have to be positive.
 - That a drop cancels the call, which then ends without waiting or asking for another hop or shift.
   So one that's dropped before its first shift is rolled back, even between two requests.
 - That each hop and step gets its whole deadline and no more, for deadlines from 2 ms to 23 hours,
-  and the timing of the tries at moving the traffic back.
+  and the timing of the tries at moving the traffic back, including the lag after an outage.
 - That a wait ends when the window closes, and that a cutover that ends within its window makes just
   the requests that it would make without one, and has the same outcome.
 - That a request goes out in the same poll that read the clock for it. So however late a poll is,

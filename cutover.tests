@@ -175,13 +175,13 @@ test "the first try at moving the traffic back has the whole deadline, and tries
   expect is_on(flow, [1, 2])
 }
 
-test "a try that runs out of time doubles the time for those after it" {
+test "a try that runs out of time adds its time to the deadline of those after it" {
   sim.set_max_delay(0ms)
   reply_with([:prompt, :garbled, :slow, :slow, :refuse, :slow])
   var flow = new_flow()
   start = Clock.monotonic()
   expect flow.cut_over(hops([3]), [100], 1s) == :rolled_back(:step_failed(100, :malformed))
-  expect Clock.monotonic() - start == 1s + 2s + 4s + 4 * 100ms
+  expect Clock.monotonic() - start == 1s + 2s + 3s + 4 * 100ms
 }
 
 test "a rollback ends even if every shift takes longer than the deadline" {
@@ -197,13 +197,15 @@ type Millis = Int where 1 <= it <= 23 * 3_600_000
 type FewReplies = List<Reply> where it.size <= 4
 
 test "a rollback ends if the controller keeps applying requests, however slowly" (
-  deadline: Millis,
+  least_deadline: Millis,
   lag: Millis,
   others: FewReplies,
 ) {
+  // It takes a try for each deadline in the lag, so this keeps them to a few hundred.
+  deadline = max(least_deadline, lag / 300)
   Signalling.lag = Duration.from_ms(lag)
   reply_with([:prompt, :garbled])
-  for _ in 0..40 { reply_with(others + [:slow]) }
+  for _ in 0..lag / deadline + 2 { reply_with(others + [:slow]) }
   sim.set_max_delay(0ms)
   var flow = new_flow()
   expect flow.cut_over(hops([3]), [100], Duration.from_ms(deadline))
@@ -402,7 +404,7 @@ test "finishing moves the traffic back however slowly the controller does that" 
   lag = each(11s, 10m, 23h)
   with Signalling = Network.between([1, 2], [3]) {
     Signalling.lag = lag
-    reply_with(List.filled(40, Reply.slow))
+    reply_with(List.filled(lag.seconds() / 10 + 2, Reply.slow))
     expect is_on(Flow.finish(unfinished([1, 2], [3]), 10s), [1, 2])
     expect not Signalling.replies.is_empty()
   }
@@ -414,6 +416,6 @@ test "finishing times its tries as a rollback does" {
     reply_with([:slow, :slow, :refuse, :slow])
     start = Clock.monotonic()
     expect is_on(Flow.finish(unfinished([1, 2], [3]), 1s), [1, 2])
-    expect Clock.monotonic() - start == 1s + 2s + 4s + 4 * 100ms
+    expect Clock.monotonic() - start == 1s + 2s + 3s + 4 * 100ms
   }
 }

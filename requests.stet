@@ -89,8 +89,9 @@ pub fn move_traffic_back(plan: Plan, window_end: WindowEnd) -> Bool {
     allowed = allowance(deadline, window_end) else return true
     if shift(plan, 0, allowed) is none { return true }
 
-    // A step may have failed because the router needs longer than the deadline for every shift.
-    deadline = max(deadline, (Clock.monotonic() - start) * 2)
+    // A step may have failed because the router needs longer than the deadline for every shift. Or
+    // the request was lost, and all that's added keeps a router that recovers waiting.
+    deadline = max(deadline, plan.deadline + (Clock.monotonic() - start))
     if allowance(retry_pause, window_end) is some(pause) { _ = tasks.sleep(pause.time) }
   }
 

@@ -302,7 +302,7 @@ fn a_rollback_releases_the_rest_of_the_new_path_if_one_of_its_routers_is_down() 
 
 #[test]
 fn a_rollback_ends_even_if_every_shift_takes_longer_than_the_deadline() {
-    let (mut faulty, mut flow) = Faulty::new(Mishap::Lag(Duration::from_millis(300)), 5..=24);
+    let (mut faulty, mut flow) = Faulty::new(Mishap::Lag(Duration::from_millis(250)), 5..=24);
     faulty.mishaps.insert(4, Mishap::Hang);
     faulty.deadline = Micros::from_millis(100);
     let cause = Cause::StepFailed { percent: 50, fault: Fault::TimedOut };
