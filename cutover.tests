@@ -97,6 +97,34 @@ test "if a later step is refused, the earlier ones are undone" {
   expect is_on(flow, [1, 2])
 }
 
+test "a rollback doesn't wait to move back traffic that never left" {
+  sim.set_max_delay(0ms)
+  with Signalling = Network.new([1, 2, 3]) {
+    reply_with(List.filled(4, Reply.prompt) + List.filled(100, Reply.refuse))
+    var flow = Flow.new(flow_id, bandwidth, path([1, 2, 3]))
+    start = Clock.monotonic()
+    expect flow.cut_over(hops([1, 4, 3]), [0, 100], 1s)
+      == :rolled_back(:step_failed(100, :refused("no")))
+    expect Clock.monotonic() == start
+    expect requests() == "reserve 1, reserve 4, reserve 3, shift 0, shift 100, release 4"
+    expect is_on(flow, [1, 2, 3])
+  }
+}
+
+test "after a step of 0, a rollback only shifts if a later step may have been applied" {
+  (reply, back): (Reply, Text) = each((:refuse, ""), (:slow, "shift 0, "))
+  with Signalling = Network.new([1, 2, 3], 15) {
+    reply_with(List.filled(5, Reply.prompt) + [reply])
+    var flow = Flow.new(flow_id, bandwidth, path([1, 2, 3]))
+    expect flow.resize(15, hops([1, 4, 3], 15), [50, 0, 100], 1s)
+      is :rolled_back(:step_failed(100, _))
+    expect requests()
+      == "reserve 1, reserve 4, reserve 3, shift 50, shift 0, shift 100, "
+        + "{back}release 4, trim 1 to 10, trim 3 to 10"
+    expect is_on(flow, [1, 2, 3])
+  }
+}
+
 test "moving to the same links releases none of them" {
   var flow = new_flow()
   ids: List<u64> = each([1, 2], [2, 1])

@@ -320,6 +320,19 @@ test "a cancel during any wait ends the cutover at once, with one true notice" (
   }
 }
 
+test "a cancel leaves the cutover unfinished once a shift is asked, even if it's a step of 0" {
+  sim.set_max_delay(0ms)
+  applied = each(0, 1, 2)
+  with Signalling = Network.new([1, 2]) {
+    for reply in List.filled(1 + applied, Reply.prompt) + [:slow] {
+      Signalling.replies.push_back(reply)
+    }
+
+    expect flow_after_cancel([1, 2], [3], bandwidth, [0, 0, 100], 50ms) is none
+    expect Signalling.notices == [:unfinished(unfinished([1, 2], [3]))]
+  }
+}
+
 test "a cancel that ties with a hop's confirmation doesn't release the next hop" {
   sim.set_max_delay(0ms)
   with Signalling = Network.new([1, 2]) {
