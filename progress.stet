@@ -65,6 +65,11 @@ pub fn make_before_break(plan: Plan, on_stage: fn(Stage)) -> Outcome? {
     }
   } except [on_stage]
 
+  // A rollback only shifts, and so only waits, while the new path may have some of the traffic.
+  claim before Signalling.shift(_, _) {
+    Cutover.shift_traffic never failed _ or not is_every_move_undone()
+  } except [on_stage]
+
   // It asks for no hop or shift once it has seen a cancel.
   claim before Signalling.reserve(_, _, _) { last is_canceled returned false } except [on_stage]
   claim before Signalling.shift(_, _) { last is_canceled returned false } except [on_stage]
