@@ -1,11 +1,7 @@
 # Notes
 
 ## Open questions about the spec
-- **May a call overrun its window to move the traffic back?** The ticket says that a call whose
-  window closes waits for nothing more, and releases at once. If the new path may have some of the
-  traffic by then, that would drop it, against rules 5, 6 and 8. So in just that case the call first
-  moves the traffic back, with a rollback's tries, however long they take. The other safe choice is
-  to return on time and hand over an unfinished cutover, but the ticket rules out a notice.
+None.
 
 ## What must always hold
 1. No traffic moves to the new path, and the old path isn't released, until every hop of the new
@@ -47,9 +43,11 @@
 - The controller has to deliver a flow's requests to each device in the order that they were made.
 - Steps needn't rise, and each is requested as soon as the one before is applied. To linger on a
   step, the controller delays its answer, within the deadline.
+- A rollback only shifts if the new path may have some of the traffic. That's when a step above 0
+  was asked and not refused, and no 0 has been applied since. Finishing always shifts.
 - A rollback moves the traffic back in one step, and pauses for 100 ms between tries. Each try has
   the deadline plus as long as the longest try before it took. The tries only end when one is
-  applied or the call is interrupted (but see Windows), and both paths stay reserved meanwhile.
+  applied or the call is interrupted, and both paths stay reserved meanwhile.
 - A flow may move to the links that it's already on, which releases nothing.
 - Links are only ids, so the controller has to see that a proposed path joins the flow's two ends.
 
@@ -76,8 +74,8 @@
   commits.
 - A full link is reported as that, however short the window is.
 - A rollback that began for another cause keeps that cause if the window then closes.
-- After the window has closed, a rollback only shifts or waits if the new path may have some of the
-  traffic. That's when a step above 0 was asked and not refused, and no 0 has been applied since.
+- A call may overrun its window to move back traffic that may be on the new path, however long the
+  tries take. That includes a change of bandwidth on the same path, whose trims wait too.
 - Running out of time isn't an interruption. There's no notice, and the flow can be cut over again.
 
 ### Interrupted calls
@@ -88,8 +86,9 @@
 - The notice is committed if the last step had been applied, and rolled back if no shift had been
   requested or a rollback had all of the traffic on the old path. That ending's releases and trims
   come first, and one that fails doesn't stop the others.
-- Otherwise it's unfinished, and has both bandwidths. The call asks for no further shift, releases
-  and trims nothing, and its `Flow` rejects any further cutover.
+- Otherwise it's unfinished, even if the only steps so far were of 0, and has both bandwidths. The
+  call asks for no further shift, releases and trims nothing, and its `Flow` rejects any further
+  cutover.
 - Just after `Limits` stops a call between two stages, though, a release that fails may stop the
   later releases, and a trim the later trims.
 - A call that `Limits` stops just before its first shift may be unfinished.

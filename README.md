@@ -62,6 +62,8 @@ Your controller implements `Signalling`, as [hosts/rust/src/lib.rs](hosts/rust/s
 - **A rollback waits until the traffic is back.** It asks again for as long as that takes, and keeps
   both paths reserved meanwhile. Each try has the deadline plus as long as the longest try before it
   took, so any router gets long enough in the end. There's a pause of 100 ms between tries.
+- **A rollback only shifts if the new path may have some of the traffic.** That's when a step above
+  0 was asked and not refused, and no 0 has been applied since. `Flow::finish` always shifts.
 - **A rollback can lag behind a router's recovery** by one try and one pause, since it can't tell a
   lost request from a slow one. If you poll promptly, that's at most the deadline + 100 ms +
   √(2 × the deadline × the outage). With a deadline of 100 ms, it asks again within 2 s of the end
@@ -126,7 +128,7 @@ has `TimedOut`. There's no notice, and the flow can be cut over again.
 - **Leave time after the window to move the traffic back.** If the new path may have some of the
   traffic when the window closes, releasing it would drop packets. So the call first moves the
   traffic back, and overruns its window until your controller has applied one of its tries.
-  Otherwise it waits for nothing more.
+  So does a resize on the same path, whose trims have to wait. Otherwise it waits for nothing more.
 - An answer that's already there counts, even if it's late. If it's the last step's, that commits.
 - The window can't interrupt a method of yours that blocks, or the library's own work of checking
   the arguments and undoing the reservations. That adds about 5 ms on a path of 1,000 hops, and
@@ -189,7 +191,8 @@ cuts it short.
   A link is only full if the new bandwidth is more than that. If any is, the first is reported and
   nothing is signalled.
 - The weights in each request add up to 100. They follow your steps until one fails, the call is
-  canceled or it finds the window closed. After that they only put all traffic on the old path.
+  canceled or it finds the window closed. After that they only put all traffic on the old path, and
+  only while your answers say that the new one may have some.
 - A link is only released once the controller's answers say that its path has none of the traffic.
 - No reservation or trim leaves a link with less than the bandwidth of a path across it that may,
   by the controller's answers, have some of the traffic.

@@ -67,7 +67,7 @@ pub fn make_before_break(plan: Plan, on_stage: fn(Stage)) -> Outcome? {
 
   // A rollback only shifts, and so only waits, while the new path may have some of the traffic.
   claim before Signalling.shift(_, _) {
-    Cutover.shift_traffic never failed _ or not is_every_move_undone()
+    Cutover.shift_traffic never failed _ or not is_all_on_old_path()
   } except [on_stage]
 
   // It asks for no hop or shift once it has seen a cancel.
@@ -84,7 +84,7 @@ pub fn make_before_break(plan: Plan, on_stage: fn(Stage)) -> Outcome? {
   // A shift only disregards the window to save traffic that may be on the new path.
   claim before requests.shift(_, percent, allowed) {
     last allowance(_, plan.window_end) returned some(allowed)
-      or (percent == 0 and not is_every_move_undone())
+      or (percent == 0 and not is_all_on_old_path())
   } except [on_stage]
 
   // Once the window has closed, it asks for no hop, and puts no traffic on the new path.
@@ -232,8 +232,8 @@ pub fn make_before_break(plan: Plan, on_stage: fn(Stage)) -> Outcome? {
     cutover.shift_traffic()
   } catch cause {
     spec asked = plan.new_path[..cutover.asked]
-    prove cutover.may_be_on_new_path == not is_every_move_undone()
-    if cutover.may_have_moved { let_poll_end() }
+    prove cutover.may_be_on_new_path == not is_all_on_old_path()
+    if cutover.may_be_on_new_path { let_poll_end() }
     if not cutover.roll_back(on_stage) { return none }
     prove every link in asked {
       plan.old_path.has(link) or Signalling.release(link: link) called
@@ -367,17 +367,9 @@ pub spec fn is_all_on_new_path() -> Bool {
   last Signalling.shift(_, split) returned :applied and split.new_percent == 100
 }
 
-// Either nothing has moved, or it has been moved back. Once the window has closed, later requests
-// for that needn't have been answered.
-pub spec fn is_all_on_old_path() -> Bool {
-  (every Signalling.shift(_, _) returned answer { answer is :refused(_) })
-    or is_moved_back()
-    or (has_seen_window_close() and is_every_move_undone())
-}
-
 // Whether each shift that may have put traffic on the new path was followed by one that moved it
 // all back.
-spec fn is_every_move_undone() -> Bool {
+pub spec fn is_all_on_old_path() -> Bool {
   after Signalling.shift(_, split) returned answer {
     answer is :refused(_)
       or split.new_percent == 0
@@ -435,6 +427,7 @@ unique type Cutover {
   // How many of the new path's hops were asked. One that didn't answer may hold bandwidth too.
   asked: Size = 0,
 
+  // Whether a shift was asked and not refused, after which a cancel leaves the cutover unfinished.
   may_have_moved: Bool = false,
 
   // Unlike that, this stays false through a step of 0, and is false again once one is applied.
@@ -464,7 +457,7 @@ fn Cutover.reserve_new_path(edit self) fails Cause {
 // Takes the operator's steps in order, and stops at the first that isn't applied.
 fn Cutover.shift_traffic(edit self) fails Cause {
   claim @may_have_moved or every Signalling.shift(_, _) returned answer { answer is :refused(_) }
-  claim if not old @may_be_on_new_path { @may_be_on_new_path == not is_every_move_undone() }
+  claim if not old @may_be_on_new_path { @may_be_on_new_path == not is_all_on_old_path() }
   claim if succeeds and @plan.steps.last() == 100 { is_all_on_new_path() }
   claim if succeeds {
     Signalling.shift.calls.map(call => call.args.split.new_percent) == @plan.steps
@@ -513,11 +506,11 @@ fn Cutover.commit(take self) {
 }
 
 // Puts all of the traffic back on the old path, and then releases the new one and trims the shared
-// links. Returns false, and gives up nothing, if the call is canceled before the traffic is back.
+// links. Returns false, and gives up nothing, if the call is canceled while it's shifting.
 fn Cutover.roll_back(take self, on_stage: fn(Stage)) -> Bool {
   Cutover { plan, asked, may_have_moved, may_be_on_new_path } = take self
-  window_end = if may_be_on_new_path { none } else { plan.window_end }
-  if may_have_moved and not move_traffic_back(plan, window_end) { return false }
+  if may_have_moved and is_canceled() { return false }
+  if may_be_on_new_path and not move_traffic_back(plan) { return false }
   on_stage(:rolling_back)
   release(plan.flow, plan.new_path[..asked], keeping: plan.old_path)
   trim(plan, plan.new_path[..asked], plan.old_bandwidth)

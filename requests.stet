@@ -3,7 +3,7 @@
 import tasks
 import ./paths { Bandwidth, LinkId }
 import ./signalling { FlowId, Percent, Signalling, Split }
-import ./window { Allowance, WindowEnd, allowance }
+import ./window { Allowance, WindowEnd }
 
 // What a cutover is to do.
 pub data Plan {
@@ -69,12 +69,10 @@ pub fn shift(plan: Plan, new_percent: Percent, allowed: Allowance) -> Fault? {
 }
 
 // Returns whether the traffic is back. It only gives up if the call is canceled, since neither path
-// can be released while it may be carrying traffic. That outranks the window, so only pass its end
-// if the traffic is known to be back already.
-pub fn move_traffic_back(plan: Plan, window_end: WindowEnd) -> Bool {
+// can be released while it may be carrying traffic. That outranks the window.
+pub fn move_traffic_back(plan: Plan) -> Bool {
   claim if result {
-    (last Signalling.shift(_, split) returned :applied and split.old_percent == 100)
-      or (window_end is not none and allowance returned none)
+    last Signalling.shift(_, split) returned :applied and split.old_percent == 100
   } else {
     is_canceled returned true
   }
@@ -86,13 +84,13 @@ pub fn move_traffic_back(plan: Plan, window_end: WindowEnd) -> Bool {
     invariant every Signalling.shift(_, _) returned answer { answer is not :applied }
 
     start = Clock.monotonic()
-    allowed = allowance(deadline, window_end) else return true
+    allowed = Allowance { time: deadline, is_rest_of_window: false }
     if shift(plan, 0, allowed) is none { return true }
 
     // A step may have failed because the router needs longer than the deadline for every shift. Or
     // the request was lost, and all that's added keeps a router that recovers waiting.
     deadline = max(deadline, plan.deadline + (Clock.monotonic() - start))
-    if allowance(retry_pause, window_end) is some(pause) { _ = tasks.sleep(pause.time) }
+    _ = tasks.sleep(retry_pause)
   }
 
   false

@@ -109,7 +109,7 @@ test "a rollback only overruns the window if the new path may have some of the t
   (steps, replies, shifts, took): (List<Percent>, List<Reply>, List<Percent>, Duration) = each(
     ([0, 100], [:slow], [0], 1s),
     ([50, 0, 0, 100], [:prompt, :prompt, :slow], [50, 0, 0], 1s),
-    ([0, 100], [:prompt, :refuse, :slow], [0, 100, 0], 1s),
+    ([0, 100], [:prompt, :refuse, :slow], [0, 100], 0s),
     ([0, 100], [:prompt, :slow, :slow], [0, 100, 0], 3s),
     ([50, 0, 100], [:prompt, :slow, :slow], [50, 0, 0], 3s),
     ([50, 0, 100], [:prompt, :refuse, :slow], [50, 0, 0], 2s),
@@ -121,10 +121,24 @@ test "a rollback only overruns the window if the new path may have some of the t
   expect Signalling.shift.calls.map(call => call.args.split.new_percent) == shifts
 }
 
-test "the window cuts a pause short, if the traffic never left the old path" {
+test "a step of 0 that fails leaves nothing to move back, even within the window" {
   reply_with([:prompt, :prompt, :prompt, :garbled, :refuse, :refuse])
-  expect timed_cutover(10s, 150ms, [0, 100]) == (:rolled_back(:step_failed(0, :malformed)), 150ms)
-  expect requests() == "reserve 1, reserve 4, reserve 3, shift 0, shift 0, shift 0, release 4"
+  expect timed_cutover(10s, 150ms, [0, 100]) == (:rolled_back(:step_failed(0, :malformed)), 0s)
+  expect requests() == "reserve 1, reserve 4, reserve 3, shift 0, release 4"
+}
+
+test "a resize on the same path overruns its window too, and its trims wait" {
+  sim.set_max_delay(0ms)
+  with Signalling = Network.new([1, 2], 15) {
+    Signalling.lag = 2s
+    reply_with([:prompt, :prompt, :slow, :slow])
+    var flow = Flow.new(flow_id, bandwidth, path([1, 2]))
+    start = Clock.monotonic()
+    expect flow.resize_within(15, hops([1, 2], 15), [100], 10s, 1s)
+      == :rolled_back(:step_failed(100, :out_of_time))
+    expect Clock.monotonic() - start == 3s
+    expect requests() == "reserve 1, reserve 2, shift 100, shift 0, trim 1 to 10, trim 2 to 10"
+  }
 }
 
 test "whatever is lost or delayed, a flow with a window ends up with one path and its bandwidth" {
