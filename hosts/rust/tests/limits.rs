@@ -181,6 +181,14 @@ fn a_cutover_that_runs_out_of_memory_keeps_its_traffic_and_gives_no_false_notice
     assert!(aborted_commits > 0);
 }
 
+#[test]
+fn a_cutover_that_runs_out_of_memory_only_signals_if_it_has_reserved_something() {
+    let mover = Mover::new(0..10_000, 10_000..20_000, false);
+    assert!(mover.is_aborted(Limits::new().memory(500_000)));
+    let log = mover.inner.take_log();
+    assert!(log.is_empty() || log[0] == "reserve 10000", "it made {} requests", log.len());
+}
+
 #[cfg(feature = "cancelable")]
 #[test]
 fn a_cutover_thats_stopped_releases_all_that_its_notice_says() {
