@@ -10,7 +10,7 @@ use std::time::Duration;
 use controller::Controller;
 use stet_cutover::stet::{block_on, BoxError, Limits, Micros};
 use stet_cutover::{
-    Flow, FlowId, LinkId, Notice, Signalling, SignallingReserve, SignallingShift, Split,
+    Flow, FlowId, LinkId, Notice, Signalling, SignallingReserve, SignallingShift, Split, Unfinished,
 };
 
 /// A controller that moves its flow between two paths, in steps of 50 and 100.
@@ -28,6 +28,14 @@ struct Mover {
     /// It raises `stop` as it confirms this link.
     stop_at_hop: Option<u64>,
     stop: Arc<AtomicBool>,
+}
+
+#[derive(Clone, Copy, Debug, PartialEq)]
+enum Call {
+    Resize,
+    /// Its window closes before its first hop.
+    LateResize,
+    Finish,
 }
 
 impl Mover {
@@ -66,6 +74,24 @@ impl Mover {
             other => block_on(limits.over(flow.resize(other, &hops, steps, deadline, self))),
         };
         result.is_err()
+    }
+
+    /// Makes a call, and returns whether it was aborted, and its requests.
+    fn run(&self, call: Call, limits: Limits) -> (bool, Vec<String>) {
+        let mut flow = self.inner.add_flow(7, 60, &self.old_path).unwrap();
+        let (hops, deadline) = (self.inner.hops(&self.new_path), Micros::from_secs(60));
+        let is_aborted = if call == Call::Finish {
+            let [old_path, new_path] = [&self.old_path, &self.new_path]
+                .map(|path| path.iter().copied().map(LinkId).collect());
+            let (flow, old_bandwidth, new_bandwidth) = (FlowId(7), 60, self.bandwidth);
+            let cutover = Unfinished { flow, old_bandwidth, old_path, new_bandwidth, new_path };
+            block_on(limits.over(Flow::finish(&cutover, deadline, self))).is_err()
+        } else {
+            let window = if call == Call::LateResize { Micros(1) } else { deadline };
+            let resize = flow.resize_within(self.bandwidth, &hops, &[100], deadline, window, self);
+            block_on(limits.over(resize)).is_err()
+        };
+        (is_aborted, self.inner.take_log())
     }
 
     /// Returns how many links of the old path are reserved, and how many of the new.
@@ -187,6 +213,49 @@ fn a_cutover_that_runs_out_of_memory_only_signals_if_it_has_reserved_something()
     assert!(mover.is_aborted(Limits::new().memory(500_000)));
     let log = mover.inner.take_log();
     assert!(log.is_empty() || log[0] == "reserve 10000", "it made {} requests", log.len());
+}
+
+fn begins_by_asking(log: &[String]) -> bool {
+    log.first().is_some_and(|first| first.starts_with("reserve") || first.starts_with("shift"))
+}
+
+#[test]
+fn no_limit_on_memory_makes_a_call_signal_before_it_has_asked_for_anything() {
+    for size in [3_600, 5_000, 9_000] {
+        for call in [Call::Resize, Call::LateResize, Call::Finish] {
+            for limit in (1..).map(|step| step * 4 * size) {
+                let mover = Mover::with_shared_links(size, 80, false);
+                let (is_aborted, log) = mover.run(call, Limits::new().memory(limit));
+                if begins_by_asking(&log) {
+                    break;
+                }
+                assert_eq!(log.len(), 0, "{call:?} of {size} hops, within {limit}");
+                if !is_aborted {
+                    break;
+                }
+            }
+        }
+    }
+}
+
+#[cfg(feature = "cancelable")]
+#[test]
+fn a_limit_on_time_only_makes_a_call_undo_the_request_that_it_was_about_to_make() {
+    for (call, last_instant) in [
+        (Call::Resize, &["release 5000", "notice"][..]),
+        (Call::LateResize, &[]),
+        (Call::Finish, &["notice"]),
+    ] {
+        for limit in successors(Some(Duration::from_millis(1)), |limit| Some(*limit * 11 / 10)) {
+            let mover = Mover::with_shared_links(5_000, 80, false);
+            let (is_aborted, log) = mover.run(call, Limits::new().time(limit));
+            if begins_by_asking(&log) || !is_aborted {
+                break;
+            }
+            let made = Vec::from_iter(log.iter().map(String::as_str));
+            assert!(last_instant.ends_with(&made), "{call:?} made {} requests", log.len());
+        }
+    }
 }
 
 #[cfg(feature = "cancelable")]
