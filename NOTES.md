@@ -82,6 +82,8 @@ None.
 - A call is interrupted if, once it has made a request, the controller returns `Err` or panics, or
   the caller drops or cancels it. It then gives one notice, after all of its other requests. No
   other call gives one.
+- A call that `Limits` stops before its first request returns the error, and signals nothing. A stop
+  in the last instant before that request counts as one just after it.
 - A notice that fails needn't be repeated. After a drop it's given once more, but not otherwise.
 - The notice is committed if the last step had been applied, and rolled back if no shift had been
   requested or a rollback had all of the traffic on the old path. That ending's releases and trims

@@ -177,6 +177,10 @@ async fn recover(notice: Notice, controller: &impl Signalling) -> Result<Flow, C
   fails can stop the later releases, and a trim the later trims.
 - To cancel a call by `Limits::time` or `stop_when`, build with `--cancelable`. One that's stopped
   just before its first shift may then be `Unfinished`, and you finish it like any other.
+- A call that your limits stop before its first request returns the error, and signals nothing. But
+  a stop in the last instant before that request (about 2 ms, for `time` and `stop_when`) can't be
+  told from one just after it. You then get the notice, and at most a release or a trim of the first
+  hop, which changes nothing.
 - A call that reaches `Limits::memory` may leave links reserved or untrimmed, or give no notice, but
   never gives a false one.
 
@@ -222,15 +226,19 @@ These hold of `Flow::finish` in the same way:
   rollback's trims. Its `Flow` has the notice's id, old bandwidth and old path.
 
 **After a drop,** which normally cancels the call, and as long as it isn't aborted:
-- It gives one notice, after its other requests, with the flow and the right paths and bandwidths.
+- If it has made a request, it gives one notice, after its other requests, with the flow and the
+  right paths and bandwidths.
+- It asks for no hop or shift once it has seen the cancel, and only releases hops that it asked.
 - `Committed` and `RolledBack` name the path that your answers say has all of the traffic.
   `Unfinished` means that it has released and trimmed nothing.
 
 **After an abort,** a cleanup that was prepared beforehand makes the releases and trims, and gives
 the notice. It's proved that the right cleanup is prepared for each stage, before that stage's first
 request. That it then runs is only tested.
-- While hops are being reserved, or once a rollback has the traffic back, it releases just the links
-  that are only on the new path, and says `RolledBack`.
+- A cutover prepares none until it's about to ask for its first hop, and adds each hop just before
+  asking for it.
+- While hops are being reserved, it releases those of them that are only on the new path. Once a
+  rollback has the traffic back, it releases all such links. Either way it says `RolledBack`.
 - While traffic is moving either way, it releases and trims nothing, and says `Unfinished`.
 - Once the last step is applied, it releases just the links that are only on the old path, and says
   `Committed`.
@@ -244,6 +252,7 @@ the window have to be positive.
 **Only tested:**
 - That an abort runs the cleanup, even between two stages, that a release or a trim that fails
   doesn't stop the others, and that the notice comes once and last.
+- That a call that's stopped before its first request signals nothing.
 - Whether the `Flow` stays open after an interruption.
 - That a drop cancels the call, which then ends without waiting or asking for another hop or shift.
   So one that's dropped before its first shift is rolled back, even between two requests.

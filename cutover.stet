@@ -207,7 +207,9 @@ fn Flow.move_to(
   deadline: Duration,
   window_end: WindowEnd,
 ) -> Outcome {
-  proved require has_no_repeats(links_of(proposed)) and steps.last() == 100
+  proved require not proposed.is_empty()
+    and has_no_repeats(links_of(proposed))
+    and steps.last() == 100
 
   // No link is asked for more than its spare capacity plus what the flow holds there.
   claim before Signalling.reserve(_, link, amount) {

@@ -2,8 +2,8 @@
 
 import ./paths { Bandwidth, LinkId, has_no_repeats }
 import ./progress {
-  Outcome, Stage, all_confirmed, finish, has_left_intact, is_all_on_new_path, is_all_on_old_path,
-  is_moved_back, make_before_break,
+  Next, Outcome, Stage, all_confirmed, finish, has_left_intact, is_all_on_new_path,
+  is_all_on_old_path, is_moved_back, make_before_break,
 }
 import ./requests { Plan, is_canceled }
 import ./signalling { FlowId, Notice, Signalling, Unfinished }
@@ -12,14 +12,24 @@ import ./signalling { FlowId, Notice, Signalling, Unfinished }
 // a cancel leaves it unfinished.
 pub fn run_with_fallback(plan: Plan) -> Outcome? {
   proved require has_no_repeats(plan.new_path) and plan.steps.last() == 100
+  proved require not plan.new_path.is_empty()
 
   // The fallback has the cutover's plan, and stays for as long as the cutover lasts.
+  claim before Fallback.idle(given) { given == plan }
   claim before Fallback.new(given, _) { given == plan }
-  claim before make_before_break(given, _) {
-    given == plan and last Fallback.new(_, stage) returned _ and stage is :reserving
+  claim before make_before_break(given, _) { given == plan and Fallback.idle returned _ }
+  claim before Fallback.dismiss(_, _) { make_before_break returned _ }
+
+  // It covers each hop just before that's asked, and has no other cleanups until the first was.
+  claim before Signalling.reserve(_, link, _) {
+    last Fallback.cover(_, covered) returned _ and covered == link
   }
 
-  claim before Fallback.dismiss(_, _) { make_before_break returned _ }
+  claim before Fallback.cover(_, link) {
+    plan.new_path.get(Signalling.reserve.calls.size) == link and Fallback.advance never called
+  }
+
+  claim before Fallback.new(_, _) { Signalling.reserve called }
 
   // It enters a stage once the one before is complete, and before any request of the new one.
   claim before Fallback.advance(_, stage) {
@@ -66,13 +76,22 @@ pub fn run_with_fallback(plan: Plan) -> Outcome? {
     has_left_intact(plan.flow, plan.old_path, plan.old_bandwidth)
   }
 
-  // If the call was canceled, its notice says how it ended.
+  // If the call was canceled once it had made a request, its notice says how it ended.
   claim if succeeds {
-    has_given_notice_if_canceled(plan, result is some(:committed), result is none)
+    Signalling.reserve never called
+      or has_given_notice_if_canceled(plan, result is some(:committed), result is none)
   }
 
-  var fallback = Fallback.new(plan, :reserving)
-  outcome = make_before_break(plan, stage => fallback.advance(stage))
+  claim if succeeds { Signalling.notify never called or is_canceled returned true }
+
+  var fallback = Fallback.idle(plan)
+  outcome = make_before_break(plan, next => fallback.prepare(next))
+  prove fallback.plan == plan
+  prove Signalling.notify never called
+  prove Signalling.reserve never called
+    or (fallback.pending is some(pending)
+      and is_notice_of(plan, outcome is some(:committed), outcome is none, pending.notice))
+
   fallback.dismiss(was_canceled: outcome is none or is_canceled())
   outcome
 }
@@ -80,6 +99,8 @@ pub fn run_with_fallback(plan: Plan) -> Outcome? {
 // Finishes a cutover, which starts out just as it was left, with its traffic shifting. Returns
 // false if a cancel leaves it unfinished again.
 pub fn finish_with_fallback(plan: Plan) -> Bool {
+  proved require not plan.new_path.is_empty()
+
   claim before Fallback.new(given, _) { given == plan }
   claim before finish(given, _) {
     given == plan and last Fallback.new(_, stage) returned _ and stage is :shifting
@@ -100,7 +121,7 @@ pub fn finish_with_fallback(plan: Plan) -> Bool {
   claim if succeeds { has_given_notice_if_canceled(plan, false, not result) }
 
   var fallback = Fallback.new(plan, :shifting)
-  is_finished = finish(plan, stage => fallback.advance(stage))
+  is_finished = finish(plan, next => fallback.prepare(next))
   fallback.dismiss(was_canceled: not is_finished or is_canceled())
   is_finished
 }
@@ -115,15 +136,19 @@ spec fn has_given_notice_if_canceled(plan: Plan, is_committed: Bool, is_unfinish
         and Signalling.trim never called
     })
     and (every Signalling.notify(notice) returned _ {
-      match notice {
-        :committed(flow, bandwidth, path) =>
-          is_committed and (flow, bandwidth, path) == (plan.flow, plan.new_bandwidth, plan.new_path)
-        :rolled_back(flow, bandwidth, path) => not is_committed
-          and not is_unfinished
-          and (flow, bandwidth, path) == (plan.flow, plan.old_bandwidth, plan.old_path)
-        :unfinished(cutover) => is_unfinished and is_same_cutover(cutover, plan)
-      }
+      is_notice_of(plan, is_committed, is_unfinished, notice)
     })
+}
+
+spec fn is_notice_of(plan: Plan, is_committed: Bool, is_unfinished: Bool, notice: Notice) -> Bool {
+  match notice {
+    :committed(flow, bandwidth, path) =>
+      is_committed and (flow, bandwidth, path) == (plan.flow, plan.new_bandwidth, plan.new_path)
+    :rolled_back(flow, bandwidth, path) => not is_committed
+      and not is_unfinished
+      and (flow, bandwidth, path) == (plan.flow, plan.old_bandwidth, plan.old_path)
+    :unfinished(cutover) => is_unfinished and is_same_cutover(cutover, plan)
+  }
 }
 
 // Whether nothing at all has been asked of the controller.
@@ -189,6 +214,65 @@ fn Teardown.new(plan: Plan, stage: Stage) -> Teardown {
 fn Teardown.cancel(take self) {
   if @trimming.take() is some(trimming) { trimming.cancel_cleanup() }
   @cancel_cleanup()
+}
+
+// It has no cleanups, so a call that's stopped before its first request signals nothing.
+fn Fallback.idle(take plan: Plan) -> Fallback {
+  claim result.plan == plan and result.stage is :reserving
+  claim result.pending is none and result.releases.is_empty() and result.trims.is_empty()
+
+  Fallback { plan, stage: :reserving, pending: none, releases: [], trims: [] }
+}
+
+fn Fallback.prepare(edit self, next: Next) {
+  claim @plan == old @plan
+  claim if succeeds { is_silent() }
+
+  match next {
+    :hop(link) => @cover(link)
+    :stage(stage) => @advance(stage)
+  }
+}
+
+// Adds what it takes to undo one more hop of the new path.
+fn Fallback.cover(edit self, link: LinkId) {
+  claim @plan == old @plan and @stage == old @stage
+  claim if succeeds { is_silent() }
+  claim @pending is some(pending)
+    and pending.notice == match old @pending {
+      some(former) => former.notice
+      none => :rolled_back(@plan.flow, @plan.old_bandwidth, @plan.old_path)
+    }
+
+  claim if @plan.old_path.has(link) {
+    @released() == (old self).released()
+  } else {
+    @released() == (old self).released() + [(@plan.flow, link)]
+  }
+
+  claim if @plan.old_path.has(link) and @plan.new_bandwidth > @plan.old_bandwidth {
+    @trimmed() == (old self).trimmed() + [(@plan.flow, link, @plan.old_bandwidth)]
+  } else {
+    @trimmed() == (old self).trimmed()
+  }
+
+  if @pending is none {
+    @pending = PendingNotice { notice: notice_at(@plan, :reserving) }
+  }
+
+  if not @plan.old_path.has(link) {
+    @releases.push(Release { flow: @plan.flow, link })
+  } else if @plan.has_excess_over(@plan.old_bandwidth) {
+    @trims.push(Trim { flow: @plan.flow, link, bandwidth: @plan.old_bandwidth })
+  }
+}
+
+spec fn Fallback.released(self) -> [(FlowId, LinkId)] {
+  @releases.map(release => (release.flow, release.link))
+}
+
+spec fn Fallback.trimmed(self) -> [(FlowId, LinkId, Bandwidth)] {
+  @trims.map(trim => (trim.flow, trim.link, trim.bandwidth))
 }
 
 // It doesn't know how far the stage will get, so it may repeat a release or a trim, or make one for
@@ -259,6 +343,15 @@ fn Fallback.leave_stage(edit self) {
 fn Fallback.dismiss(take self, was_canceled: Bool) {
   claim if succeeds {
     has_not_fallen_back() and Signalling.release never called and Signalling.trim never called
+  }
+
+  claim if succeeds {
+    if was_canceled and @pending is some(pending) {
+      Signalling.notify.calls.size == 1
+        and every Signalling.notify(notice) returned _ { notice == pending.notice }
+    } else {
+      Signalling.notify never called
+    }
   }
 
   @cancel_requests()

@@ -320,6 +320,15 @@ test "a cancel during any wait ends the cutover at once, with one true notice" (
   }
 }
 
+test "a cutover that's canceled before its first request signals nothing" {
+  with Signalling = Network.new([1, 2], 15) {
+    var flow = Flow.new(flow_id, bandwidth, path([1, 2]))
+    expect tasks.limit_waits(0s, () => move(edit flow, [1, 3], 15, [100], 1s))
+      == :rolled_back(:hop_failed(LinkId(1), :canceled))
+    expect Signalling.log == []
+  }
+}
+
 test "a cancel leaves the cutover unfinished once a shift is asked, even if it's a step of 0" {
   sim.set_max_delay(0ms)
   applied = each(0, 1, 2)

@@ -21,11 +21,14 @@ pub type Cause =
 // In the last two stages, all of the traffic is on one path, and the other is being released.
 pub type Stage = reserving | shifting | committing | rolling_back
 
+// What a cutover is about to ask, or to begin.
+pub type Next = hop(LinkId) | stage(Stage)
+
 // Carries out a plan, or returns none if a cancel leaves it unfinished.
 //
-// It calls `on_stage` before each stage after the first. The claims leave that out, since it only
-// arranges what's to happen if the call is interrupted.
-pub fn make_before_break(plan: Plan, on_stage: fn(Stage)) -> Outcome? {
+// It calls `on_next` before each hop, and each stage after the first. The claims leave that out,
+// since it only arranges what's to happen if the call is interrupted.
+pub fn make_before_break(plan: Plan, on_next: fn(Next)) -> Outcome? {
   proved require has_no_repeats(plan.new_path) and plan.steps.last() == 100
 
   // Each hop is asked at most once, for the new bandwidth, or if it's shared, the greater of the
@@ -35,23 +38,23 @@ pub fn make_before_break(plan: Plan, on_stage: fn(Stage)) -> Outcome? {
       and plan.new_path.has(link)
       and amount == to_reserve(plan, link)
       and not Signalling.reserve(link: link) called
-  } except [on_stage]
+  } except [on_next]
 
   // Hops are asked in the path's order, and none after one that didn't confirm.
   claim before Signalling.reserve(_, link, _) {
     plan.new_path.get(Signalling.reserve.calls.size) == link
       and (every Signalling.reserve(_, _, _) returned answer { answer is :confirmed(_) })
-  } except [on_stage]
+  } except [on_next]
 
   // The weights are for this flow's two paths, and add up to the whole flow.
   claim before Signalling.shift(flow, split) { is_between_paths(plan, flow, split) } except [
-    on_stage,
+    on_next,
   ]
 
   // Traffic only moves after every hop has confirmed, and before anything is released.
   claim before Signalling.shift(_, _) {
     all_confirmed(plan.new_path) and not Signalling.release called
-  } except [on_stage]
+  } except [on_next]
 
   // Each shift is the operator's next step until one fails or is canceled, or the window closes.
   // After that, traffic only moves back.
@@ -63,52 +66,52 @@ pub fn make_before_break(plan: Plan, on_stage: fn(Stage)) -> Outcome? {
     } else {
       split.new_percent == 0
     }
-  } except [on_stage]
+  } except [on_next]
 
   // A rollback only shifts, and so only waits, while the new path may have some of the traffic.
   claim before Signalling.shift(_, _) {
     Cutover.shift_traffic never failed _ or not is_all_on_old_path()
-  } except [on_stage]
+  } except [on_next]
 
   // It asks for no hop or shift once it has seen a cancel.
-  claim before Signalling.reserve(_, _, _) { last is_canceled returned false } except [on_stage]
-  claim before Signalling.shift(_, _) { last is_canceled returned false } except [on_stage]
+  claim before Signalling.reserve(_, _, _) { last is_canceled returned false } except [on_next]
+  claim before Signalling.shift(_, _) { last is_canceled returned false } except [on_next]
 
   // Each hop and step has the time that's left once the caller's poll has had its chance to end,
   // and is only asked if the call hasn't been dropped by then.
-  claim before requests.reserve(_, _, allowed) { was_just_allowed(plan, allowed) } except [on_stage]
+  claim before requests.reserve(_, _, allowed) { was_just_allowed(plan, allowed) } except [on_next]
   claim before requests.shift(_, _, allowed) {
     was_just_allowed(plan, allowed) or Cutover.shift_traffic failed _
-  } except [on_stage]
+  } except [on_next]
 
   // A shift only disregards the window to save traffic that may be on the new path.
   claim before requests.shift(_, percent, allowed) {
     last allowance(_, plan.window_end) returned some(allowed)
       or (percent == 0 and not is_all_on_old_path())
-  } except [on_stage]
+  } except [on_next]
 
   // Once the window has closed, it asks for no hop, and puts no traffic on the new path.
-  claim before Signalling.reserve(_, _, _) { not has_seen_window_close() } except [on_stage]
+  claim before Signalling.reserve(_, _, _) { not has_seen_window_close() } except [on_next]
   claim before Signalling.shift(_, split) {
     not has_seen_window_close() or split.new_percent == 0
-  } except [on_stage]
+  } except [on_next]
 
   // Without a window, it never runs out of time.
   claim if plan.window_end is none {
     not has_seen_window_close()
       and result
         is not some(:rolled_back(:hop_failed(_, :out_of_time) | :step_failed(_, :out_of_time)))
-  } except [on_stage]
+  } except [on_next]
 
   // A link is only released if it's on just one of the two paths.
   claim before Signalling.release(flow, link) {
     flow == plan.flow and plan.old_path.has(link) != plan.new_path.has(link)
-  } except [on_stage]
+  } except [on_next]
 
   // A hop that was never asked isn't released.
   claim before Signalling.release(_, link) {
     plan.old_path.has(link) or Signalling.reserve(link: link) called
-  } except [on_stage]
+  } except [on_next]
 
   // No link is released while it may be carrying traffic.
   claim before Signalling.release(_, link) {
@@ -117,7 +120,7 @@ pub fn make_before_break(plan: Plan, on_stage: fn(Stage)) -> Outcome? {
     } else {
       is_all_on_old_path()
     }
-  } except [on_stage]
+  } except [on_next]
 
   // Only a shared link that was asked is trimmed, to the smaller bandwidth once that's the flow's.
   claim before Signalling.trim(flow, link, amount) {
@@ -131,24 +134,24 @@ pub fn make_before_break(plan: Plan, on_stage: fn(Stage)) -> Outcome? {
           and amount == plan.old_bandwidth
           and is_all_on_old_path()
       }
-  } except [on_stage]
+  } except [on_next]
 
   // No request leaves a link with less than a path that may be carrying traffic needs.
   claim before Signalling.reserve(_, link, amount) {
     amount >= plan.new_bandwidth and (amount >= plan.old_bandwidth or not plan.old_path.has(link))
-  } except [on_stage]
+  } except [on_next]
 
   claim before Signalling.trim(_, _, amount) {
     (amount >= plan.old_bandwidth or is_all_on_new_path())
       and (amount >= plan.new_bandwidth or is_all_on_old_path())
-  } except [on_stage]
+  } except [on_next]
 
   // The trims come last, so no traffic moves onto a link that has been trimmed.
   claim after Signalling.trim(_, _, _) returned _ {
     Signalling.reserve never called
       and Signalling.shift never called
       and Signalling.release never called
-  } except [on_stage]
+  } except [on_next]
 
   // A commit to less, or a rollback from more, trims each shared link that it asked, in order.
   spec is_trimming = match result {
@@ -161,42 +164,42 @@ pub fn make_before_break(plan: Plan, on_stage: fn(Stage)) -> Outcome? {
     has_trimmed_shared(plan, plan.new_path[..Signalling.reserve.calls.size])
   } else {
     Signalling.trim never called
-  } except [on_stage]
+  } except [on_next]
 
   // A commit has taken the operator's steps, and left nothing on the old path.
   claim if result is some(:committed) {
     all_confirmed(plan.new_path)
       and is_all_on_new_path()
       and Signalling.shift.calls.map(call => call.args.split.new_percent) == plan.steps
-  } except [on_stage]
+  } except [on_next]
 
   claim if result is some(:committed) {
     every link in plan.old_path {
       plan.new_path.has(link) or Signalling.release(link: link) called
     }
-  } except [on_stage]
+  } except [on_next]
 
   // A rollback has left nothing on the new path, even at a hop that didn't answer.
-  claim if result is some(:rolled_back(_)) { is_all_on_old_path() } except [on_stage]
+  claim if result is some(:rolled_back(_)) { is_all_on_old_path() } except [on_next]
   claim if result is some(:rolled_back(_)) {
     after Signalling.reserve(_, link, _) returned _ {
       plan.old_path.has(link) or Signalling.release(link: link) called
     }
-  } except [on_stage]
+  } except [on_next]
 
   // It only rolls back because a hop or a step failed, was canceled or ran out of time, and it says
   // which, and how.
-  claim if result is some(:rolled_back(cause)) { really_happened(plan, cause) } except [on_stage]
+  claim if result is some(:rolled_back(cause)) { really_happened(plan, cause) } except [on_next]
 
   // It blames the step that failed, and not a later try at moving the traffic back.
   claim if result is some(:rolled_back(cause)) and cause is :step_failed(_, _) {
     Cutover.shift_traffic failed cause
-  } except [on_stage]
+  } except [on_next]
 
   // It's only left unfinished by a cancel, once a shift has been requested, and with both paths up.
   claim if result is none {
     is_canceled returned true and Signalling.shift called and Signalling.release never called
-  } except [on_stage]
+  } except [on_next]
 
   // `move_to` says these of the whole call, and its proof needs them in this form.
   spec kept_path = if result is some(:committed) { plan.new_path } else { plan.old_path }
@@ -206,35 +209,33 @@ pub fn make_before_break(plan: Plan, on_stage: fn(Stage)) -> Outcome? {
     plan.old_bandwidth
   }
 
-  claim has_left_intact(plan.flow, kept_path, kept_bandwidth) except [on_stage]
+  claim has_left_intact(plan.flow, kept_path, kept_bandwidth) except [on_next]
   claim if result is not none {
     after Signalling.reserve(_, link, amount) returned _ {
       not kept_path.has(link) or amount == kept_bandwidth or Signalling.trim(link: link) called
     }
-  } except [on_stage]
+  } except [on_next]
 
   claim every Signalling.shift(flow, split) returned _ {
     is_between_paths(plan, flow, split)
-  } except [on_stage]
+  } except [on_next]
 
-  claim after Signalling.shift(_, _) returned _ { Signalling.reserve never called } except [
-    on_stage,
-  ]
+  claim after Signalling.shift(_, _) returned _ { Signalling.reserve never called } except [on_next]
   claim after Signalling.release(_, _) returned _ {
     Signalling.reserve never called and Signalling.shift never called
-  } except [on_stage]
+  } except [on_next]
 
   var cutover = Cutover { plan }
   {
-    cutover.reserve_new_path()
+    cutover.reserve_new_path(on_next)
     prove all_confirmed(plan.new_path)
-    on_stage(:shifting)
+    on_next(:stage(:shifting))
     cutover.shift_traffic()
   } catch cause {
     spec asked = plan.new_path[..cutover.asked]
     prove cutover.may_be_on_new_path == not is_all_on_old_path()
     if cutover.may_be_on_new_path { let_poll_end() }
-    if not cutover.roll_back(on_stage) { return none }
+    if not cutover.roll_back(on_next) { return none }
     prove every link in asked {
       plan.old_path.has(link) or Signalling.release(link: link) called
     }
@@ -253,19 +254,19 @@ pub fn make_before_break(plan: Plan, on_stage: fn(Stage)) -> Outcome? {
     return :rolled_back(cause)
   }
 
-  on_stage(:committing)
+  on_next(:stage(:committing))
   cutover.commit()
   :committed
 }
 
-// Rolls back a cutover that an earlier call left unfinished, and calls `on_stage` once the traffic
+// Rolls back a cutover that an earlier call left unfinished, and calls `on_next` once the traffic
 // is back. Returns false if a cancel leaves it unfinished again. The plan's steps aren't used.
-pub fn finish(plan: Plan, on_stage: fn(Stage)) -> Bool {
+pub fn finish(plan: Plan, on_next: fn(Next)) -> Bool {
   claim never uses Signalling except [
     Signalling.shift,
     Signalling.release,
     Signalling.trim,
-    on_stage,
+    on_next,
   ]
 
   // It only moves traffic back, and before it releases anything or sees a cancel.
@@ -277,15 +278,15 @@ pub fn finish(plan: Plan, on_stage: fn(Stage)) -> Bool {
       and split.new_percent == 0
       and not Signalling.release called
       and last is_canceled returned false
-  } except [on_stage]
+  } except [on_next]
 
   // It never releases a link of the old path, wherever on that path a shared link is.
   claim before Signalling.release(flow, link) {
     flow == plan.flow and plan.new_path.has(link) and not plan.old_path.has(link)
-  } except [on_stage]
+  } except [on_next]
 
   // Nothing is released until the controller says that the traffic is back.
-  claim before Signalling.release(_, _) { is_moved_back() } except [on_stage]
+  claim before Signalling.release(_, _) { is_moved_back() } except [on_next]
 
   // Once the traffic is back, it trims just the shared links that hold too much, last and in order.
   claim before Signalling.trim(flow, link, amount) {
@@ -294,11 +295,11 @@ pub fn finish(plan: Plan, on_stage: fn(Stage)) -> Bool {
       and plan.new_path.has(link)
       and amount == plan.old_bandwidth
       and is_moved_back()
-  } except [on_stage]
+  } except [on_next]
 
   claim after Signalling.trim(_, _, _) returned _ {
     Signalling.shift never called and Signalling.release never called
-  } except [on_stage]
+  } except [on_next]
 
   claim if result and plan.new_bandwidth > plan.old_bandwidth {
     has_trimmed_shared(plan, plan.new_path)
@@ -307,7 +308,7 @@ pub fn finish(plan: Plan, on_stage: fn(Stage)) -> Bool {
       })
   } else {
     Signalling.trim never called
-  } except [on_stage]
+  } except [on_next]
 
   // It ends with the traffic back, and with nothing left on the new path.
   claim if result {
@@ -315,12 +316,12 @@ pub fn finish(plan: Plan, on_stage: fn(Stage)) -> Bool {
       and (every link in plan.new_path {
         plan.old_path.has(link) or Signalling.release(link: link) called
       })
-  } except [on_stage]
+  } except [on_next]
 
   // Only a cancel stops it, and then both paths are still up.
   claim if not result {
     is_canceled returned true and Signalling.release never called
-  } except [on_stage]
+  } except [on_next]
 
   cutover = Cutover {
     plan,
@@ -329,7 +330,7 @@ pub fn finish(plan: Plan, on_stage: fn(Stage)) -> Bool {
     may_be_on_new_path: true,
   }
 
-  cutover.roll_back(on_stage)
+  cutover.roll_back(on_next)
 }
 
 spec fn is_between_paths(plan: Plan, flow: FlowId, split: Split) -> Bool {
@@ -435,20 +436,22 @@ unique type Cutover {
 } where asked <= plan.new_path.size must finish
 
 // Reserves the new path one hop at a time, and stops at the first that doesn't confirm.
-fn Cutover.reserve_new_path(edit self) fails Cause {
-  claim if (old @asked) == 0 { @asked == Signalling.reserve.calls.size }
+fn Cutover.reserve_new_path(edit self, on_next: fn(Next)) fails Cause {
+  claim if (old @asked) == 0 { @asked == Signalling.reserve.calls.size } except [on_next]
   claim every Signalling.reserve(_, link, amount) returned _ {
     @plan.new_path[..@asked].has(link) and amount == to_reserve(@plan, link)
-  }
+  } except [on_next]
 
   for at, link in @plan.new_path {
     invariant every Signalling.reserve(_, asked, _) returned _ { @plan.new_path[..at].has(asked) }
+    invariant at > 0 or requests.reserve never called
 
     if at > 0 { let_poll_end() }
 
     // A canceled request never reaches the controller, so it mustn't count as one that was asked.
     if is_canceled() { fail :hop_failed(link, :canceled) }
     allowed = allowance(@plan.deadline, @plan.window_end) else fail :hop_failed(link, :out_of_time)
+    on_next(:hop(link))
     @asked = at + 1
     if reserve(@plan, link, allowed) is some(fault) { fail :hop_failed(link, fault) }
   }
@@ -507,11 +510,13 @@ fn Cutover.commit(take self) {
 
 // Puts all of the traffic back on the old path, and then releases the new one and trims the shared
 // links. Returns false, and gives up nothing, if the call is canceled while it's shifting.
-fn Cutover.roll_back(take self, on_stage: fn(Stage)) -> Bool {
+fn Cutover.roll_back(take self, on_next: fn(Next)) -> Bool {
   Cutover { plan, asked, may_have_moved, may_be_on_new_path } = take self
   if may_have_moved and is_canceled() { return false }
   if may_be_on_new_path and not move_traffic_back(plan) { return false }
-  on_stage(:rolling_back)
+
+  // A call that has asked for nothing has nothing to clean up, even if it's stopped.
+  if asked > 0 { on_next(:stage(:rolling_back)) }
   release(plan.flow, plan.new_path[..asked], keeping: plan.old_path)
   trim(plan, plan.new_path[..asked], plan.old_bandwidth)
   true
