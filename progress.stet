@@ -84,6 +84,11 @@ pub fn make_before_break(plan: Plan, on_next: fn(Next)) -> Outcome? {
     was_just_allowed(plan, allowed) or Cutover.shift_traffic failed _
   } except [on_next]
 
+  // The poll has that chance before a rollback's first try, too.
+  claim before requests.shift(_, _, _) {
+    after Cutover.shift_traffic failed _ { let_poll_end called }
+  } except [on_next]
+
   // A shift only disregards the window to save traffic that may be on the new path.
   claim before requests.shift(_, percent, allowed) {
     last allowance(_, plan.window_end) returned some(allowed)
