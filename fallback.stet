@@ -221,7 +221,10 @@ fn Fallback.idle(take plan: Plan) -> Fallback {
   claim result.plan == plan and result.stage is :reserving
   claim result.pending is none and result.releases.is_empty() and result.trims.is_empty()
 
-  Fallback { plan, stage: :reserving, pending: none, releases: [], trims: [] }
+  // Growing this takes more memory, and could reach the caller's limit with half a path reserved.
+  var releases = List<Release>()
+  releases.reserve(plan.new_path.size)
+  Fallback { plan, stage: :reserving, pending: none, releases, trims: [] }
 }
 
 fn Fallback.prepare(edit self, next: Next) {
