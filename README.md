@@ -228,16 +228,16 @@ These hold of `Flow::finish` in the same way:
 **After a drop,** which normally cancels the call, and as long as it isn't aborted:
 - If it has made a request, it gives one notice, after its other requests, with the flow and the
   right paths and bandwidths.
-- It asks for no hop or shift once it has seen the cancel, and only releases hops that it asked.
+- It asks for no hop or shift once it has seen the cancel, and releases no new hop that it didn't
+  ask.
 - `Committed` and `RolledBack` name the path that your answers say has all of the traffic.
   `Unfinished` means that it has released and trimmed nothing.
 
 **After an abort,** a cleanup that was prepared beforehand makes the releases and trims, and gives
 the notice. It's proved that the right cleanup is prepared for each stage, before that stage's first
 request. That it then runs is only tested.
-- A cutover prepares none until it's about to ask for its first hop, and adds each hop just before
-  asking for it.
-- While hops are being reserved, it releases those of them that are only on the new path. Once a
+- A cutover starts with no cleanup, and adds the hops one at a time, each before it's asked.
+- While hops are being reserved, it releases the added ones that are only on the new path. Once a
   rollback has the traffic back, it releases all such links. Either way it says `RolledBack`.
 - While traffic is moving either way, it releases and trims nothing, and says `Unfinished`.
 - Once the last step is applied, it releases just the links that are only on the old path, and says

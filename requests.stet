@@ -87,8 +87,8 @@ pub fn move_traffic_back(plan: Plan) -> Bool {
     allowed = Allowance { time: deadline, is_rest_of_window: false }
     if shift(plan, 0, allowed) is none { return true }
 
-    // A step may have failed because the router needs longer than the deadline for every shift. Or
-    // the request was lost, and all that's added keeps a router that recovers waiting.
+    // A step may have failed because the router needs longer than the deadline for every shift. The
+    // tries grow slowly, since one that was only lost keeps a router that has recovered waiting.
     deadline = max(deadline, plan.deadline + (Clock.monotonic() - start))
     _ = tasks.sleep(retry_pause)
   }
