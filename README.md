@@ -22,7 +22,8 @@ Build the crate, and run the demo, whose network is kept in memory:
 [1, 5] within 50 ms: RolledBack(HopFailed { link: LinkId(5), fault: OutOfTime })
   reserve 1, reserve 5, release 5
 ```
-`test/hosts.sh` runs the Rust tests, which need Rust 1.85 or later.
+`test/hosts.sh` runs the Rust tests, which need Rust 1.85 or later, and `slow/polls.sh` repeats
+those of late polls with `--cancelable`.
 
 ## Use it
 Add `stet_cutover = { path = "dist/rust" }` to your dependencies. The future runs on any executor.

@@ -7,5 +7,7 @@ export CARGO_TARGET_DIR=dist/target
 cargo test --offline --quiet --manifest-path hosts/rust/Cargo.toml
 cargo run --offline --quiet --manifest-path hosts/rust/Cargo.toml
 
+# To keep this under a minute, slow/polls.sh runs the tests of late polls on this second build.
 stet build --lib rust --cancelable cutover.stet -o dist/rust
-cargo test --offline --quiet --manifest-path hosts/rust/Cargo.toml --features cancelable
+cargo test --offline --quiet --manifest-path hosts/rust/Cargo.toml --features cancelable \
+  -- --skip a_long_move --skip wherever_a_poll_ends
