@@ -2,283 +2,160 @@
 //!
 //! Flow 7 holds 10 on links 1, 2 and 3, and is moved to links 1, 4 and 5 in steps of 50 and 100.
 
-use std::collections::VecDeque;
-use std::future::{pending, Future};
+mod common;
+
+use std::future::Future;
 use std::panic::{catch_unwind, AssertUnwindSafe};
 use std::process::Command;
-use std::sync::Mutex;
-use std::task::{Context, Waker};
 use std::time::Duration;
 use std::{env, thread};
 
-use controller::Controller;
-use stet_cutover::stet::{block_on, BoxError, CallError, ErrorKind, Micros};
-use stet_cutover::{
-    Cause, Fault, Flow, FlowId, LinkId, Notice, Outcome, Signalling, SignallingReserve,
-    SignallingShift, Split, Unfinished,
-};
+use common::*;
+use stet_cutover::stet::{block_on, CallError, ErrorKind, Micros};
+use stet_cutover::{Fault, Flow, Notice, Outcome, Unfinished};
 
-#[derive(Clone, Copy)]
-enum Reply {
-    Error,
-    Panic,
-    Hang,
-    Refuse,
+const NEW_PATH: [u64; 3] = [1, 4, 5];
+const ALL_LINKS: [u64; 5] = [1, 2, 3, 4, 5];
+
+const RESERVING: &str = "reserve 10 on 1, reserve 10 on 4, reserve 10 on 5";
+const UP_TO_FIRST_STEP: &str = "reserve 10 on 1, reserve 10 on 4, reserve 10 on 5, shift 50/50";
+const UP_TO_LAST_STEP: &str =
+    "reserve 10 on 1, reserve 10 on 4, reserve 10 on 5, shift 50/50, shift 0/100";
+const STOPPED_AT_4: &str = "reserve 10 on 1, reserve 10 on 4, release 4";
+
+async fn cut_over(controller: &TestController, flow: &mut Flow) -> Result<Outcome, CallError> {
+    flow.cut_over(&controller.hops(&NEW_PATH), &[50, 100], LONG_DEADLINE, controller).await
 }
 
-/// A controller that carries out each request, unless it's the one that's next in its script.
-struct Scripted {
-    inner: Controller,
-    deadline: Micros,
-    script: Mutex<VecDeque<(&'static str, Reply)>>,
-    /// Every release of this link is an error.
-    unreachable: Option<u64>,
-    log: Mutex<Vec<String>>,
+async fn finish(controller: &TestController) -> Result<Flow, CallError> {
+    Flow::finish(&unfinished(10, &NEW_PATH), LONG_DEADLINE, controller).await
 }
 
-const UP_TO_FIRST_STEP: &str = "reserve 1, reserve 4, reserve 5, shift 50/50";
-const UP_TO_LAST_STEP: &str = "reserve 1, reserve 4, reserve 5, shift 50/50, shift 0/100";
-
-fn links(path: [u64; 3]) -> Vec<LinkId> {
-    path.map(LinkId).into()
-}
-
-fn committed() -> Notice {
-    Notice::Committed { flow: FlowId(7), bandwidth: 10, path: links([1, 4, 5]) }
-}
-
-fn rolled_back() -> Notice {
-    Notice::RolledBack { flow: FlowId(7), bandwidth: 10, path: links([1, 2, 3]) }
-}
-
-fn unfinished() -> Unfinished {
-    let (old_path, new_path) = (links([1, 2, 3]), links([1, 4, 5]));
-    Unfinished { flow: FlowId(7), old_bandwidth: 10, old_path, new_bandwidth: 10, new_path }
-}
-
-impl Scripted {
-    fn new(script: &[(&'static str, Reply)]) -> (Self, Flow) {
-        let inner = Controller::new(100);
-        let flow = inner.add_flow(7, 10, &[1, 2, 3]).unwrap();
-        let scripted = Scripted {
-            inner,
-            deadline: Micros::from_secs(60),
-            script: Mutex::new(script.iter().copied().collect()),
-            unreachable: None,
-            log: Mutex::default(),
-        };
-        (scripted, flow)
-    }
-
-    async fn cut_over(&self, flow: &mut Flow) -> Result<Outcome, CallError> {
-        flow.cut_over(&self.inner.hops(&[1, 4, 5]), &[50, 100], self.deadline, self).await
-    }
-
-    async fn finish(&self) -> Result<Flow, CallError> {
-        Flow::finish(&unfinished(), self.deadline, self).await
-    }
-
-    /// Polls a call until the script has been played, and then drops it.
-    fn drop_at_end_of_script(&self, call: impl Future) {
-        let mut call = Box::pin(call);
-        loop {
-            assert!(call.as_mut().poll(&mut Context::from_waker(Waker::noop())).is_pending());
-            if self.script.lock().unwrap().is_empty() {
-                return;
-            }
-            thread::sleep(Duration::from_millis(10));
-        }
-    }
-
-    fn play(&self, script: &[(&'static str, Reply)]) {
-        self.script.lock().unwrap().extend(script);
-    }
-
-    /// Logs a request, and fails it or returns its reply if the script has one.
-    fn receive(&self, request: String) -> Result<Option<Reply>, BoxError> {
-        let mut script = self.script.lock().unwrap();
-        let is_next = script.front().is_some_and(|(next, _)| *next == request);
-        let reply = if is_next { script.pop_front().map(|(_, reply)| reply) } else { None };
-        drop(script);
-        self.log.lock().unwrap().push(request.clone());
-        match reply {
-            Some(Reply::Error) => Err(format!("{request} broke").into()),
-            Some(Reply::Panic) => panic!("{request} has a bug"),
-            other => Ok(other),
-        }
-    }
-
-    fn take_log(&self) -> String {
-        std::mem::take(&mut *self.log.lock().unwrap()).join(", ")
-    }
-
-    fn reserved(&self) -> [u64; 5] {
-        [1, 2, 3, 4, 5].map(|link| self.inner.reserved(link))
-    }
-
-    /// Checks that the cutover stopped after these requests, and was handed to the controller.
-    fn assert_left_unfinished(&self, flow: &mut Flow, requests: &str) {
-        assert_eq!(self.take_log(), format!("{requests}, notice"));
-        assert_eq!(self.inner.take_notices(), [Notice::Unfinished(unfinished())]);
-        assert_eq!(self.reserved(), [10; 5]);
-
-        assert_eq!(block_on(self.cut_over(flow)).unwrap_err().kind, ErrorKind::HandleClosed);
-        assert_eq!(self.take_log(), "");
+/// Polls a call until the script has been played, and then drops it.
+fn drop_at_end_of_script(controller: &TestController, call: impl Future) {
+    let mut call = start(call);
+    while !controller.is_script_over() {
+        thread::sleep(Duration::from_millis(10));
+        assert!(poll_once(&mut call).is_pending());
     }
 }
 
-impl Signalling for Scripted {
-    async fn reserve(
-        &self,
-        flow: FlowId,
-        link: LinkId,
-        bandwidth: u64,
-    ) -> Result<SignallingReserve, BoxError> {
-        let answer = self.inner.reserve(flow, link, bandwidth).await;
-        let reply = self.receive(format!("reserve {}", link.0))?;
-        match reply {
-            Some(Reply::Hang) => pending().await,
-            _ => answer,
-        }
-    }
+/// Checks that the cutover stopped after these requests, and was handed to the controller.
+fn assert_left_unfinished(controller: &TestController, flow: &mut Flow, requests: &str) {
+    assert_eq!(controller.take_log(), format!("{requests}, notice"));
+    assert_eq!(controller.take_notices(), [Notice::Unfinished(unfinished(10, &NEW_PATH))]);
+    assert_eq!(controller.reserved(ALL_LINKS), [10; 5]);
 
-    async fn shift(&self, _flow: FlowId, split: Split) -> Result<SignallingShift, BoxError> {
-        let reply = self.receive(format!("shift {}/{}", split.old_percent, split.new_percent))?;
-        match reply {
-            Some(Reply::Hang) => pending().await,
-            Some(Reply::Refuse) => Ok(SignallingShift::Refused("the router is busy".into())),
-            _ => Ok(SignallingShift::Applied),
-        }
-    }
-
-    fn release(&self, flow: FlowId, link: LinkId) -> Result<(), BoxError> {
-        self.receive(format!("release {}", link.0))?;
-        if self.unreachable == Some(link.0) {
-            return Err(format!("release {} broke", link.0).into());
-        }
-        self.inner.release(flow, link)
-    }
-
-    fn trim(&self, flow: FlowId, link: LinkId, bandwidth: u64) -> Result<(), BoxError> {
-        self.receive(format!("trim {}", link.0))?;
-        self.inner.trim(flow, link, bandwidth)
-    }
-
-    fn notify(&self, notice: Notice) -> Result<(), BoxError> {
-        self.receive("notice".into())?;
-        self.inner.notify(notice)
-    }
-}
-
-fn cause_of<T: std::fmt::Debug>(result: Result<T, CallError>) -> String {
-    result.unwrap_err().cause.unwrap().to_string()
+    assert_eq!(block_on(cut_over(controller, flow)).unwrap_err().kind, ErrorKind::HandleClosed);
+    assert_eq!(controller.take_log(), "");
 }
 
 #[test]
 fn an_error_in_a_step_leaves_the_cutover_unfinished() {
-    let (controller, mut flow) = Scripted::new(&[("shift 0/100", Reply::Error)]);
-    assert_eq!(cause_of(block_on(controller.cut_over(&mut flow))), "shift 0/100 broke");
-    controller.assert_left_unfinished(&mut flow, UP_TO_LAST_STEP);
+    let (controller, mut flow) = TestController::with_flow();
+    controller.once("shift 0/100", Reply::Error);
+    assert_eq!(cause_of(block_on(cut_over(&controller, &mut flow))), "shift 0/100 broke");
+    assert_left_unfinished(&controller, &mut flow, UP_TO_LAST_STEP);
 
-    let mut flow = block_on(controller.finish()).unwrap();
+    let mut flow = block_on(finish(&controller)).unwrap();
     assert_eq!(controller.take_log(), "shift 100/0, release 4, release 5");
-    assert_eq!(flow.path().unwrap(), links([1, 2, 3]));
+    assert_eq!(flow.path().unwrap(), links(&OLD_PATH));
 
-    assert_eq!(block_on(controller.cut_over(&mut flow)).unwrap(), Outcome::Committed);
+    assert_eq!(block_on(cut_over(&controller, &mut flow)).unwrap(), Outcome::Committed);
     assert_eq!(controller.take_log(), format!("{UP_TO_LAST_STEP}, release 2, release 3"));
-    assert_eq!(controller.reserved(), [10, 0, 0, 10, 10]);
+    assert_eq!(controller.reserved(ALL_LINKS), [10, 0, 0, 10, 10]);
 }
 
 #[test]
 fn finishing_gives_a_notice_each_time_that_its_interrupted() {
-    let (mut controller, mut flow) = Scripted::new(&[
-        ("shift 0/100", Reply::Error),
-        ("shift 100/0", Reply::Error),
-        ("shift 100/0", Reply::Refuse),
-    ]);
-    block_on(controller.cut_over(&mut flow)).unwrap_err();
-    controller.assert_left_unfinished(&mut flow, UP_TO_LAST_STEP);
+    let (controller, mut flow) = TestController::with_flow();
+    controller.once("shift 0/100", Reply::Error);
+    block_on(cut_over(&controller, &mut flow)).unwrap_err();
+    assert_left_unfinished(&controller, &mut flow, UP_TO_LAST_STEP);
 
-    assert_eq!(cause_of(block_on(controller.finish())), "shift 100/0 broke");
-    controller.assert_left_unfinished(&mut flow, "shift 100/0");
+    controller.once("shift 100/0", Reply::Error);
+    assert_eq!(cause_of(block_on(finish(&controller))), "shift 100/0 broke");
+    assert_left_unfinished(&controller, &mut flow, "shift 100/0");
 
-    controller.unreachable = Some(4);
-    assert_eq!(cause_of(block_on(controller.finish())), "release 4 broke");
+    controller.once("shift 100/0", Reply::Refuse);
+    controller.always("release 4", Reply::Error);
+    assert_eq!(cause_of(block_on(finish(&controller))), "release 4 broke");
     assert_eq!(
         controller.take_log(),
         "shift 100/0, shift 100/0, release 4, release 5, release 4, notice"
     );
-    assert_eq!(controller.inner.take_notices(), [rolled_back()]);
-    assert_eq!(controller.reserved(), [10, 10, 10, 10, 0]);
+    assert_eq!(controller.take_notices(), [rolled_back()]);
+    assert_eq!(controller.reserved(ALL_LINKS), [10, 10, 10, 10, 0]);
 }
 
 #[test]
 fn finishing_keeps_the_new_path_until_the_traffic_is_back() {
     for reply in [Reply::Error, Reply::Panic] {
-        let tries = [Reply::Refuse, Reply::Hang, Reply::Refuse].map(|reply| ("shift 100/0", reply));
-        let (mut controller, mut flow) =
-            Scripted::new(&[&[("shift 50/50", reply)], &tries[..]].concat());
-        _ = catch_unwind(AssertUnwindSafe(|| block_on(controller.cut_over(&mut flow))));
-        controller.assert_left_unfinished(&mut flow, UP_TO_FIRST_STEP);
+        let (controller, mut flow) = TestController::with_flow();
+        controller.once("shift 50/50", reply);
+        _ = block_on_catching(cut_over(&controller, &mut flow));
+        assert_left_unfinished(&controller, &mut flow, UP_TO_FIRST_STEP);
 
-        controller.deadline = Micros::from_millis(200);
-        block_on(controller.finish()).unwrap();
+        for reply in [Reply::Refuse, Reply::Hang, Reply::Refuse] {
+            controller.once("shift 100/0", reply);
+        }
+        block_on(Flow::finish(&unfinished(10, &NEW_PATH), ms(200), &controller)).unwrap();
         assert_eq!(controller.take_log(), "shift 100/0, ".repeat(4) + "release 4, release 5");
     }
 }
 
 #[test]
 fn finishing_rejects_bad_arguments_and_signals_nothing() {
-    let (controller, _flow) = Scripted::new(&[]);
-    let repeating = links([1, 4, 1]);
+    let (controller, _flow) = TestController::with_flow();
+    let (valid, repeating) = (unfinished(10, &NEW_PATH), links(&[1, 4, 1]));
     for (cutover, deadline, why) in [
-        (Unfinished { old_path: vec![], ..unfinished() }, 1, "the old path has no links"),
-        (Unfinished { new_path: vec![], ..unfinished() }, 1, "the new path has no links"),
-        (Unfinished { old_path: repeating.clone(), ..unfinished() }, 1, "the old path repeats"),
-        (Unfinished { new_path: repeating.clone(), ..unfinished() }, 1, "the new path repeats"),
-        (unfinished(), 0, "must be positive"),
-        (unfinished(), -1, "must be positive"),
+        (Unfinished { old_path: vec![], ..valid.clone() }, 1, "the old path has no links"),
+        (Unfinished { new_path: vec![], ..valid.clone() }, 1, "the new path has no links"),
+        (Unfinished { old_path: repeating.clone(), ..valid.clone() }, 1, "the old path repeats"),
+        (Unfinished { new_path: repeating.clone(), ..valid.clone() }, 1, "the new path repeats"),
+        (valid.clone(), 0, "must be positive"),
+        (valid.clone(), -1, "must be positive"),
     ] {
-        let error = block_on(Flow::finish(&cutover, Micros(deadline), &controller)).unwrap_err();
-        assert_eq!(error.kind, ErrorKind::InvalidArgument);
-        assert!(error.to_string().contains(why), "{error}");
+        assert_rejected(block_on(Flow::finish(&cutover, Micros(deadline), &controller)), why);
     }
     assert_eq!(controller.take_log(), "");
 }
 
 #[test]
 fn an_error_in_a_commits_release_gives_a_notice_of_committed() {
-    let (mut controller, mut flow) = Scripted::new(&[]);
-    controller.unreachable = Some(2);
-    assert_eq!(cause_of(block_on(controller.cut_over(&mut flow))), "release 2 broke");
+    let (controller, mut flow) = TestController::with_flow();
+    controller.always("release 2", Reply::Error);
+    assert_eq!(cause_of(block_on(cut_over(&controller, &mut flow))), "release 2 broke");
     assert_eq!(
         controller.take_log(),
         format!("{UP_TO_LAST_STEP}, release 2, release 3, release 2, notice")
     );
-    assert_eq!(controller.inner.take_notices(), [committed()]);
-    assert_eq!(controller.reserved(), [10, 10, 0, 10, 10]);
+    assert_eq!(controller.take_notices(), [committed(10, &NEW_PATH)]);
+    assert_eq!(controller.reserved(ALL_LINKS), [10, 10, 0, 10, 10]);
 }
 
 #[test]
 fn a_panic_in_a_rollbacks_release_gives_a_notice_of_rolled_back() {
-    let (controller, mut flow) =
-        Scripted::new(&[("shift 50/50", Reply::Refuse), ("release 4", Reply::Panic)]);
-    let panic = catch_unwind(AssertUnwindSafe(|| block_on(controller.cut_over(&mut flow))));
-    assert_eq!(panic.unwrap_err().downcast_ref::<String>().unwrap(), "release 4 has a bug");
+    let (controller, mut flow) = TestController::with_flow();
+    controller.once("shift 50/50", Reply::Refuse);
+    controller.once("release 4", Reply::Panic);
+    let panic = block_on_catching(cut_over(&controller, &mut flow)).unwrap_err();
+    assert_eq!(panic.downcast_ref::<String>().unwrap(), "release 4 has a bug");
     assert_eq!(
         controller.take_log(),
         format!("{UP_TO_FIRST_STEP}, release 4, release 5, release 4, notice")
     );
-    assert_eq!(controller.inner.take_notices(), [rolled_back()]);
-    assert_eq!(controller.reserved(), [10, 10, 10, 0, 0]);
+    assert_eq!(controller.take_notices(), [rolled_back()]);
+    assert_eq!(controller.reserved(ALL_LINKS), [10, 10, 10, 0, 0]);
 }
 
 #[test]
 fn a_step_that_times_out_gives_no_notice() {
-    let (mut controller, mut flow) = Scripted::new(&[("shift 0/100", Reply::Hang)]);
-    controller.deadline = Micros::from_millis(200);
-    let cause = Cause::StepFailed { percent: 100, fault: Fault::TimedOut };
-    assert_eq!(block_on(controller.cut_over(&mut flow)).unwrap(), Outcome::RolledBack(cause));
+    let (controller, mut flow) = TestController::with_flow();
+    controller.once("shift 0/100", Reply::Hang);
+    let hops = controller.hops(&NEW_PATH);
+    let outcome = block_on(flow.cut_over(&hops, &[50, 100], ms(200), &controller)).unwrap();
+    assert_eq!(outcome, step_failed(100, Fault::TimedOut));
     assert_eq!(
         controller.take_log(),
         format!("{UP_TO_LAST_STEP}, shift 100/0, release 4, release 5")
@@ -288,75 +165,82 @@ fn a_step_that_times_out_gives_no_notice() {
 #[test]
 fn a_drop_in_a_step_leaves_the_cutover_unfinished() {
     for (step, requests) in [("shift 50/50", UP_TO_FIRST_STEP), ("shift 0/100", UP_TO_LAST_STEP)] {
-        let (controller, mut flow) = Scripted::new(&[(step, Reply::Hang)]);
-        controller.drop_at_end_of_script(controller.cut_over(&mut flow));
-        controller.assert_left_unfinished(&mut flow, requests);
+        let (controller, mut flow) = TestController::with_flow();
+        controller.once(step, Reply::Hang);
+        drop_at_end_of_script(&controller, cut_over(&controller, &mut flow));
+        assert_left_unfinished(&controller, &mut flow, requests);
     }
 }
 
 /// The first ends in the pause after a try, and the second while the next try waits.
-const STALLED_TRIES: [&[(&str, Reply)]; 2] = [
-    &[("shift 100/0", Reply::Refuse)],
-    &[("shift 100/0", Reply::Refuse), ("shift 100/0", Reply::Hang)],
-];
+const STALLED_TRIES: [&[Reply]; 2] = [&[Reply::Refuse], &[Reply::Refuse, Reply::Hang]];
 
 #[test]
 fn a_drop_in_a_rollback_leaves_the_cutover_unfinished() {
     for tries in STALLED_TRIES {
-        let (controller, mut flow) = Scripted::new(&[("shift 0/100", Reply::Refuse)]);
-        controller.play(tries);
-        controller.drop_at_end_of_script(controller.cut_over(&mut flow));
+        let (controller, mut flow) = TestController::with_flow();
+        controller.once("shift 0/100", Reply::Refuse);
+        for &reply in tries {
+            controller.once("shift 100/0", reply);
+        }
+        drop_at_end_of_script(&controller, cut_over(&controller, &mut flow));
         let requests = UP_TO_LAST_STEP.to_owned() + &", shift 100/0".repeat(tries.len());
-        controller.assert_left_unfinished(&mut flow, &requests);
+        assert_left_unfinished(&controller, &mut flow, &requests);
     }
 }
 
 #[test]
 fn a_drop_in_finishing_gives_the_same_notice_again() {
-    let (controller, mut flow) = Scripted::new(&[("shift 0/100", Reply::Hang)]);
-    controller.drop_at_end_of_script(controller.cut_over(&mut flow));
-    controller.assert_left_unfinished(&mut flow, UP_TO_LAST_STEP);
+    let (controller, mut flow) = TestController::with_flow();
+    controller.once("shift 0/100", Reply::Hang);
+    drop_at_end_of_script(&controller, cut_over(&controller, &mut flow));
+    assert_left_unfinished(&controller, &mut flow, UP_TO_LAST_STEP);
     for tries in STALLED_TRIES {
-        controller.play(tries);
-        controller.drop_at_end_of_script(controller.finish());
-        controller.assert_left_unfinished(&mut flow, &vec!["shift 100/0"; tries.len()].join(", "));
+        for &reply in tries {
+            controller.once("shift 100/0", reply);
+        }
+        drop_at_end_of_script(&controller, finish(&controller));
+        let requests = vec!["shift 100/0"; tries.len()].join(", ");
+        assert_left_unfinished(&controller, &mut flow, &requests);
     }
 
-    assert_eq!(block_on(controller.finish()).unwrap().path().unwrap(), links([1, 2, 3]));
-    assert_eq!(controller.reserved(), [10, 10, 10, 0, 0]);
+    assert_eq!(block_on(finish(&controller)).unwrap().path().unwrap(), links(&OLD_PATH));
+    assert_eq!(controller.reserved(ALL_LINKS), [10, 10, 10, 0, 0]);
 }
 
 #[test]
 fn a_drop_in_a_reservation_rolls_back_and_keeps_the_flow() {
-    let (controller, mut flow) = Scripted::new(&[("reserve 4", Reply::Hang)]);
-    controller.drop_at_end_of_script(controller.cut_over(&mut flow));
-    assert_eq!(controller.take_log(), "reserve 1, reserve 4, release 4, notice");
-    assert_eq!(controller.inner.take_notices(), [rolled_back()]);
-    assert_eq!(flow.path().unwrap(), links([1, 2, 3]));
+    let (controller, mut flow) = TestController::with_flow();
+    controller.once("reserve 10 on 4", Reply::Hang);
+    drop_at_end_of_script(&controller, cut_over(&controller, &mut flow));
+    assert_eq!(controller.take_log(), format!("{STOPPED_AT_4}, notice"));
+    assert_eq!(controller.take_notices(), [rolled_back()]);
+    assert_eq!(flow.path().unwrap(), links(&OLD_PATH));
 
-    assert_eq!(block_on(controller.cut_over(&mut flow)).unwrap(), Outcome::Committed);
-    assert_eq!(controller.inner.take_notices(), []);
+    assert_eq!(block_on(cut_over(&controller, &mut flow)).unwrap(), Outcome::Committed);
+    assert_eq!(controller.take_notices(), []);
 }
 
 /// The crate warns of this one on standard error, since a link is left reserved.
 #[test]
 fn a_release_that_fails_during_a_drop_gives_one_notice() {
-    let (mut controller, mut flow) = Scripted::new(&[("reserve 5", Reply::Hang)]);
-    controller.unreachable = Some(4);
-    controller.drop_at_end_of_script(controller.cut_over(&mut flow));
+    let (controller, mut flow) = TestController::with_flow();
+    controller.once("reserve 10 on 5", Reply::Hang);
+    controller.always("release 4", Reply::Error);
+    drop_at_end_of_script(&controller, cut_over(&controller, &mut flow));
     assert_eq!(
         controller.take_log(),
-        "reserve 1, reserve 4, reserve 5, release 4, release 5, release 4, notice"
+        format!("{RESERVING}, release 4, release 5, release 4, notice")
     );
-    assert_eq!(controller.inner.take_notices(), [rolled_back()]);
+    assert_eq!(controller.take_notices(), [rolled_back()]);
 }
 
 #[test]
 fn a_drop_before_any_request_signals_nothing() {
-    let (controller, mut flow) = Scripted::new(&[]);
-    drop(controller.cut_over(&mut flow));
+    let (controller, mut flow) = TestController::with_flow();
+    drop(cut_over(&controller, &mut flow));
     assert_eq!(controller.take_log(), "");
-    assert_eq!(flow.path().unwrap(), links([1, 2, 3]));
+    assert_eq!(flow.path().unwrap(), links(&OLD_PATH));
 }
 
 #[test]
@@ -370,35 +254,36 @@ fn dropping_prints_nothing_on_standard_error() {
 #[test]
 fn a_notice_that_fails_while_dropping_is_given_once_more() {
     for (request, requests, notice) in [
-        ("reserve 4", "reserve 1, reserve 4, release 4", rolled_back()),
-        ("shift 0/100", UP_TO_LAST_STEP, Notice::Unfinished(unfinished())),
+        ("reserve 10 on 4", STOPPED_AT_4, rolled_back()),
+        ("shift 0/100", UP_TO_LAST_STEP, Notice::Unfinished(unfinished(10, &NEW_PATH))),
     ] {
-        let (controller, mut flow) =
-            Scripted::new(&[(request, Reply::Hang), ("notice", Reply::Error)]);
-        let mut call = Box::pin(controller.cut_over(&mut flow));
-        assert!(call.as_mut().poll(&mut Context::from_waker(Waker::noop())).is_pending());
-        drop(call);
+        let (controller, mut flow) = TestController::with_flow();
+        controller.once(request, Reply::Hang);
+        controller.once("notice", Reply::Error);
+        drop(start(cut_over(&controller, &mut flow)));
         assert_eq!(controller.take_log(), format!("{requests}, notice, notice"));
-        assert_eq!(controller.inner.take_notices(), [notice]);
+        assert_eq!(controller.take_notices(), [notice]);
     }
 }
 
 #[test]
 fn a_notice_that_fails_doesnt_hide_the_first_error() {
-    let (controller, mut flow) =
-        Scripted::new(&[("shift 0/100", Reply::Error), ("notice", Reply::Error)]);
-    assert_eq!(cause_of(block_on(controller.cut_over(&mut flow))), "shift 0/100 broke");
+    let (controller, mut flow) = TestController::with_flow();
+    controller.once("shift 0/100", Reply::Error);
+    controller.once("notice", Reply::Error);
+    assert_eq!(cause_of(block_on(cut_over(&controller, &mut flow))), "shift 0/100 broke");
     assert_eq!(controller.take_log(), format!("{UP_TO_LAST_STEP}, notice"));
 }
 
 #[test]
 fn a_panic_in_the_callers_task_drops_the_call_and_gives_its_notice() {
-    let (controller, mut flow) = Scripted::new(&[("shift 0/100", Reply::Hang)]);
+    let (controller, mut flow) = TestController::with_flow();
+    controller.once("shift 0/100", Reply::Hang);
     let task = AssertUnwindSafe(|| {
-        let mut call = Box::pin(controller.cut_over(&mut flow));
-        _ = call.as_mut().poll(&mut Context::from_waker(Waker::noop()));
+        let _call = start(cut_over(&controller, &mut flow));
         panic!("a bug beside the call");
     });
-    assert!(catch_unwind(task).is_err());
-    controller.assert_left_unfinished(&mut flow, UP_TO_LAST_STEP);
+    let panic = catch_unwind(task).unwrap_err();
+    assert_eq!(panic.downcast_ref(), Some(&"a bug beside the call"));
+    assert_left_unfinished(&controller, &mut flow, UP_TO_LAST_STEP);
 }
