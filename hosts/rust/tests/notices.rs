@@ -15,7 +15,6 @@ use stet_cutover::stet::{block_on, CallError, ErrorKind, Micros};
 use stet_cutover::{Fault, Flow, Notice, Outcome, Unfinished};
 
 const NEW_PATH: [u64; 3] = [1, 4, 5];
-const ALL_LINKS: [u64; 5] = [1, 2, 3, 4, 5];
 
 const RESERVING: &str = "reserve 10 on 1, reserve 10 on 4, reserve 10 on 5";
 const UP_TO_FIRST_STEP: &str = "reserve 10 on 1, reserve 10 on 4, reserve 10 on 5, shift 50/50";

@@ -20,6 +20,9 @@ pub use test_controller::{Reply, TestController};
 /// The path that flow 7 starts on, where it holds 10, unless a test says otherwise.
 pub const OLD_PATH: [u64; 3] = [1, 2, 3];
 
+/// The links that the tests of short paths use.
+pub const ALL_LINKS: [u64; 5] = [1, 2, 3, 4, 5];
+
 /// A deadline that no test waits for.
 pub const LONG_DEADLINE: Micros = Micros(60_000_000);
 
@@ -31,8 +34,17 @@ pub fn links(path: &[u64]) -> Vec<LinkId> {
     path.iter().copied().map(LinkId).collect()
 }
 
+pub fn hop_failed(link: u64, fault: Fault) -> Outcome {
+    Outcome::RolledBack(Cause::HopFailed { link: LinkId(link), fault })
+}
+
 pub fn step_failed(percent: i64, fault: Fault) -> Outcome {
     Outcome::RolledBack(Cause::StepFailed { percent, fault })
+}
+
+/// The fault of a request whose reply was `Refuse`.
+pub fn refused() -> Fault {
+    Fault::Refused("no".into())
 }
 
 pub fn committed(bandwidth: u64, new_path: &[u64]) -> Notice {

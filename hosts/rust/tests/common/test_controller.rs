@@ -12,7 +12,7 @@ use stet_cutover::{
     Flow, FlowId, Hop, LinkId, Notice, Signalling, SignallingReserve, SignallingShift, Split,
 };
 
-use super::OLD_PATH;
+use super::{links, ALL_LINKS, OLD_PATH};
 
 /// How the controller takes a request.
 ///
@@ -71,6 +71,14 @@ impl TestController {
         links.map(|link| self.network.reserved(link))
     }
 
+    /// Checks that the library and the network agree that the flow has this, and that it holds
+    /// nothing on the rest of links 1 to 5.
+    pub fn assert_only_on(&self, flow: &Flow, bandwidth: u64, path: &[u64]) {
+        assert_eq!((flow.bandwidth().unwrap(), flow.path().unwrap()), (bandwidth, links(path)));
+        let held = ALL_LINKS.map(|link| if path.contains(&link) { bandwidth } else { 0 });
+        assert_eq!(self.reserved(ALL_LINKS), held);
+    }
+
     /// Scripts one reply to a request. Those for the same request are given in order.
     pub fn once(&self, request: &str, reply: Reply) {
         let scripted = Scripted { request: request.into(), reply, is_repeated: false };
@@ -81,6 +89,10 @@ impl TestController {
     pub fn always(&self, request: &str, reply: Reply) {
         let scripted = Scripted { request: request.into(), reply, is_repeated: true };
         self.script.lock().unwrap().push(scripted);
+    }
+
+    pub fn clear_script(&self) {
+        self.script.lock().unwrap().clear();
     }
 
     /// Whether each reply that was scripted by `once` has been given.
