@@ -3,8 +3,11 @@
 //! The log and the script both write requests as "reserve 10 on 4", "shift 100/0" (the old path's
 //! share is first), "release 4", "trim 1 to 10" and "notice".
 
-use std::future::pending;
+use std::future::{pending, poll_fn};
 use std::sync::Mutex;
+use std::task::Poll;
+use std::thread;
+use std::time::{Duration, Instant};
 
 use controller::Controller;
 use stet_cutover::stet::BoxError;
@@ -24,12 +27,18 @@ pub enum Reply {
     Agree,
     /// Refuses it, with the reason "no".
     Refuse,
+    /// Answers at once that it has timed out.
+    GiveUp,
     /// Returns an `Err` such as "release 4 broke".
     Error,
     /// Panics with a message such as "release 4 has a bug".
     Panic,
     /// Never answers.
     Hang,
+    /// Agrees after this many milliseconds.
+    Lag(u64),
+    /// Blocks its thread for this many milliseconds, and then gives the other reply.
+    Block(u64, &'static Reply),
 }
 
 struct Scripted {
@@ -112,6 +121,16 @@ impl TestController {
     /// Logs a request, and returns how to reply to it.
     fn receive(&self, request: &str) -> Reply {
         self.log.lock().unwrap().push(request.into());
+        match self.next_reply(request) {
+            Reply::Block(time, reply) => {
+                thread::sleep(Duration::from_millis(time));
+                *reply
+            }
+            reply => reply,
+        }
+    }
+
+    fn next_reply(&self, request: &str) -> Reply {
         let mut script = self.script.lock().unwrap();
         match script.iter().position(|scripted| scripted.request == request) {
             Some(at) if script[at].is_repeated => script[at].reply,
@@ -136,10 +155,26 @@ impl Reply {
     }
 
     async fn wait_if_scripted(self) {
-        if self == Reply::Hang {
-            pending().await
+        match self {
+            Reply::Hang => pending().await,
+            Reply::Lag(time) => sleep(Duration::from_millis(time)).await,
+            _ => {}
         }
     }
+}
+
+async fn sleep(time: Duration) {
+    let end = Instant::now() + time;
+    poll_fn(|context| {
+        let Some(left) = end.checked_duration_since(Instant::now()) else { return Poll::Ready(()) };
+        let waker = context.waker().clone();
+        thread::spawn(move || {
+            thread::sleep(left);
+            waker.wake();
+        });
+        Poll::Pending
+    })
+    .await
 }
 
 impl Signalling for TestController {
@@ -157,7 +192,10 @@ impl Signalling for TestController {
         let answer = self.network.reserve(flow, link, bandwidth).await;
         reply.fail_if_scripted(&request)?;
         reply.wait_if_scripted().await;
-        answer
+        match reply {
+            Reply::GiveUp => Ok(SignallingReserve::TimedOut),
+            _ => answer,
+        }
     }
 
     async fn shift(&self, flow: FlowId, split: Split) -> Result<SignallingShift, BoxError> {
@@ -169,7 +207,10 @@ impl Signalling for TestController {
         let answer = self.network.shift(flow, split).await;
         reply.fail_if_scripted(&request)?;
         reply.wait_if_scripted().await;
-        answer
+        match reply {
+            Reply::GiveUp => Ok(SignallingShift::TimedOut),
+            _ => answer,
+        }
     }
 
     fn release(&self, flow: FlowId, link: LinkId) -> Result<(), BoxError> {
