@@ -29,6 +29,8 @@ pub enum Reply {
     Refuse,
     /// Answers at once that it has timed out.
     GiveUp,
+    /// Confirms this link, whichever one was asked.
+    Confirm(u64),
     /// Returns an `Err` such as "release 4 broke".
     Error,
     /// Panics with a message such as "release 4 has a bug".
@@ -109,7 +111,12 @@ impl TestController {
         self.script.lock().unwrap().iter().all(|scripted| scripted.is_repeated)
     }
 
-    /// Returns the requests that were made since the last call, with commas between them.
+    /// Returns the requests in the log, and leaves them there.
+    pub fn requests(&self) -> Vec<String> {
+        self.log.lock().unwrap().clone()
+    }
+
+    /// Empties the log, and returns its requests with commas between them.
     pub fn take_log(&self) -> String {
         std::mem::take(&mut *self.log.lock().unwrap()).join(", ")
     }
@@ -194,6 +201,7 @@ impl Signalling for TestController {
         reply.wait_if_scripted().await;
         match reply {
             Reply::GiveUp => Ok(SignallingReserve::TimedOut),
+            Reply::Confirm(named) => Ok(SignallingReserve::Confirmed(LinkId(named))),
             _ => answer,
         }
     }
