@@ -4,7 +4,8 @@
 //! share is first), "release 4", "trim 1 to 10" and "notice".
 
 use std::future::{pending, poll_fn};
-use std::sync::Mutex;
+use std::sync::atomic::{AtomicBool, AtomicI64, Ordering};
+use std::sync::{Arc, Mutex};
 use std::task::Poll;
 use std::thread;
 use std::time::{Duration, Instant};
@@ -21,7 +22,7 @@ use super::{links, ALL_LINKS, OLD_PATH};
 ///
 /// One that goes wrong leaves the library the most to do. So a reservation or a shift is carried
 /// out unless it's refused, and a release, a trim or a notice that fails isn't.
-#[derive(Clone, Copy, PartialEq)]
+#[derive(Clone, Copy, Debug, PartialEq)]
 pub enum Reply {
     /// Confirms or applies it at once, as it does any request that isn't in the script.
     Agree,
@@ -41,6 +42,8 @@ pub enum Reply {
     Lag(u64),
     /// Blocks its thread for this many milliseconds, and then gives the other reply.
     Block(u64, &'static Reply),
+    /// Raises `stop_flag`, blocks until the library can see that, and then gives the other reply.
+    Stop(&'static Reply),
 }
 
 struct Scripted {
@@ -53,13 +56,15 @@ pub struct TestController {
     network: Controller,
     script: Mutex<Vec<Scripted>>,
     log: Mutex<Vec<String>>,
+    new_percent: AtomicI64,
+    stop_flag: Arc<AtomicBool>,
 }
 
 impl TestController {
     /// Every link has this capacity.
     pub fn new(capacity: u64) -> Self {
-        let (script, log) = Default::default();
-        TestController { network: Controller::new(capacity), script, log }
+        let (script, log, new_percent, stop_flag) = Default::default();
+        TestController { network: Controller::new(capacity), script, log, new_percent, stop_flag }
     }
 
     /// Puts flow 7 on `OLD_PATH`, where it holds 10 and has just room to grow to 15.
@@ -80,6 +85,16 @@ impl TestController {
     /// Returns what's reserved on each of these links.
     pub fn reserved<const N: usize>(&self, links: [u64; N]) -> [u64; N] {
         links.map(|link| self.network.reserved(link))
+    }
+
+    /// Returns the new path's share of the traffic, by the last shift that was carried out.
+    pub fn new_percent(&self) -> i64 {
+        self.new_percent.load(Ordering::SeqCst)
+    }
+
+    /// Returns the flag to give to `Limits::stop_when`.
+    pub fn stop_flag(&self) -> Arc<AtomicBool> {
+        self.stop_flag.clone()
     }
 
     /// Checks that the library and the network agree that the flow has this, and that it holds
@@ -131,6 +146,11 @@ impl TestController {
         match self.next_reply(request) {
             Reply::Block(time, reply) => {
                 thread::sleep(Duration::from_millis(time));
+                *reply
+            }
+            Reply::Stop(reply) => {
+                self.stop_flag.store(true, Ordering::SeqCst);
+                thread::sleep(Duration::from_millis(20));
                 *reply
             }
             reply => reply,
@@ -212,6 +232,7 @@ impl Signalling for TestController {
         if reply == Reply::Refuse {
             return Ok(SignallingShift::Refused("no".into()));
         }
+        self.new_percent.store(split.new_percent, Ordering::SeqCst);
         let answer = self.network.shift(flow, split).await;
         reply.fail_if_scripted(&request)?;
         reply.wait_if_scripted().await;
