@@ -3,56 +3,34 @@
 //! That happens once the library has run for about a millisecond, as it does on a long path or a
 //! busy machine.
 
-use std::future::{poll_fn, ready, Future};
+mod common;
+
+use std::cell::RefCell;
+use std::collections::BTreeSet;
+use std::future::{ready, Future};
 use std::panic::{catch_unwind, resume_unwind, AssertUnwindSafe};
 use std::pin::Pin;
+use std::rc::Rc;
 use std::sync::atomic::{AtomicBool, Ordering};
-use std::sync::{Arc, Mutex};
-use std::task::{Context, Poll, Waker};
+use std::task::Poll;
 use std::thread;
 use std::time::{Duration, Instant};
 
-use stet_cutover::stet::{block_on, BoxError, Micros};
-use stet_cutover::{
-    Cause, Fault, Flow, FlowId, Hop, LinkId, Notice, Outcome, Signalling, SignallingReserve,
-    SignallingShift, Split, Unfinished,
-};
+use common::*;
+use stet_cutover::stet::{block_on, Micros};
+use stet_cutover::{Fault, Flow, FlowId, Notice, Outcome, Unfinished};
 
-#[derive(Clone, Debug, PartialEq)]
-enum Request {
-    Reserve(u64),
-    /// This is the new path's share.
-    Shift(i64),
-    Release(u64),
-    Trim(u64, u64),
-    Notify(Notice),
-}
-
-/// A controller that agrees to every request, for flow 7, which holds 10 on its old path.
-struct Mover {
-    flow: Mutex<Flow>,
-    old_path: Vec<LinkId>,
-    new_path: Vec<LinkId>,
+/// A move of flow 7, which holds 10 on its old path.
+struct PolledMove {
+    controller: TestController,
+    flow: RefCell<Flow>,
+    old_path: Vec<u64>,
+    new_path: Vec<u64>,
     bandwidth: u64,
     steps: Vec<i64>,
-    /// How long it takes to answer for a hop, and for a shift.
-    lags: Mutex<[Duration; 2]>,
-    log: Mutex<Vec<Request>>,
 }
 
 type Call = Pin<Box<dyn Future<Output = Outcome>>>;
-
-fn ms(count: u64) -> Duration {
-    Duration::from_millis(count)
-}
-
-fn micros(time: Duration) -> Micros {
-    Micros(time.as_micros() as i64)
-}
-
-fn poll_once(call: &mut Call) -> Poll<Outcome> {
-    call.as_mut().poll(&mut Context::from_waker(Waker::noop()))
-}
 
 /// Polls a call once, and returns what's left of it.
 fn after_one_poll(mut call: Call) -> Call {
@@ -62,99 +40,84 @@ fn after_one_poll(mut call: Call) -> Call {
     }
 }
 
-async fn lag(time: Duration) {
-    let start = Instant::now();
-    poll_fn(|context| {
-        if start.elapsed() >= time {
-            return Poll::Ready(());
-        }
-        context.waker().wake_by_ref();
-        Poll::Pending
-    })
-    .await
-}
-
-impl Mover {
-    fn new(old_path: &[u64], new_path: &[u64], bandwidth: u64, steps: &[i64]) -> Arc<Self> {
-        let [old_path, new_path] =
-            [old_path, new_path].map(|path| Vec::from_iter(path.iter().copied().map(LinkId)));
-        let flow = Mutex::new(Flow::new(FlowId(7), 10, &old_path).unwrap());
-        let (lags, log) = Default::default();
-        Arc::new(Mover { flow, old_path, new_path, bandwidth, steps: steps.into(), lags, log })
+impl PolledMove {
+    fn new(old_path: &[u64], new_path: &[u64], bandwidth: u64, steps: &[i64]) -> Rc<Self> {
+        let controller = TestController::new(100);
+        let flow = RefCell::new(controller.add_flow(7, 10, old_path));
+        let (old_path, new_path, steps) = (old_path.into(), new_path.into(), steps.into());
+        Rc::new(PolledMove { controller, flow, old_path, new_path, bandwidth, steps })
     }
 
-    fn long(steps: &[i64]) -> Arc<Self> {
-        Mover::new(&Vec::from_iter(0..40_000), &Vec::from_iter(40_000..80_000), 10, steps)
+    fn long(steps: &[i64]) -> Rc<Self> {
+        PolledMove::new(&Vec::from_iter(0..40_000), &Vec::from_iter(40_000..80_000), 10, steps)
     }
 
-    fn start(self: &Arc<Self>, deadline: Duration, window: Duration) -> Call {
-        let hops = Vec::from_iter(self.new_path.iter().map(|&link| Hop { link, spare: 100 }));
-        let (mover, deadline, window) = (self.clone(), micros(deadline), micros(window));
+    #[allow(clippy::await_holding_refcell_ref)] // Only one call has the flow at a time.
+    fn call(self: &Rc<Self>, deadline: Micros, window: Micros) -> Call {
+        let (polled, hops) = (self.clone(), self.controller.hops(&self.new_path));
         Box::pin(async move {
-            let Mover { flow, bandwidth, steps, .. } = &*mover;
-            let mut flow = flow.lock().unwrap();
-            flow.resize_within(*bandwidth, &hops, steps, deadline, window, &*mover).await.unwrap()
+            let PolledMove { controller, flow, bandwidth, steps, .. } = &*polled;
+            let mut flow = flow.borrow_mut();
+            let call = flow.resize_within(*bandwidth, &hops, steps, deadline, window, controller);
+            call.await.unwrap()
         })
     }
 
-    fn set_lags(&self, for_hops: Duration, for_shifts: Duration) {
-        *self.lags.lock().unwrap() = [for_hops, for_shifts];
-    }
-
-    fn record(&self, request: Request) {
-        self.log.lock().unwrap().push(request);
-    }
-
-    fn log(&self) -> Vec<Request> {
-        self.log.lock().unwrap().clone()
+    /// Returns each link of the new path, and whether it's shared.
+    fn new_links(&self) -> impl Iterator<Item = (u64, bool)> + '_ {
+        let old_links = BTreeSet::from_iter(&self.old_path);
+        self.new_path.iter().map(move |link| (*link, old_links.contains(link)))
     }
 
     /// Returns the hops and then the steps, as a cutover that commits asks for them.
-    fn forward(&self) -> Vec<Request> {
-        let hops = self.new_path.iter().map(|link| Request::Reserve(link.0));
-        hops.chain(self.steps.iter().map(|&percent| Request::Shift(percent))).collect()
+    fn forward(&self) -> Vec<String> {
+        let hops = self.new_links().map(|(link, is_shared)| {
+            let amount = if is_shared { self.bandwidth.max(10) } else { self.bandwidth };
+            format!("reserve {amount} on {link}")
+        });
+        hops.chain(self.steps.iter().map(|step| format!("shift {}/{step}", 100 - step))).collect()
     }
 
     /// Returns how many of those have been asked.
     fn asked(&self) -> usize {
-        self.log().iter().zip(self.forward()).take_while(|(made, due)| *made == due).count()
+        let made = self.controller.requests();
+        made.iter().zip(self.forward()).take_while(|(made, due)| *made == due).count()
     }
 
     /// Returns all of the requests of a cutover that's rolled back once this many were asked.
-    fn rolled_back_after(&self, asked: usize) -> Vec<Request> {
+    fn rolled_back_after(&self, asked: usize) -> Vec<String> {
         let mut requests = self.forward()[..asked].to_vec();
         if asked > self.new_path.len() {
-            requests.push(Request::Shift(0));
+            requests.push("shift 100/0".into());
         }
-        let mut old_links = Vec::from_iter(self.old_path.iter().map(|link| link.0));
-        old_links.sort();
-        let hops = self.new_path.iter().take(asked).map(|link| link.0);
         let (shared, new): (Vec<_>, Vec<_>) =
-            hops.partition(|link| old_links.binary_search(link).is_ok());
-        requests.extend(new.into_iter().map(Request::Release));
+            self.new_links().take(asked).partition(|&(_, is_shared)| is_shared);
+        requests.extend(new.iter().map(|(link, _)| format!("release {link}")));
         if self.bandwidth > 10 {
-            requests.extend(shared.into_iter().map(|link| Request::Trim(link, 10)));
+            requests.extend(shared.iter().map(|(link, _)| format!("trim {link} to 10")));
         }
         requests
     }
 
     /// Checks that a call went no further than this many hops and steps, and then ran out of time.
     fn assert_out_of_time(&self, asked: usize, outcome: Outcome) {
-        let fault = Fault::OutOfTime;
-        let expected = match self.forward().get(asked) {
-            Some(&Request::Reserve(link)) => Cause::HopFailed { link: LinkId(link), fault },
-            Some(&Request::Shift(percent)) => Cause::StepFailed { percent, fault },
-            _ => return assert_eq!(outcome, Outcome::Committed),
+        let expected = if let Some(&link) = self.new_path.get(asked) {
+            hop_failed(link, Fault::OutOfTime)
+        } else if let Some(&percent) = self.steps.get(asked - self.new_path.len()) {
+            step_failed(percent, Fault::OutOfTime)
+        } else {
+            return assert_eq!(outcome, Outcome::Committed);
         };
-        assert_eq!(outcome, Outcome::RolledBack(expected));
-        assert!(self.log() == self.rolled_back_after(asked), "after {asked} requests");
+        assert_eq!(outcome, expected);
+        let requests = self.rolled_back_after(asked);
+        assert!(self.controller.requests() == requests, "after {asked} requests");
     }
 
     /// Drops a call, which has to undo just the hops that were asked, unless a shift was too.
     fn assert_dropping_ends(&self, call: Call) {
         let asked = self.asked();
         drop(call);
-        let (flow, old_path, new_path) = (FlowId(7), self.old_path.clone(), self.new_path.clone());
+        let (flow, old_path, new_path) = (FlowId(7), links(&self.old_path), links(&self.new_path));
         let (mut requests, notice) = if asked <= new_path.len() {
             let notice = Notice::RolledBack { flow, bandwidth: 10, path: old_path };
             (self.rolled_back_after(asked), notice)
@@ -163,44 +126,9 @@ impl Mover {
             let cutover = Unfinished { flow, old_bandwidth, old_path, new_bandwidth, new_path };
             (self.forward()[..asked].to_vec(), Notice::Unfinished(cutover))
         };
-        requests.push(Request::Notify(notice));
-        assert!(self.log() == requests, "after {asked} requests");
-    }
-}
-
-impl Signalling for Mover {
-    async fn reserve(
-        &self,
-        _: FlowId,
-        link: LinkId,
-        _: u64,
-    ) -> Result<SignallingReserve, BoxError> {
-        self.record(Request::Reserve(link.0));
-        let [time, _] = *self.lags.lock().unwrap();
-        lag(time).await;
-        Ok(SignallingReserve::Confirmed(link))
-    }
-
-    async fn shift(&self, _: FlowId, split: Split) -> Result<SignallingShift, BoxError> {
-        self.record(Request::Shift(split.new_percent));
-        let [_, time] = *self.lags.lock().unwrap();
-        lag(time).await;
-        Ok(SignallingShift::Applied)
-    }
-
-    fn release(&self, _: FlowId, link: LinkId) -> Result<(), BoxError> {
-        self.record(Request::Release(link.0));
-        Ok(())
-    }
-
-    fn trim(&self, _: FlowId, link: LinkId, bandwidth: u64) -> Result<(), BoxError> {
-        self.record(Request::Trim(link.0, bandwidth));
-        Ok(())
-    }
-
-    fn notify(&self, notice: Notice) -> Result<(), BoxError> {
-        self.record(Request::Notify(notice));
-        Ok(())
+        requests.push("notice".into());
+        assert!(self.controller.requests() == requests, "after {asked} requests");
+        assert!(self.controller.take_notices() == [notice], "after {asked} requests");
     }
 }
 
@@ -223,7 +151,7 @@ fn with_stalls<T>(work: impl FnOnce() -> T) -> T {
         scope.spawn(|| {
             while !is_done.load(Ordering::SeqCst) {
                 unsafe { pthread_kill(this_thread, SIGALRM) };
-                thread::sleep(ms(2));
+                thread::sleep(Duration::from_millis(2));
             }
         });
         let result = catch_unwind(AssertUnwindSafe(work));
@@ -234,19 +162,19 @@ fn with_stalls<T>(work: impl FnOnce() -> T) -> T {
 
 /// Returns moves from 1, 2, 3 to 1, 4, 3 that have been polled once, and haven't ended. At least 20
 /// of them have paused before each hop and step after the first.
-fn paused_moves(deadline: Duration, window: Duration) -> Vec<(Arc<Mover>, Call)> {
+fn paused_moves(deadline: Micros, window: Micros) -> Vec<(Rc<PolledMove>, Call)> {
     with_stalls(|| {
         let (mut paused, mut counts, start) = (Vec::new(), [0; 6], Instant::now());
         for bandwidth in [4, 10, 15].into_iter().cycle() {
             if counts[1..5].iter().all(|&count| count >= 20) {
                 break;
             }
-            assert!(start.elapsed() < ms(60_000), "too few calls have paused: {counts:?}");
-            let mover = Mover::new(&[1, 2, 3], &[1, 4, 3], bandwidth, &[50, 100]);
-            let mut call = mover.start(deadline, window);
+            assert!(start.elapsed().as_secs() < 60, "too few calls have paused: {counts:?}");
+            let polled = PolledMove::new(&OLD_PATH, &[1, 4, 3], bandwidth, &[50, 100]);
+            let mut call = polled.call(deadline, window);
             if poll_once(&mut call).is_pending() {
-                counts[mover.asked()] += 1;
-                paused.push((mover, call));
+                counts[polled.asked()] += 1;
+                paused.push((polled, call));
             }
         }
         paused
@@ -255,57 +183,59 @@ fn paused_moves(deadline: Duration, window: Duration) -> Vec<(Arc<Mover>, Call)>
 
 #[test]
 fn a_long_move_thats_polled_after_its_window_has_closed_moves_no_traffic() {
-    let mover = Mover::long(&[100]);
-    let call = after_one_poll(mover.start(ms(10_000), ms(5_000)));
-    let asked = mover.asked();
-    thread::sleep(ms(6_000));
-    mover.assert_out_of_time(asked, block_on(call));
+    let polled = PolledMove::long(&[100]);
+    let call = after_one_poll(polled.call(ms(10_000), ms(5_000)));
+    let asked = polled.asked();
+    thread::sleep(Duration::from_millis(6_000));
+    polled.assert_out_of_time(asked, block_on(call));
 }
 
 #[test]
 fn a_long_move_thats_polled_late_gives_its_shift_the_whole_deadline() {
-    let mover = Mover::long(&[100]);
-    mover.set_lags(ms(0), ms(5));
-    let call = after_one_poll(mover.start(ms(1_000), ms(100_000)));
-    thread::sleep(ms(1_200));
+    let polled = PolledMove::long(&[100]);
+    polled.controller.always("shift 0/100", Reply::Lag(5));
+    let call = after_one_poll(polled.call(ms(1_000), ms(100_000)));
+    thread::sleep(Duration::from_millis(1_200));
     assert_eq!(block_on(call), Outcome::Committed);
-    let shifts = mover.log().into_iter().filter(|request| matches!(request, Request::Shift(_)));
-    assert_eq!(Vec::from_iter(shifts), [Request::Shift(100)]);
+    let shifts = polled.controller.requests().into_iter().filter(|made| made.starts_with("shift"));
+    assert_eq!(Vec::from_iter(shifts), ["shift 0/100"]);
 }
 
 #[test]
 fn wherever_a_poll_ends_one_that_begins_after_the_window_only_rolls_back() {
     let paused = paused_moves(ms(60_000), ms(2_000));
-    thread::sleep(ms(2_000));
-    for (mover, call) in paused {
-        let asked = mover.asked();
-        mover.assert_out_of_time(asked, block_on(call));
+    thread::sleep(Duration::from_millis(2_000));
+    for (polled, call) in paused {
+        let asked = polled.asked();
+        polled.assert_out_of_time(asked, block_on(call));
     }
 }
 
 #[test]
 fn wherever_a_poll_ends_the_next_request_has_its_whole_deadline() {
     let paused = paused_moves(ms(2_000), ms(600_000));
-    thread::sleep(ms(2_000));
-    for (mover, call) in paused {
-        mover.set_lags(ms(2), ms(2));
+    thread::sleep(Duration::from_millis(2_000));
+    for (polled, call) in paused {
+        for request in polled.forward() {
+            polled.controller.always(&request, Reply::Lag(2));
+        }
         assert_eq!(block_on(call), Outcome::Committed);
-        assert_eq!(mover.asked(), 5);
+        assert_eq!(polled.asked(), 5);
     }
 }
 
 #[test]
 fn a_long_move_thats_dropped_before_its_first_shift_is_rolled_back() {
-    let mover = Mover::long(&[50, 100]);
-    mover.set_lags(ms(0), Duration::MAX);
-    let call = after_one_poll(mover.start(ms(10_000), ms(600_000)));
-    mover.assert_dropping_ends(call);
+    let polled = PolledMove::long(&[50, 100]);
+    polled.controller.always("shift 50/50", Reply::Hang);
+    let call = after_one_poll(polled.call(ms(10_000), ms(600_000)));
+    polled.assert_dropping_ends(call);
 }
 
 #[test]
 fn wherever_a_poll_ends_a_drop_undoes_just_the_hops_that_were_asked() {
-    for (mover, call) in paused_moves(ms(60_000), ms(600_000)) {
-        mover.assert_dropping_ends(call);
-        assert_eq!(mover.flow.lock().unwrap().path().is_ok(), mover.asked() <= 3);
+    for (polled, call) in paused_moves(ms(60_000), ms(600_000)) {
+        polled.assert_dropping_ends(call);
+        assert_eq!(polled.flow.borrow().path().is_ok(), polled.asked() <= 3);
     }
 }
