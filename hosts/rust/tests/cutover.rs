@@ -45,6 +45,22 @@ fn a_silent_hop_times_out_and_is_released() {
 }
 
 #[test]
+fn the_old_path_stays_if_a_step_is_refused_after_an_earlier_one_of_100() {
+    let (controller, mut flow) = TestController::with_flow();
+    controller.once("shift 0/100", Reply::Agree);
+    controller.once("shift 0/100", Reply::Refuse);
+    let hops = controller.hops(&[1, 4, 3]);
+    let outcome = block_on(flow.cut_over(&hops, &[100, 50, 100], ms(300), &controller)).unwrap();
+    assert_eq!(outcome, step_failed(100, refused()));
+    assert_eq!(
+        controller.take_log(),
+        "reserve 10 on 1, reserve 10 on 4, reserve 10 on 3, \
+         shift 0/100, shift 50/50, shift 0/100, shift 100/0, release 4"
+    );
+    controller.assert_only_on(&flow, 10, &OLD_PATH);
+}
+
+#[test]
 fn of_several_flows_that_race_for_a_link_only_one_gets_it() {
     let controller = &TestController::new(100);
     let start = &Barrier::new(4);

@@ -203,6 +203,22 @@ fn a_rollback_ends_even_if_every_shift_takes_longer_than_the_deadline() {
 }
 
 #[test]
+fn a_try_that_the_controller_blocked_on_makes_the_next_one_longer() {
+    let (controller, mut flow) = TestController::with_flow();
+    controller.once("shift 50/50", Reply::Hang);
+    controller.once("shift 100/0", Reply::Block(400, &Reply::Refuse));
+    controller.once("shift 100/0", Reply::Lag(600));
+    let hops = controller.hops(&[1, 4, 3]);
+    let outcome = taking(1400, flow.cut_over(&hops, &[50, 100], ms(300), &controller));
+    assert_eq!(outcome, step_failed(50, Fault::TimedOut));
+    assert_eq!(
+        controller.requests()[3..],
+        ["shift 50/50", "shift 100/0", "shift 100/0", "release 4"]
+    );
+    controller.assert_only_on(&flow, 10, &OLD_PATH);
+}
+
+#[test]
 fn tries_that_the_controller_gave_up_on_at_once_dont_make_the_next_one_longer() {
     let (controller, mut flow) = TestController::with_flow();
     controller.once("shift 50/50", Reply::GiveUp);

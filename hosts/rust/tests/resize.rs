@@ -76,6 +76,37 @@ fn a_flow_shrinks_by_trimming_its_shared_links_last() {
 }
 
 #[test]
+fn a_flow_shrinks_on_its_own_links_in_the_opposite_order() {
+    let (controller, mut flow) = TestController::with_flow();
+    let outcome = resize_along(&controller, &mut flow, 4, hops([3, 2, 1], [0; 3]));
+    assert_eq!(outcome, Outcome::Committed);
+    assert_eq!(
+        controller.take_log(),
+        "reserve 10 on 3, reserve 10 on 2, reserve 10 on 1, shift 50/50, shift 0/100, \
+         trim 3 to 4, trim 2 to 4, trim 1 to 4"
+    );
+    controller.assert_only_on(&flow, 4, &[3, 2, 1]);
+}
+
+#[test]
+fn a_flow_that_holds_nothing_needs_room_on_every_link_and_is_trimmed_back_to_nothing() {
+    let controller = TestController::new(5);
+    let mut flow = controller.add_flow(7, 0, &OLD_PATH);
+    let outcome = resize_along(&controller, &mut flow, 5, hops(NEW_PATH, [5, 5, 4]));
+    assert_eq!(outcome, Outcome::RolledBack(Cause::NoRoom { link: LinkId(3), spare: 4 }));
+    assert_eq!(controller.take_log(), "");
+
+    controller.once("reserve 5 on 3", Reply::Refuse);
+    let outcome = resize_along(&controller, &mut flow, 5, hops(NEW_PATH, [5; 3]));
+    assert_eq!(outcome, hop_failed(3, refused()));
+    assert_eq!(
+        controller.take_log(),
+        "reserve 5 on 1, reserve 5 on 4, reserve 5 on 3, release 4, trim 1 to 0, trim 3 to 0"
+    );
+    controller.assert_only_on(&flow, 0, &OLD_PATH);
+}
+
+#[test]
 fn a_rollback_from_a_smaller_bandwidth_trims_nothing() {
     let (controller, mut flow) = TestController::with_flow();
     controller.always("shift 0/100", Reply::Refuse);
@@ -128,6 +159,40 @@ fn an_unfinished_resize_trims_nothing_until_its_finished() {
     let flow = block_on(Flow::finish(&cutover, LONG_DEADLINE, &controller)).unwrap();
     assert_eq!(controller.take_log(), "shift 100/0, release 4, trim 1 to 10, trim 3 to 10");
     controller.assert_only_on(&flow, 10, &OLD_PATH);
+}
+
+#[test]
+fn an_error_in_a_step_of_0_leaves_a_resize_unfinished() {
+    let (controller, mut flow) = TestController::with_flow();
+    let (hops, cutover) = (controller.hops(&NEW_PATH), unfinished(15, &NEW_PATH));
+    controller.once("shift 100/0", Reply::Error);
+    block_on(flow.resize(15, &hops, &[0, 100], ms(300), &controller)).unwrap_err();
+    assert_eq!(
+        controller.take_log(),
+        "reserve 15 on 1, reserve 15 on 4, reserve 15 on 3, shift 100/0, notice"
+    );
+    assert_eq!(controller.take_notices(), [Notice::Unfinished(cutover.clone())]);
+
+    let flow = block_on(Flow::finish(&cutover, ms(300), &controller)).unwrap();
+    assert_eq!(controller.take_log(), "shift 100/0, release 4, trim 1 to 10, trim 3 to 10");
+    controller.assert_only_on(&flow, 10, &OLD_PATH);
+}
+
+#[test]
+fn a_rollback_after_a_step_of_0_trims_without_shifting_even_if_its_release_fails() {
+    let (controller, mut flow) = TestController::with_flow();
+    controller.once("shift 0/100", Reply::Refuse);
+    controller.always("release 4", Reply::Error);
+    let hops = controller.hops(&NEW_PATH);
+    let result = block_on(flow.resize(15, &hops, &[50, 0, 100], ms(300), &controller));
+    assert_eq!(cause_of(result), "release 4 broke");
+    assert_eq!(
+        controller.take_log(),
+        "reserve 15 on 1, reserve 15 on 4, reserve 15 on 3, shift 50/50, shift 100/0, shift 0/100, \
+         release 4, release 4, trim 3 to 10, trim 1 to 10, notice"
+    );
+    assert_eq!(controller.take_notices(), [rolled_back()]);
+    assert_eq!(controller.reserved([1, 2, 3, 4]), [10, 10, 10, 15]);
 }
 
 #[test]

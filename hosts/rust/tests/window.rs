@@ -4,9 +4,8 @@
 
 mod common;
 
-use std::future::Future;
 use std::thread;
-use std::time::{Duration, Instant};
+use std::time::Duration;
 
 use common::*;
 use stet_cutover::stet::{block_on, CallError, Micros};
@@ -29,15 +28,6 @@ async fn cut_over(
 
 fn step_out_of_time(percent: i64) -> Outcome {
     step_failed(percent, Fault::OutOfTime)
-}
-
-/// Runs a call, and checks that it took this many milliseconds, or on a busy machine a little more.
-fn taking(least: u64, call: impl Future<Output = Result<Outcome, CallError>>) -> Outcome {
-    let start = Instant::now();
-    let outcome = block_on(call).unwrap();
-    let took = start.elapsed().as_millis() as u64;
-    assert!((least..least + 1000).contains(&took), "it took {took} ms");
-    outcome
 }
 
 /// Checks that these were the requests, and that the flow holds 10 on its old path alone.
@@ -107,6 +97,17 @@ fn a_resize_that_runs_out_of_time_trims_and_keeps_its_bandwidth() {
     let outcome =
         taking(0, flow.resize_within(15, &proposed, &[50, 100], limit, limit, &controller));
     assert_eq!((outcome, flow.bandwidth().unwrap()), (Outcome::Committed, 15));
+}
+
+#[test]
+fn a_resize_to_less_that_runs_out_of_time_trims_nothing() {
+    let (controller, mut flow) = TestController::with_flow();
+    controller.always("reserve 10 on 3", Reply::Hang);
+    let hops = controller.hops(&NEW_PATH);
+    let resize = flow.resize_within(4, &hops, &[50, 100], ms(300), ms(200), &controller);
+    assert_eq!(taking(200, resize), hop_failed(3, Fault::OutOfTime));
+    let requests = "reserve 10 on 1, reserve 4 on 4, reserve 10 on 3, release 4";
+    assert_rolled_back(&controller, &flow, requests);
 }
 
 #[test]

@@ -11,6 +11,7 @@ use std::panic::{catch_unwind, AssertUnwindSafe};
 use std::pin::Pin;
 use std::task::{Context, Poll, Waker};
 use std::thread;
+use std::time::Instant;
 
 use stet_cutover::stet::{block_on, CallError, ErrorKind, Micros};
 use stet_cutover::{Cause, Fault, FlowId, LinkId, Notice, Outcome, Unfinished};
@@ -69,6 +70,15 @@ pub fn assert_rejected<T: Debug>(result: Result<T, CallError>, why: &str) {
     let error = result.unwrap_err();
     assert_eq!(error.kind, ErrorKind::InvalidArgument);
     assert!(error.to_string().contains(why), "{error}");
+}
+
+/// Runs a call, and checks that it took this many milliseconds, or on a busy machine a little more.
+pub fn taking(least: u64, call: impl Future<Output = Result<Outcome, CallError>>) -> Outcome {
+    let start = Instant::now();
+    let outcome = block_on(call).unwrap();
+    let took = start.elapsed().as_millis() as u64;
+    assert!((least..least + 1000).contains(&took), "it took {took} ms");
+    outcome
 }
 
 /// Runs a call, and returns the panic that comes back from it, if one does.
