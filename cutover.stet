@@ -2,12 +2,14 @@
 
 must only panic explicitly
 
-import ./fallback { finish_with_fallback, has_not_fallen_back, is_same_cutover, run_with_fallback }
+import ./cleanups { has_not_fallen_back }
+import ./fallback { is_same_cutover }
 import ./paths { Bandwidth, Hop, LinkId, first_full_hop, has_no_repeats, links_of }
 import ./progress {
   Outcome, all_confirmed, is_all_on_new_path, is_all_on_old_path, is_moved_back, make_before_break,
 }
 import ./requests { Plan, is_canceled }
+import ./runners { finish_with_fallback, run_with_fallback }
 import ./signalling { FlowId, Percent, Signalling, Unfinished }
 import ./window { WindowEnd }
 
@@ -246,11 +248,11 @@ fn Flow.move_to(
   // only other way to the controller is the fallback, which does nothing unless it's interrupted.
   claim never uses Signalling except [
     make_before_break,
-    fallback.release_after_abort,
-    fallback.tear_down_after_abort,
-    fallback.trim_after_abort,
-    fallback.trim_all_after_abort,
-    fallback.notify,
+    cleanups.release_after_abort,
+    cleanups.release_all_after_abort,
+    cleanups.trim_after_abort,
+    cleanups.trim_all_after_abort,
+    cleanups.notify,
   ]
   claim if succeeds { has_not_fallen_back() }
 
@@ -372,11 +374,11 @@ export fn Flow.finish(cutover: Unfinished, deadline: Duration) waits -> Flow {
 
   claim never uses Signalling except [
     progress.finish,
-    fallback.release_after_abort,
-    fallback.tear_down_after_abort,
-    fallback.trim_after_abort,
-    fallback.trim_all_after_abort,
-    fallback.notify,
+    cleanups.release_after_abort,
+    cleanups.release_all_after_abort,
+    cleanups.trim_after_abort,
+    cleanups.trim_all_after_abort,
+    cleanups.notify,
   ]
   claim if succeeds { has_not_fallen_back() }
 

@@ -451,7 +451,7 @@ test "what stands in between two stages leaves shared links just enough, whereve
   (kept, held) = if stage is :committing { (path(to), wanted) } else { (path(from), bandwidth) }
   with Signalling = Network.between(from, to, wanted) {
     Signalling.carrying = [(kept, held)]
-    stand_in = Teardown.new(plan, stage)
+    stand_in = ReleaseStandIn.new(plan, stage)
     _ = take stand_in
     expect Signalling.is_only_on(kept, held)
   }
