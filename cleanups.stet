@@ -2,8 +2,8 @@
 // beforehand, and that's canceled if it turns out not to be needed.
 
 import ./paths { Bandwidth, LinkId }
-import ./progress { Stage }
-import ./requests { Plan }
+import ./plan { Plan, Stage }
+import ./requests { release, trim }
 import ./signalling { FlowId, Notice, Signalling }
 
 pub unique type PendingNotice { pub readonly notice: Notice } cleanup notify(notice)
@@ -77,7 +77,7 @@ pub fn ReleaseStandIn.new(plan: Plan, stage: Stage) -> ReleaseStandIn {
     none => every link in plan.new_path { trimmed_to(plan, stage, link) is none }
   }
 
-  has_trims = plan.has_excess_over(kept_bandwidth(plan, stage))
+  has_trims = plan.shared_trim(stage) is not none
   ReleaseStandIn { plan, stage, trims: if has_trims { TrimStandIn { plan, stage } } else { none } }
 }
 
@@ -98,9 +98,7 @@ fn release_all_after_abort(plan: Plan, stage: Stage) {
     not is_left_behind(plan, stage, link) or Signalling.release(link: link) called
   }
 
-  if stage is :shifting { return }
-  (kept, abandoned) = kept_and_abandoned(plan, stage)
-  requests.release(plan.flow, abandoned, keeping: kept)
+  release(plan, stage, plan.abandoned_path(stage))
 }
 
 fn trim_all_after_abort(plan: Plan, stage: Stage) {
@@ -113,21 +111,7 @@ fn trim_all_after_abort(plan: Plan, stage: Stage) {
     trimmed_to(plan, stage, link) is none or Signalling.trim(link: link) called
   }
 
-  if stage is :shifting { return }
-  requests.trim(plan, plan.new_path, kept_bandwidth(plan, stage))
-}
-
-// Returns the path that an abort at this stage leaves the flow on, and then the other.
-pub fn kept_and_abandoned(plan: Plan, stage: Stage) -> ([LinkId], [LinkId]) {
-  if stage is :committing {
-    (plan.new_path[..], plan.old_path[..])
-  } else {
-    (plan.old_path[..], plan.new_path[..])
-  }
-}
-
-pub fn kept_bandwidth(plan: Plan, stage: Stage) -> Bandwidth {
-  if stage is :committing { plan.new_bandwidth } else { plan.old_bandwidth }
+  trim(plan, stage, plan.new_path)
 }
 
 // Whether none of the cleanups that release or trim has run.

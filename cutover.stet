@@ -5,10 +5,11 @@ must only panic explicitly
 import ./cleanups { has_not_fallen_back }
 import ./fallback { is_same_cutover }
 import ./paths { Bandwidth, Hop, LinkId, first_full_hop, has_no_repeats, links_of }
+import ./plan { Plan }
 import ./progress {
   Outcome, all_confirmed, is_all_on_new_path, is_all_on_old_path, is_moved_back, make_before_break,
 }
-import ./requests { Plan, is_canceled }
+import ./requests { is_canceled }
 import ./runners { finish_with_fallback, run_with_fallback }
 import ./signalling { FlowId, Percent, Signalling, Unfinished }
 import ./window { WindowEnd }

@@ -1,12 +1,11 @@
 // Holds the cleanups that suit how far a call has got, in case it's interrupted.
 
 import ./cleanups {
-  PendingNotice, Release, ReleaseStandIn, Trim, has_not_fallen_back, kept_and_abandoned,
-  kept_bandwidth, notify, trimmed_to,
+  PendingNotice, Release, ReleaseStandIn, Trim, has_not_fallen_back, notify, trimmed_to,
 }
 import ./paths { Bandwidth, LinkId }
-import ./progress { Next, Stage }
-import ./requests { Plan }
+import ./plan { Plan, Stage }
+import ./progress { Next }
 import ./signalling { FlowId, Notice, Signalling, Unfinished }
 
 // An abort skips `must finish`, but it does run cleanups, and one that aborts too doesn't stop the
@@ -64,10 +63,10 @@ fn Fallback.cover(edit self, link: LinkId) {
 
   if @pending is none { @pending = PendingNotice.new(notice_at(@plan, :reserving)) }
 
-  if not @plan.old_path.has(link) {
+  if @plan.must_release(:reserving, link) {
     @releases.push(Release.new(@plan.flow, link))
-  } else if @plan.has_excess_over(@plan.old_bandwidth) {
-    @trims.push(Trim.new(@plan.flow, link, @plan.old_bandwidth))
+  } else if @plan.shared_trim(:reserving) is some(bandwidth) {
+    @trims.push(Trim.new(@plan.flow, link, bandwidth))
   }
 }
 
@@ -86,19 +85,17 @@ pub fn Fallback.new(take plan: Plan, stage: Stage) -> Fallback {
     return Fallback { plan, stage, pending, releases: [], trims: [] }
   }
 
-  (kept, abandoned) = kept_and_abandoned(plan, stage)
   stand_in = ReleaseStandIn.new(plan, stage)
-  bandwidth = kept_bandwidth(plan, stage)
   var trims = List<Trim>()
-  if plan.has_excess_over(bandwidth) {
+  if plan.shared_trim(stage) is some(bandwidth) {
     for link in plan.new_path {
-      if plan.old_path.has(link) { trims.push(Trim.new(plan.flow, link, bandwidth)) }
+      if plan.is_shared(link) { trims.push(Trim.new(plan.flow, link, bandwidth)) }
     }
   }
 
   var releases = List<Release>()
-  for link in abandoned {
-    if not kept.has(link) { releases.push(Release.new(plan.flow, link)) }
+  for link in plan.abandoned_path(stage) {
+    if plan.must_release(stage, link) { releases.push(Release.new(plan.flow, link)) }
   }
 
   stand_in.cancel()

@@ -1,8 +1,9 @@
 // A cutover in progress, and the ways to end it.
 
 import ./paths { Bandwidth, LinkId, has_no_repeats }
+import ./plan { Plan, Stage }
 import ./requests {
-  Fault, Plan, is_canceled, let_poll_end, move_traffic_back, release, reserve, shift, trim,
+  Fault, is_canceled, let_poll_end, move_traffic_back, release, reserve, shift, trim,
 }
 import ./signalling { FlowId, Percent, Signalling, Split }
 import ./window { Allowance, allowance }
@@ -17,9 +18,6 @@ pub type Cause =
   | no_room(link: LinkId, spare: Bandwidth)  // The flow doesn't fit here, so nothing was signalled.
   | hop_failed(link: LinkId, fault: Fault)  // This hop didn't confirm, so no traffic moved.
   | step_failed(percent: Percent, fault: Fault)  // This step wasn't applied.
-
-// In the last two stages, all of the traffic is on one path, and the other is being released.
-pub type Stage = reserving | shifting | committing | rolling_back
 
 // What a cutover is about to ask, or to begin.
 pub type Next = hop(LinkId) | stage(Stage)
@@ -509,8 +507,8 @@ fn Cutover.commit(take self) {
   }
 
   Cutover { plan, .. } = take self
-  release(plan.flow, plan.old_path, keeping: plan.new_path)
-  trim(plan, plan.new_path, plan.new_bandwidth)
+  release(plan, :committing, plan.old_path)
+  trim(plan, :committing, plan.new_path)
 }
 
 // Puts all of the traffic back on the old path, and then releases the new one and trims the shared
@@ -522,7 +520,7 @@ fn Cutover.roll_back(take self, on_next: fn(Next)) -> Bool {
 
   // A call that has asked for nothing has nothing to clean up, even if it's stopped.
   if asked > 0 { on_next(:stage(:rolling_back)) }
-  release(plan.flow, plan.new_path[..asked], keeping: plan.old_path)
-  trim(plan, plan.new_path[..asked], plan.old_bandwidth)
+  release(plan, :rolling_back, plan.new_path[..asked])
+  trim(plan, :rolling_back, plan.new_path[..asked])
   true
 }

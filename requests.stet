@@ -1,26 +1,10 @@
 // The requests that a cutover is made of, with their deadlines.
 
 import tasks
-import ./paths { Bandwidth, LinkId }
-import ./signalling { FlowId, Percent, Signalling, Split }
-import ./window { Allowance, WindowEnd }
-
-// What a cutover is to do.
-pub data Plan {
-  flow: FlowId,
-  old_bandwidth: Bandwidth,
-  old_path: List<LinkId>,
-  new_bandwidth: Bandwidth,
-  new_path: List<LinkId>,
-  steps: List<Percent>,
-  deadline: Duration,
-  window_end: WindowEnd = none,
-}
-
-// Whether a shared link is asked for more than it needs if the flow ends up with this bandwidth.
-pub fn Plan.has_excess_over(self, bandwidth: Bandwidth) -> Bool {
-  max(@old_bandwidth, @new_bandwidth) > bandwidth
-}
+import ./paths { LinkId }
+import ./plan { Plan, Stage }
+import ./signalling { Percent, Signalling, Split }
+import ./window { Allowance }
 
 // Why a hop didn't confirm, or a step wasn't applied.
 pub type Fault =
@@ -36,7 +20,7 @@ const retry_pause = 100ms
 // Returns none if the hop confirmed.
 pub fn reserve(plan: Plan, link: LinkId, allowed: Allowance) -> Fault? {
   // A shared link gives up nothing yet, so a rollback never has to win any back.
-  keeps_old = plan.old_bandwidth > plan.new_bandwidth and plan.old_path.has(link)
+  keeps_old = plan.old_bandwidth > plan.new_bandwidth and plan.is_shared(link)
   amount = if keeps_old { plan.old_bandwidth } else { plan.new_bandwidth }
   waited = tasks.within(allowed.time, () => Signalling.reserve(plan.flow, link, amount))
   (:whole(answer) | :cut_short(answer)) = waited
@@ -96,37 +80,39 @@ pub fn move_traffic_back(plan: Plan) -> Bool {
   false
 }
 
-// Releases each of `links` that isn't on the path that the flow is keeping.
-pub fn release(flow: FlowId, links: [LinkId], keeping: [LinkId]) {
-  claim every link in links { keeping.has(link) or Signalling.release(link: link) called }
+// Releases each of the abandoned path's `links` that isn't shared.
+pub fn release(plan: Plan, stage: Stage, links: [LinkId]) {
+  claim every link in links {
+    not plan.must_release(stage, link) or Signalling.release(link: link) called
+  }
 
   // A canceled call may only reach the controller from a cleanup.
   as_cleanup(() => {
     for link in links {
-      if not keeping.has(link) { Signalling.release(flow, link) }
+      if plan.must_release(stage, link) { Signalling.release(plan.flow, link) }
     }
   })
 }
 
-// Lowers each of the new path's `links` that's shared to `bandwidth`, if it was asked for more.
-pub fn trim(plan: Plan, links: [LinkId], bandwidth: Bandwidth) {
-  claim if plan.has_excess_over(bandwidth) {
+// Trims each of the new path's `links` that's shared, if it was asked for more than it now needs.
+pub fn trim(plan: Plan, stage: Stage, links: [LinkId]) {
+  claim if plan.shared_trim(stage) is not none {
     Signalling.trim.calls.map(call => call.args.link)
       == links.filter(link => plan.old_path.has(link))
   } else {
     Signalling.trim never called
   }
 
-  claim if plan.has_excess_over(bandwidth) {
+  claim if plan.shared_trim(stage) is some(bandwidth) {
     every link in links {
       not plan.old_path.has(link) or Signalling.trim(plan.flow, link, bandwidth) called
     }
   }
 
-  if not plan.has_excess_over(bandwidth) { return }
+  bandwidth = plan.shared_trim(stage) else return
   as_cleanup(() => {
     for link in links {
-      if plan.old_path.has(link) { Signalling.trim(plan.flow, link, bandwidth) }
+      if plan.is_shared(link) { Signalling.trim(plan.flow, link, bandwidth) }
     }
   })
 }

@@ -3,11 +3,12 @@
 import ./cleanups { has_not_fallen_back }
 import ./fallback { Fallback, is_same_cutover }
 import ./paths { has_no_repeats }
+import ./plan { Plan }
 import ./progress {
   Outcome, all_confirmed, finish, has_left_intact, is_all_on_new_path, is_all_on_old_path,
   is_moved_back, make_before_break,
 }
-import ./requests { Plan, is_canceled }
+import ./requests { is_canceled }
 import ./signalling { Notice, Signalling }
 
 // Carries out a plan. Returns none if a cancel leaves it unfinished.
