@@ -1,4 +1,9 @@
 // Holds the cleanups that suit how far a call has got, in case it's interrupted.
+//
+// A call takes its Fallback through three steps, in the order of this file:
+// 1. `start_cutover` or `start_finishing` makes it.
+// 2. `prepare_for` updates its cleanups before each hop and each stage.
+// 3. `dismiss` cancels them once the call has ended. If the call is aborted first, they run.
 
 import ./cleanups {
   PendingNotice, Release, ReleaseStandIn, Trim, has_not_fallen_back, notify, trimmed_to,
@@ -18,8 +23,8 @@ pub unique type Fallback {
   trims: List<Trim>,
 }
 
-// It has no cleanups, so a call that's stopped before its first request signals nothing.
-pub fn Fallback.idle(take plan: Plan) -> Fallback {
+// It has no cleanups yet, so a call that's stopped before its first request signals nothing.
+pub fn Fallback.start_cutover(take plan: Plan) -> Fallback {
   claim result.plan == plan and result.stage is :reserving
   claim result.pending is none and result.releases.is_empty() and result.trims.is_empty()
 
@@ -29,18 +34,26 @@ pub fn Fallback.idle(take plan: Plan) -> Fallback {
   Fallback { plan, stage: :reserving, pending: none, releases, trims: [] }
 }
 
-pub fn Fallback.prepare(edit self, next: Next) {
+// A cutover that's being finished starts out just as it was left, with its traffic shifting.
+pub fn Fallback.start_finishing(take plan: Plan) -> Fallback {
+  claim result.plan == plan and result.is_ready_for(:shifting)
+  claim if succeeds { is_silent() }
+
+  Fallback.armed_for(plan, :shifting)
+}
+
+pub fn Fallback.prepare_for(edit self, next: Next) {
   claim @plan == old @plan
   claim if succeeds { is_silent() }
 
   match next {
-    :hop(link) => @cover(link)
-    :stage(stage) => @advance(stage)
+    :hop(link) => @prepare_for_hop(link)
+    :stage(stage) => @prepare_for_stage(stage)
   }
 }
 
 // Adds what it takes to undo one more hop of the new path.
-fn Fallback.cover(edit self, link: LinkId) {
+fn Fallback.prepare_for_hop(edit self, link: LinkId) {
   claim @plan == old @plan and @stage == old @stage
   claim if succeeds { is_silent() }
   claim @pending is some(pending)
@@ -70,13 +83,48 @@ fn Fallback.cover(edit self, link: LinkId) {
   }
 }
 
-// It doesn't know how far the stage will get, so it may repeat a release or a trim, or make one for
-// a hop that was never asked. Neither changes anything.
-pub fn Fallback.new(take plan: Plan, stage: Stage) -> Fallback {
+// Replaces its cleanups with those of the stage that's about to begin.
+fn Fallback.prepare_for_stage(edit self, stage: Stage) {
+  claim @plan == old @plan and @is_ready_for(stage)
+  claim if succeeds { is_silent() }
+  claim never uses ReleaseStandIn.new except [Fallback.disarm, Fallback.armed_for]
+  claim before Fallback.disarm(left) { left.plan == old @plan and left.stage == old @stage }
+  claim before Fallback.armed_for(given, at) { given == old @plan and at == stage }
+
+  @disarm()
+  self = Fallback.armed_for(copy @plan, stage)
+}
+
+// Cancels its cleanups, and gives the notice if the call was canceled. A cancel isn't an abort, so
+// the call has made its own releases and trims.
+pub fn Fallback.dismiss(take self, was_canceled: Bool) {
+  claim if succeeds {
+    has_not_fallen_back() and Signalling.release never called and Signalling.trim never called
+  }
+
+  claim if succeeds {
+    if was_canceled and @pending is some(pending) {
+      Signalling.notify.calls.size == 1
+        and every Signalling.notify(notice) returned _ { notice == pending.notice }
+    } else {
+      Signalling.notify never called
+    }
+  }
+
+  @cancel_releases_and_trims()
+  if @pending.take() is some(pending) {
+    if was_canceled { as_cleanup(() => notify(pending.notice)) }
+    pending.cancel()
+  }
+}
+
+// Makes all of a stage's cleanups. It doesn't know how far the stage will get, so they may repeat a
+// release or a trim, or make one for a hop that was never asked. Neither changes anything.
+fn Fallback.armed_for(take plan: Plan, stage: Stage) -> Fallback {
   claim result.plan == plan and result.is_ready_for(stage)
   claim if succeeds { is_silent() }
 
-  // Until then, what stands in for its cleanups is for the same stage.
+  // What stands in until they're made is for the same stage.
   claim before ReleaseStandIn.new(given, at) { given == plan and at == stage }
   claim stage is :shifting or ReleaseStandIn.new called
 
@@ -102,18 +150,8 @@ pub fn Fallback.new(take plan: Plan, stage: Stage) -> Fallback {
   Fallback { plan, stage, pending, releases, trims }
 }
 
-fn Fallback.advance(edit self, stage: Stage) {
-  claim @plan == old @plan and @is_ready_for(stage)
-  claim if succeeds { is_silent() }
-  claim never uses ReleaseStandIn.new except [Fallback.leave_stage, Fallback.new]
-  claim before Fallback.leave_stage(left) { left.plan == old @plan and left.stage == old @stage }
-  claim before Fallback.new(given, at) { given == old @plan and at == stage }
-
-  @leave_stage()
-  self = Fallback.new(copy @plan, stage)
-}
-
-fn Fallback.leave_stage(edit self) {
+// Cancels all of its cleanups.
+fn Fallback.disarm(edit self) {
   claim @plan == old @plan and @pending is none and @releases.is_empty() and @trims.is_empty()
   claim if succeeds { is_silent() }
 
@@ -123,7 +161,7 @@ fn Fallback.leave_stage(edit self) {
 
   if not @releases.is_empty() or not @trims.is_empty() {
     stand_in = ReleaseStandIn.new(@plan, @stage)
-    @cancel_requests()
+    @cancel_releases_and_trims()
     stand_in.cancel()
   }
 
@@ -131,30 +169,7 @@ fn Fallback.leave_stage(edit self) {
   if @pending.take() is some(outdated) { outdated.cancel() }
 }
 
-// A cancel isn't an abort, so the call has made its releases and trims, and only the notice is
-// left.
-pub fn Fallback.dismiss(take self, was_canceled: Bool) {
-  claim if succeeds {
-    has_not_fallen_back() and Signalling.release never called and Signalling.trim never called
-  }
-
-  claim if succeeds {
-    if was_canceled and @pending is some(pending) {
-      Signalling.notify.calls.size == 1
-        and every Signalling.notify(notice) returned _ { notice == pending.notice }
-    } else {
-      Signalling.notify never called
-    }
-  }
-
-  @cancel_requests()
-  if @pending.take() is some(pending) {
-    if was_canceled { as_cleanup(() => notify(pending.notice)) }
-    pending.cancel()
-  }
-}
-
-fn Fallback.cancel_requests(edit self) {
+fn Fallback.cancel_releases_and_trims(edit self) {
   for unneeded in take replace(edit @releases, []) { unneeded.cancel() }
   for unneeded in take replace(edit @trims, []) { unneeded.cancel() }
 }

@@ -17,24 +17,26 @@ pub fn run_with_fallback(plan: Plan) -> Outcome? {
   proved require not plan.new_path.is_empty()
 
   // The fallback has the cutover's plan, and stays for as long as the cutover lasts.
-  claim before Fallback.idle(given) { given == plan }
-  claim before Fallback.new(given, _) { given == plan }
-  claim before make_before_break(given, _) { given == plan and Fallback.idle returned _ }
+  claim before Fallback.start_cutover(given) { given == plan }
+  claim before Fallback.armed_for(given, _) { given == plan }
+  claim before make_before_break(given, _) { given == plan and Fallback.start_cutover returned _ }
   claim before Fallback.dismiss(_, _) { make_before_break returned _ }
 
-  // It covers each hop just before that's asked, and has no other cleanups until the first was.
+  // It prepares for each hop just before that's asked, and has no other cleanups until the first
+  // was.
   claim before Signalling.reserve(_, link, _) {
-    last Fallback.cover(_, covered) returned _ and covered == link
+    last Fallback.prepare_for_hop(_, prepared) returned _ and prepared == link
   }
 
-  claim before Fallback.cover(_, link) {
-    plan.new_path.get(Signalling.reserve.calls.size) == link and Fallback.advance never called
+  claim before Fallback.prepare_for_hop(_, link) {
+    plan.new_path.get(Signalling.reserve.calls.size) == link
+      and Fallback.prepare_for_stage never called
   }
 
-  claim before Fallback.new(_, _) { Signalling.reserve called }
+  claim before Fallback.armed_for(_, _) { Signalling.reserve called }
 
   // It enters a stage once the one before is complete, and before any request of the new one.
-  claim before Fallback.advance(_, stage) {
+  claim before Fallback.prepare_for_stage(_, stage) {
     match stage {
       :reserving => false
       :shifting => all_confirmed(plan.new_path) and Signalling.shift never called
@@ -45,27 +47,28 @@ pub fn run_with_fallback(plan: Plan) -> Outcome? {
 
   // No stage is skipped, and traffic stays where it is once a path is to be released.
   claim if succeeds {
-    Signalling.shift never called or Fallback.advance(stage: :shifting) called
+    Signalling.shift never called or Fallback.prepare_for_stage(stage: :shifting) called
   }
 
   claim if succeeds {
-    (result is some(:committed)) == (Fallback.advance(stage: :committing) called)
+    (result is some(:committed)) == (Fallback.prepare_for_stage(stage: :committing) called)
   }
 
   claim if succeeds {
-    after Fallback.advance(_, stage) returned _ {
+    after Fallback.prepare_for_stage(_, stage) returned _ {
       stage is :shifting or Signalling.shift never called
     }
   }
 
   // It's out of the shifting stage for good before the first release or trim, so a cutover is never
   // called unfinished once a path is being torn down.
-  claim before Fallback.advance(_, _) {
+  claim before Fallback.prepare_for_stage(_, _) {
     Signalling.release never called and Signalling.trim never called
   }
 
   claim if succeeds {
-    (result is none) == (last Fallback.advance(_, stage) returned _ and stage is :shifting)
+    (result is none)
+      == (last Fallback.prepare_for_stage(_, stage) returned _ and stage is :shifting)
   }
 
   // Without an abort, the fallback adds no release or trim to the cutover's own.
@@ -86,8 +89,8 @@ pub fn run_with_fallback(plan: Plan) -> Outcome? {
 
   claim if succeeds { Signalling.notify never called or is_canceled returned true }
 
-  var fallback = Fallback.idle(plan)
-  outcome = make_before_break(plan, next => fallback.prepare(next))
+  var fallback = Fallback.start_cutover(plan)
+  outcome = make_before_break(plan, next => fallback.prepare_for(next))
   prove fallback.plan == plan
   prove Signalling.notify never called
   prove Signalling.reserve never called
@@ -98,32 +101,32 @@ pub fn run_with_fallback(plan: Plan) -> Outcome? {
   outcome
 }
 
-// Finishes a cutover, which starts out just as it was left, with its traffic shifting. Returns
-// false if a cancel leaves it unfinished again.
+// Rolls back an unfinished cutover. Returns false if a cancel leaves it unfinished again.
 pub fn finish_with_fallback(plan: Plan) -> Bool {
   proved require not plan.new_path.is_empty()
 
-  claim before Fallback.new(given, _) { given == plan }
+  // The fallback has the cutover's plan, starts in the shifting stage, and stays until the end.
+  claim before Fallback.armed_for(given, _) { given == plan }
   claim before finish(given, _) {
-    given == plan and last Fallback.new(_, stage) returned _ and stage is :shifting
+    given == plan and last Fallback.armed_for(_, stage) returned _ and stage is :shifting
   }
 
   claim before Fallback.dismiss(_, _) { finish returned _ }
 
   // It leaves that stage once the traffic is back, and before the first release or trim.
-  claim before Fallback.advance(_, stage) {
+  claim before Fallback.prepare_for_stage(_, stage) {
     stage is :rolling_back
       and is_moved_back()
       and Signalling.release never called
       and Signalling.trim never called
   }
 
-  claim if succeeds { result == (Fallback.advance called) }
+  claim if succeeds { result == (Fallback.prepare_for_stage called) }
   claim if succeeds { has_not_fallen_back() }
   claim if succeeds { has_given_notice_if_canceled(plan, false, not result) }
 
-  var fallback = Fallback.new(plan, :shifting)
-  is_finished = finish(plan, next => fallback.prepare(next))
+  var fallback = Fallback.start_finishing(plan)
+  is_finished = finish(plan, next => fallback.prepare_for(next))
   fallback.dismiss(was_canceled: not is_finished or is_canceled())
   is_finished
 }
