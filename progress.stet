@@ -236,9 +236,8 @@ pub fn make_before_break(plan: Plan, on_next: fn(Next)) -> Outcome? {
     cutover.shift_traffic()
   } catch cause {
     spec asked = plan.new_path[..cutover.asked]
-    prove cutover.may_be_on_new_path == not is_all_on_old_path()
-    if cutover.may_be_on_new_path { let_poll_end() }
-    if not cutover.roll_back(on_next) { return none }
+    prove (cutover.traffic is not :maybe_on_new_path) == is_all_on_old_path()
+    if not cutover.roll_back(is_finishing: false, on_next) { return none }
     prove every link in asked {
       plan.old_path.has(link) or Signalling.release(link: link) called
     }
@@ -326,14 +325,8 @@ pub fn finish(plan: Plan, on_next: fn(Next)) -> Bool {
     is_canceled returned true and Signalling.release never called
   } except [on_next]
 
-  cutover = Cutover {
-    plan,
-    asked: plan.new_path.size,
-    may_have_moved: true,
-    may_be_on_new_path: true,
-  }
-
-  cutover.roll_back(on_next)
+  cutover = Cutover { plan, asked: plan.new_path.size, traffic: :maybe_on_new_path }
+  cutover.roll_back(is_finishing: true, on_next)
 }
 
 spec fn is_between_paths(plan: Plan, flow: FlowId, split: Split) -> Bool {
@@ -430,13 +423,26 @@ unique type Cutover {
 
   // How many of the new path's hops were asked. One that didn't answer may hold bandwidth too.
   asked: Size = 0,
-
-  // Whether a shift was asked and not refused, after which a cancel leaves the cutover unfinished.
-  may_have_moved: Bool = false,
-
-  // Unlike that, this stays false through a step of 0, and is false again once one is applied.
-  may_be_on_new_path: Bool = false,
+  traffic: Traffic = :never_shifted,
 } where asked <= plan.new_path.size must finish
+
+// Where the traffic is, by the controller's answers. It decides how a rollback goes.
+type Traffic =
+  // No shift was asked, or each was refused. There's nothing to move back, even after a cancel.
+  | never_shifted
+  // Steps of 0 have left it on the old path. There's nothing to move back, but the shifting has
+  // begun, so a cancel leaves the cutover unfinished.
+  | shifted_to_old_path
+  // The new path may have some of it, so a rollback has to move it back.
+  | maybe_on_new_path
+
+// Only a refusal says that nothing moved. A step that failed otherwise may have been applied.
+table Traffic.after_step(self, percent: Percent, fault: Fault?) -> Traffic {
+  _                  | _ | some(:refused(_)) => self
+  :maybe_on_new_path | 0 | some(_)           => :maybe_on_new_path
+  _                  | 0 | _                 => :shifted_to_old_path
+  _                  | _ | _                 => :maybe_on_new_path
+}
 
 // Reserves the new path one hop at a time, and stops at the first that doesn't confirm.
 fn Cutover.reserve_new_path(edit self, on_next: fn(Next)) fails Cause {
@@ -449,11 +455,7 @@ fn Cutover.reserve_new_path(edit self, on_next: fn(Next)) fails Cause {
     invariant every Signalling.reserve(_, asked, _) returned _ { @plan.new_path[..at].has(asked) }
     invariant at > 0 or requests.reserve never called
 
-    if at > 0 { let_poll_end() }
-
-    // A canceled request never reaches the controller, so it mustn't count as one that was asked.
-    if is_canceled() { fail :hop_failed(link, :canceled) }
-    allowed = allowance(@plan.deadline, @plan.window_end) else fail :hop_failed(link, :out_of_time)
+    allowed = allow_request(@plan, is_first: at == 0) catch fault { fail :hop_failed(link, fault) }
     on_next(:hop(link))
     @asked = at + 1
     if reserve(@plan, link, allowed) is some(fault) { fail :hop_failed(link, fault) }
@@ -462,8 +464,14 @@ fn Cutover.reserve_new_path(edit self, on_next: fn(Next)) fails Cause {
 
 // Takes the operator's steps in order, and stops at the first that isn't applied.
 fn Cutover.shift_traffic(edit self) fails Cause {
-  claim @may_have_moved or every Signalling.shift(_, _) returned answer { answer is :refused(_) }
-  claim if not old @may_be_on_new_path { @may_be_on_new_path == not is_all_on_old_path() }
+  claim if @traffic is :never_shifted {
+    every Signalling.shift(_, _) returned answer { answer is :refused(_) }
+  }
+
+  claim if (old @traffic) is not :maybe_on_new_path {
+    (@traffic is not :maybe_on_new_path) == is_all_on_old_path()
+  }
+
   claim if succeeds and @plan.steps.last() == 100 { is_all_on_new_path() }
   claim if succeeds {
     Signalling.shift.calls.map(call => call.args.split.new_percent) == @plan.steps
@@ -481,21 +489,12 @@ fn Cutover.shift_traffic(edit self) fails Cause {
   }
 
   for percent in @plan.steps {
-    let_poll_end()
-
-    // A canceled request never reaches the controller, so it mustn't count as one that moved
-    // traffic.
-    if is_canceled() { fail :step_failed(percent, :canceled) }
-    allowed =
-      allowance(@plan.deadline, @plan.window_end) else fail :step_failed(percent, :out_of_time)
-    outcome = shift(@plan, percent, allowed)
-
-    // Only a refusal says that nothing moved. A step that timed out may have been applied.
-    if outcome is not some(:refused(_)) {
-      @may_have_moved = true
-      @may_be_on_new_path = percent > 0 or (@may_be_on_new_path and outcome is not none)
+    allowed = allow_request(@plan, is_first: false) catch fault {
+      fail :step_failed(percent, fault)
     }
 
+    outcome = shift(@plan, percent, allowed)
+    @traffic = @traffic.after_step(percent, outcome)
     if outcome is some(fault) { fail :step_failed(percent, fault) }
   }
 }
@@ -513,14 +512,41 @@ fn Cutover.commit(take self) {
 
 // Puts all of the traffic back on the old path, and then releases the new one and trims the shared
 // links. Returns false, and gives up nothing, if the call is canceled while it's shifting.
-fn Cutover.roll_back(take self, on_next: fn(Next)) -> Bool {
-  Cutover { plan, asked, may_have_moved, may_be_on_new_path } = take self
-  if may_have_moved and is_canceled() { return false }
-  if may_be_on_new_path and not move_traffic_back(plan) { return false }
+fn Cutover.roll_back(take self, is_finishing: Bool, on_next: fn(Next)) -> Bool {
+  Cutover { plan, asked, traffic } = take self
+  can_roll_back = match traffic {
+    :never_shifted => true
+    :shifted_to_old_path => not is_canceled()
+    :maybe_on_new_path => {
+      pause_before_request(is_first: is_finishing)
+      move_traffic_back(plan)
+    }
+  }
+
+  if not can_roll_back { return false }
 
   // A call that has asked for nothing has nothing to clean up, even if it's stopped.
   if asked > 0 { on_next(:stage(:rolling_back)) }
   release(plan, :rolling_back, plan.new_path[..asked])
   trim(plan, :rolling_back, plan.new_path[..asked])
   true
+}
+
+// Returns how long the next hop or step may wait, or fails with why it mustn't be asked. The pause
+// comes first, since the call can be dropped or its window can close before the next poll.
+fn allow_request(plan: Plan, is_first: Bool) -> Allowance fails Fault {
+  pause_before_request(is_first)
+
+  // A canceled request never reaches the controller, so it mustn't count as one that was asked.
+  if is_canceled() { fail :canceled }
+  allowance(plan.deadline, plan.window_end) else fail :out_of_time
+}
+
+// Lets the caller's poll end here, and not between the look at the clock and the request.
+//
+// A call's first request needs no pause, since the runtime never ends a poll there. With one, the
+// first poll of a long move would end with nothing asked. That request is a cutover's first hop, or
+// the first try at finishing one.
+fn pause_before_request(is_first: Bool) {
+  if not is_first { let_poll_end() }
 }
