@@ -4,11 +4,11 @@ must only panic explicitly
 
 import ./cleanups { has_not_fallen_back }
 import ./fallback { is_same_cutover }
+import ./history { all_confirmed, is_all_on_new_path, is_all_on_old_path, is_moved_back }
+import ./outcome { Outcome }
 import ./paths { Bandwidth, Hop, LinkId, first_full_hop, has_no_repeats, links_of }
 import ./plan { Plan }
-import ./progress {
-  Outcome, all_confirmed, is_all_on_new_path, is_all_on_old_path, is_moved_back, make_before_break,
-}
+import ./progress { make_before_break }
 import ./requests { is_canceled }
 import ./runners { finish_with_fallback, run_with_fallback }
 import ./signalling { FlowId, Percent, Signalling, Unfinished }

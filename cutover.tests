@@ -1,8 +1,7 @@
 import sim
 import tasks
 import ./network { Network, Reply, bandwidth, flow_id, hops, path, unfinished }
-import ./progress { Cause }
-import ./requests { Fault }
+import ./outcome { Cause, Fault }
 import ./signalling { Signalling }
 
 // Each test's flow starts on links 1 and 2.

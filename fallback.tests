@@ -7,8 +7,8 @@ import ./network {
   Network, Reply, bandwidth, committed, flow_id, holding, hops, path, rolled_back, unfinished,
   without_repeats,
 }
+import ./outcome { Outcome }
 import ./paths { Bandwidth, LinkId }
-import ./progress { Outcome }
 import ./signalling { FlowId, Notice, Percent, Signalling, Split, Unfinished }
 
 port Bugs {

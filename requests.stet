@@ -1,18 +1,11 @@
 // The requests that a cutover is made of, with their deadlines.
 
 import tasks
+import ./outcome { Fault }
 import ./paths { LinkId }
 import ./plan { Plan, Stage }
 import ./signalling { Percent, Signalling, Split }
 import ./window { Allowance }
-
-// Why a hop didn't confirm, or a step wasn't applied.
-pub type Fault =
-  | refused(Text)  // The controller refused, for this reason.
-  | timed_out      // There was no answer within the deadline.
-  | malformed      // The answer was invalid, such as a confirmation that named another link.
-  | canceled       // The caller gave up on the cutover.
-  | out_of_time    // The cutover's window closed first, so the router isn't to blame.
 
 // Keeps a controller that refuses at once from being asked again in a tight loop.
 const retry_pause = 100ms

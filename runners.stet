@@ -2,12 +2,13 @@
 
 import ./cleanups { has_not_fallen_back }
 import ./fallback { Fallback, is_same_cutover }
+import ./history {
+  all_confirmed, has_left_intact, is_all_on_new_path, is_all_on_old_path, is_moved_back,
+}
+import ./outcome { Outcome }
 import ./paths { has_no_repeats }
 import ./plan { Plan }
-import ./progress {
-  Outcome, all_confirmed, finish, has_left_intact, is_all_on_new_path, is_all_on_old_path,
-  is_moved_back, make_before_break,
-}
+import ./progress { finish, make_before_break }
 import ./requests { is_canceled }
 import ./signalling { Notice, Signalling }
 

@@ -3,9 +3,8 @@
 import sim
 import ./cutover { Flow }
 import ./network { Network, Reply, bandwidth, flow_id, hops, path, without_repeats }
+import ./outcome { Cause, Fault, Outcome }
 import ./paths { Bandwidth, LinkId }
-import ./progress { Cause, Outcome }
-import ./requests { Fault }
 import ./signalling { Percent, Signalling }
 
 with Signalling = Network.new([1, 2, 3])
