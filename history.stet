@@ -54,17 +54,27 @@ pub spec fn is_all_on_old_path() -> Bool {
 
 pub spec fn has_seen_window_close() -> Bool { allowance returned none }
 
+// Whether the latest look at the clock gave a request this long.
 pub spec fn was_just_allowed(plan: Plan, allowed: Allowance) -> Bool {
   last allowance(plan.deadline, plan.window_end) returned some(allowed)
-    and (after requests.reserve(_, _, _) returned _ { let_poll_end called })
+}
+
+// Whether the caller's poll has had a chance to end since the last request, if there was one.
+pub spec fn has_paused_since_request() -> Bool {
+  (after requests.reserve(_, _, _) returned _ { let_poll_end called })
     and (after requests.shift(_, _, _) returned _ { let_poll_end called })
-    and (after let_poll_end returned _ { is_canceled called and allowance called })
+}
+
+// Whether it has looked for a cancel, and at the clock, since the last such chance.
+pub spec fn has_looked_since_pause() -> Bool {
+  after let_poll_end returned _ { is_canceled called and allowance called }
 }
 
 pub spec fn is_moved_back() -> Bool {
   last Signalling.shift(_, split) returned :applied and split.old_percent == 100
 }
 
+// Whether the answers, a cancel or the clock bear out the cause that's reported.
 pub spec fn really_happened(plan: Plan, cause: Cause) -> Bool {
   match cause {
     :no_room(_, _) => false  // A plan is only made if there's room.

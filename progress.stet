@@ -1,9 +1,9 @@
 // A cutover in progress, and the ways to end it.
 
 import ./history {
-  all_confirmed, has_left_intact, has_seen_window_close, has_trimmed_shared, is_all_on_new_path,
-  is_all_on_old_path, is_between_paths, is_moved_back, really_happened, to_reserve,
-  was_just_allowed,
+  all_confirmed, has_left_intact, has_looked_since_pause, has_paused_since_request,
+  has_seen_window_close, has_trimmed_shared, is_all_on_new_path, is_all_on_old_path,
+  is_between_paths, is_moved_back, really_happened, to_reserve, was_just_allowed,
 }
 import ./outcome { Cause, Fault, Outcome }
 import ./paths { LinkId, has_no_repeats }
@@ -19,36 +19,48 @@ pub type Next = hop(LinkId) | stage(Stage)
 //
 // It calls `on_next` before each hop, and each stage after the first. The claims leave that out,
 // since it only arranges what's to happen if the call is interrupted.
+//
+// The claims are grouped by subject, and cite the rules of NOTES.md that they keep. One that's
+// marked "No harm" follows from its neighbors, and is there in case those are wrong. Rule 3 is
+// claimed on `Flow.move_to`, and rule 8 in runners.stet and fallback.stet. Rule 9 is only tested.
 pub fn make_before_break(plan: Plan, on_next: fn(Next)) -> Outcome? {
   proved require has_no_repeats(plan.new_path) and plan.steps.last() == 100
 
-  // Each hop is asked at most once, for the new bandwidth, or if it's shared, the greater of the
-  // two.
+  // ---- Hops ----
+
+  // Each is asked at most once, for the new bandwidth or, if it's shared, the greater of the two
+  // (rule 2).
   claim before Signalling.reserve(flow, link, amount) {
     flow == plan.flow
-      and plan.new_path.has(link)
       and amount == to_reserve(plan, link)
       and not Signalling.reserve(link: link) called
   } except [on_next]
 
-  // Hops are asked in the path's order, and none after one that didn't confirm.
+  // They're asked in the path's order, and none after one that didn't confirm.
   claim before Signalling.reserve(_, link, _) {
     plan.new_path.get(Signalling.reserve.calls.size) == link
       and (every Signalling.reserve(_, _, _) returned answer { answer is :confirmed(_) })
   } except [on_next]
 
-  // The weights are for this flow's two paths, and add up to the whole flow.
-  claim before Signalling.shift(flow, split) { is_between_paths(plan, flow, split) } except [
-    on_next,
-  ]
+  // No harm: a reservation leaves a link with enough for each path across it (rule 7).
+  claim before Signalling.reserve(_, link, amount) {
+    amount >= plan.new_bandwidth and (amount >= plan.old_bandwidth or not plan.old_path.has(link))
+  } except [on_next]
 
-  // Traffic only moves after every hop has confirmed, and before anything is released.
+  // ---- Shifts ----
+
+  // Traffic only moves after every hop has confirmed, and before any release (rules 1 and 7).
   claim before Signalling.shift(_, _) {
     all_confirmed(plan.new_path) and not Signalling.release called
   } except [on_next]
 
+  // The weights are for this flow's two paths, and add up to the whole flow (rule 4).
+  claim before Signalling.shift(flow, split) { is_between_paths(plan, flow, split) } except [
+    on_next,
+  ]
+
   // Each shift is the operator's next step until one fails or is canceled, or the window closes.
-  // After that, traffic only moves back.
+  // After that, traffic only moves back (rule 10).
   claim before Signalling.shift(_, split) {
     if (every Signalling.shift(_, _) returned answer { answer is :applied })
         and not is_canceled returned true
@@ -64,52 +76,14 @@ pub fn make_before_break(plan: Plan, on_next: fn(Next)) -> Outcome? {
     Cutover.shift_traffic never failed _ or not is_all_on_old_path()
   } except [on_next]
 
-  // It asks for no hop or shift once it has seen a cancel.
-  claim before Signalling.reserve(_, _, _) { last is_canceled returned false } except [on_next]
-  claim before Signalling.shift(_, _) { last is_canceled returned false } except [on_next]
+  // ---- Releases ----
 
-  // Each hop and step has the time that's left once the caller's poll has had its chance to end,
-  // and is only asked if the call hasn't been dropped by then.
-  claim before requests.reserve(_, _, allowed) { was_just_allowed(plan, allowed) } except [on_next]
-  claim before requests.shift(_, _, allowed) {
-    was_just_allowed(plan, allowed) or Cutover.shift_traffic failed _
-  } except [on_next]
-
-  // The poll has that chance before a rollback's first try, too.
-  claim before requests.shift(_, _, _) {
-    after Cutover.shift_traffic failed _ { let_poll_end called }
-  } except [on_next]
-
-  // A shift only disregards the window to save traffic that may be on the new path.
-  claim before requests.shift(_, percent, allowed) {
-    last allowance(_, plan.window_end) returned some(allowed)
-      or (percent == 0 and not is_all_on_old_path())
-  } except [on_next]
-
-  // Once the window has closed, it asks for no hop, and puts no traffic on the new path.
-  claim before Signalling.reserve(_, _, _) { not has_seen_window_close() } except [on_next]
-  claim before Signalling.shift(_, split) {
-    not has_seen_window_close() or split.new_percent == 0
-  } except [on_next]
-
-  // Without a window, it never runs out of time.
-  claim if plan.window_end is none {
-    not has_seen_window_close()
-      and result
-        is not some(:rolled_back(:hop_failed(_, :out_of_time) | :step_failed(_, :out_of_time)))
-  } except [on_next]
-
-  // A link is only released if it's on just one of the two paths.
+  // A link is only released if it's on just one of the two paths (rule 2).
   claim before Signalling.release(flow, link) {
     flow == plan.flow and plan.old_path.has(link) != plan.new_path.has(link)
   } except [on_next]
 
-  // A hop that was never asked isn't released.
-  claim before Signalling.release(_, link) {
-    plan.old_path.has(link) or Signalling.reserve(link: link) called
-  } except [on_next]
-
-  // No link is released while it may be carrying traffic.
+  // No link is released while it may be carrying traffic (rules 1 and 7).
   claim before Signalling.release(_, link) {
     if plan.old_path.has(link) {
       all_confirmed(plan.new_path) and is_all_on_new_path()
@@ -117,6 +91,27 @@ pub fn make_before_break(plan: Plan, on_next: fn(Next)) -> Outcome? {
       is_all_on_old_path()
     }
   } except [on_next]
+
+  // A hop that was never asked isn't released.
+  claim before Signalling.release(_, link) {
+    plan.old_path.has(link) or Signalling.reserve(link: link) called
+  } except [on_next]
+
+  // A commit leaves nothing on the old path (rule 5).
+  claim if result is some(:committed) {
+    every link in plan.old_path {
+      plan.new_path.has(link) or Signalling.release(link: link) called
+    }
+  } except [on_next]
+
+  // A rollback leaves nothing on the new path, even at a hop that didn't answer (rule 5).
+  claim if result is some(:rolled_back(_)) {
+    after Signalling.reserve(_, link, _) returned _ {
+      plan.old_path.has(link) or Signalling.release(link: link) called
+    }
+  } except [on_next]
+
+  // ---- Trims ----
 
   // Only a shared link that was asked is trimmed, to the smaller bandwidth once that's the flow's.
   claim before Signalling.trim(flow, link, amount) {
@@ -132,24 +127,21 @@ pub fn make_before_break(plan: Plan, on_next: fn(Next)) -> Outcome? {
       }
   } except [on_next]
 
-  // No request leaves a link with less than a path that may be carrying traffic needs.
-  claim before Signalling.reserve(_, link, amount) {
-    amount >= plan.new_bandwidth and (amount >= plan.old_bandwidth or not plan.old_path.has(link))
-  } except [on_next]
-
+  // No harm: a trim leaves a link with enough for each path that may be carrying traffic (rule 7).
   claim before Signalling.trim(_, _, amount) {
     (amount >= plan.old_bandwidth or is_all_on_new_path())
       and (amount >= plan.new_bandwidth or is_all_on_old_path())
   } except [on_next]
 
-  // The trims come last, so no traffic moves onto a link that has been trimmed.
+  // The trims come last, so no traffic moves onto a link that has been trimmed (rule 7).
   claim after Signalling.trim(_, _, _) returned _ {
     Signalling.reserve never called
       and Signalling.shift never called
       and Signalling.release never called
   } except [on_next]
 
-  // A commit to less, or a rollback from more, trims each shared link that it asked, in order.
+  // A commit to less, or a rollback from more, trims each shared link that it asked, in order
+  // (rule 5).
   spec is_trimming = match result {
     some(:committed) => plan.new_bandwidth < plan.old_bandwidth
     some(:rolled_back(_)) => plan.new_bandwidth > plan.old_bandwidth
@@ -162,42 +154,81 @@ pub fn make_before_break(plan: Plan, on_next: fn(Next)) -> Outcome? {
     Signalling.trim never called
   } except [on_next]
 
-  // A commit has taken the operator's steps, and left nothing on the old path.
+  // ---- Deadlines and the window ----
+
+  // Each hop and step has the time that the clock has just allowed it.
+  claim before requests.reserve(_, _, allowed) { was_just_allowed(plan, allowed) } except [on_next]
+  claim before requests.shift(_, _, allowed) {
+    was_just_allowed(plan, allowed) or Cutover.shift_traffic failed _
+  } except [on_next]
+
+  // Once the window has closed, it asks for no hop, and only shifts to save traffic that may be on
+  // the new path (rule 10).
+  claim before Signalling.reserve(_, _, _) { not has_seen_window_close() } except [on_next]
+  claim before requests.shift(_, percent, allowed) {
+    last allowance(_, plan.window_end) returned some(allowed)
+      or (percent == 0 and not is_all_on_old_path())
+  } except [on_next]
+
+  // Without a window, it never runs out of time.
+  claim if plan.window_end is none {
+    not has_seen_window_close()
+      and result
+        is not some(:rolled_back(:hop_failed(_, :out_of_time) | :step_failed(_, :out_of_time)))
+  } except [on_next]
+
+  // ---- Pauses and cancels ----
+
+  // Before each hop and step it pauses, and only then looks for a cancel and at the clock. So
+  // neither is out of date when the request goes out (rules 10 and 11).
+  claim before requests.reserve(_, _, _) {
+    has_paused_since_request() and has_looked_since_pause()
+  } except [on_next]
+
+  claim before requests.shift(_, _, _) {
+    (has_paused_since_request() and has_looked_since_pause()) or Cutover.shift_traffic failed _
+  } except [on_next]
+
+  // It pauses before a rollback's first try too, so a late poll doesn't use up that try's deadline.
+  claim before requests.shift(_, _, _) {
+    after Cutover.shift_traffic failed _ { let_poll_end called }
+  } except [on_next]
+
+  // It asks for no hop or shift once it has seen a cancel.
+  claim before Signalling.reserve(_, _, _) { last is_canceled returned false } except [on_next]
+  claim before Signalling.shift(_, _) { last is_canceled returned false } except [on_next]
+
+  // ---- Endings ----
+
+  // A commit has taken the operator's steps, and has all of the traffic on the new path (rule 5).
   claim if result is some(:committed) {
     all_confirmed(plan.new_path)
       and is_all_on_new_path()
       and Signalling.shift.calls.map(call => call.args.split.new_percent) == plan.steps
   } except [on_next]
 
-  claim if result is some(:committed) {
-    every link in plan.old_path {
-      plan.new_path.has(link) or Signalling.release(link: link) called
-    }
-  } except [on_next]
-
-  // A rollback has left nothing on the new path, even at a hop that didn't answer.
+  // A rollback has all of the traffic on the old path (rule 5).
   claim if result is some(:rolled_back(_)) { is_all_on_old_path() } except [on_next]
-  claim if result is some(:rolled_back(_)) {
-    after Signalling.reserve(_, link, _) returned _ {
-      plan.old_path.has(link) or Signalling.release(link: link) called
-    }
-  } except [on_next]
 
   // It only rolls back because a hop or a step failed, was canceled or ran out of time, and it says
-  // which, and how.
+  // which, and how (rule 6).
   claim if result is some(:rolled_back(cause)) { really_happened(plan, cause) } except [on_next]
 
-  // It blames the step that failed, and not a later try at moving the traffic back.
+  // It blames the step that failed, and not a later try at moving the traffic back (rule 6).
   claim if result is some(:rolled_back(cause)) and cause is :step_failed(_, _) {
     Cutover.shift_traffic failed cause
   } except [on_next]
 
-  // It's only left unfinished by a cancel, once a shift has been requested, and with both paths up.
+  // It's only left unfinished by a cancel, once a shift has been requested, and with both paths up
+  // (rules 5 and 11).
   claim if result is none {
     is_canceled returned true and Signalling.shift called and Signalling.release never called
   } except [on_next]
 
-  // `move_to` says these of the whole call, and its proof needs them in this form.
+  // ---- For callers' proofs ----
+
+  // These follow from the claims above. `Flow.move_to` says them of the whole call, and its proof
+  // needs them in this form.
   spec kept_path = if result is some(:committed) { plan.new_path } else { plan.old_path }
   spec kept_bandwidth = if result is some(:committed) {
     plan.new_bandwidth
