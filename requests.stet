@@ -15,14 +15,12 @@ pub fn reserve(plan: Plan, link: LinkId, allowed: Allowance) -> Fault? {
   // A shared link gives up nothing yet, so a rollback never has to win any back.
   keeps_old = plan.old_bandwidth > plan.new_bandwidth and plan.is_shared(link)
   amount = if keeps_old { plan.old_bandwidth } else { plan.new_bandwidth }
-  waited = tasks.within(allowed.time, () => Signalling.reserve(plan.flow, link, amount))
-  (:whole(answer) | :cut_short(answer)) = waited
-  match answer {
+  await_answer(allowed, () => match Signalling.reserve(plan.flow, link, amount) {
     :confirmed(_) => none
     :refused(reason) => :refused(reason)
     :malformed => :malformed
-    :timed_out | :canceled => unanswered(allowed, was_cut_short: waited is :cut_short(_))
-  }
+    :timed_out | :canceled => :timed_out
+  })
 }
 
 // Puts `new_percent` of the traffic on the new path, and the rest on the old. Returns none if that
@@ -35,14 +33,28 @@ pub fn shift(plan: Plan, new_percent: Percent, allowed: Allowance) -> Fault? {
     new_percent,
   }
 
-  waited = tasks.within(allowed.time, () => Signalling.shift(plan.flow, split))
-  (:whole(answer) | :cut_short(answer)) = waited
-  match answer {
+  await_answer(allowed, () => match Signalling.shift(plan.flow, split) {
     :applied => none
     :refused(reason) => :refused(reason)
     :malformed => :malformed
-    :timed_out | :canceled => unanswered(allowed, was_cut_short: waited is :cut_short(_))
-  }
+    :timed_out | :canceled => :timed_out
+  })
+}
+
+// Gives a request the time that it's allowed, and works out who is to blame if it gets no answer.
+//
+// Each operation's answers are a type of their own, so `request` has to turn them into a fault. It
+// gives `:timed_out` for any that's missing.
+fn await_answer(allowed: Allowance, request: fn() -> Fault?) -> Fault? {
+  waited = tasks.within(allowed.time, request)
+  (:whole(fault) | :cut_short(fault)) = waited
+  if fault is not some(:timed_out) { return fault }
+
+  // The caller's own deadline ends a wait just as ours does, but the network isn't to blame for it.
+  if is_canceled() { return :canceled }
+
+  // A wait that wasn't cut short ended in the controller's own answer that it had timed out.
+  if waited is :cut_short(_) and allowed.is_rest_of_window { :out_of_time } else { :timed_out }
 }
 
 // Returns whether the traffic is back. It only gives up if the call is canceled, since neither path
@@ -120,10 +132,3 @@ pub fn let_poll_end() { _ = tasks.sleep(0s) }
 
 // Whether the caller has dropped or canceled the call. Claims can't name the one in `tasks`.
 pub fn is_canceled() -> Bool { tasks.is_canceled() }
-
-// The caller's own deadline ends a wait just as ours does, but the network isn't to blame for it.
-// A wait that wasn't cut short ended in the controller's own answer that it had timed out.
-fn unanswered(allowed: Allowance, was_cut_short: Bool) -> Fault {
-  if is_canceled() { return :canceled }
-  if was_cut_short and allowed.is_rest_of_window { :out_of_time } else { :timed_out }
-}
