@@ -12,7 +12,6 @@ import ./progress { make_before_break }
 import ./requests { is_canceled }
 import ./runners { finish_with_fallback, run_with_fallback }
 import ./signalling { FlowId, Percent, Signalling, Unfinished }
-import ./window { WindowEnd }
 
 // Nothing else can go around the claims on these two.
 claim never uses Signalling except [Flow.move_to, Flow.finish]
@@ -61,18 +60,15 @@ export fn Flow.cut_over(
   require steps.last() == 100, "the last step must be 100"
   require deadline > 0s, "the deadline must be positive"
 
-  // It's one move, to the bandwidth that the flow already has.
-  claim never uses Signalling except [Flow.move_to]
   claim @has_moved_once(old self, proposed, old @bandwidth, result)
-  claim before Flow.move_to(flow, wanted, hops, shares, limit, end) {
-    (flow, wanted) == (old self, old @bandwidth)
-      and (hops, shares, limit) == (proposed, steps, deadline)
-      and end is none
+  claim before Flow.move_to(flow, wanted, hops, shares, limit, length) {
+    (flow, wanted, hops, shares, limit) == (old self, old @bandwidth, proposed, steps, deadline)
+      and length is none
   }
 
-  new_path = links_of(proposed)
-  outcome = @move_to(@bandwidth, proposed, steps, deadline, window_end: none)
-  if outcome is :committed { @links = new_path }
+  moved = @once_moved(@bandwidth, proposed)
+  outcome = @move_to(@bandwidth, proposed, steps, deadline, window: none)
+  if outcome is :committed { self = moved }
   outcome
 }
 
@@ -92,21 +88,15 @@ export fn Flow.resize(
   require steps.last() == 100, "the last step must be 100"
   require deadline > 0s, "the deadline must be positive"
 
-  claim never uses Signalling except [Flow.move_to]
   claim @has_moved_once(old self, proposed, bandwidth, result)
-  claim before Flow.move_to(flow, wanted, hops, shares, limit, end) {
-    (flow, wanted) == (old self, bandwidth)
-      and (hops, shares, limit) == (proposed, steps, deadline)
-      and end is none
+  claim before Flow.move_to(flow, wanted, hops, shares, limit, length) {
+    (flow, wanted, hops, shares, limit) == (old self, bandwidth, proposed, steps, deadline)
+      and length is none
   }
 
-  new_path = links_of(proposed)
-  outcome = @move_to(bandwidth, proposed, steps, deadline, window_end: none)
-  if outcome is :committed {
-    @links = new_path
-    @bandwidth = bandwidth
-  }
-
+  moved = @once_moved(bandwidth, proposed)
+  outcome = @move_to(bandwidth, proposed, steps, deadline, window: none)
+  if outcome is :committed { self = moved }
   outcome
 }
 
@@ -128,19 +118,15 @@ export fn Flow.cut_over_within(
   require deadline > 0s, "the deadline must be positive"
   require window > 0s, "the window must be positive"
 
-  claim never uses Signalling except [Flow.move_to]
   claim @has_moved_once(old self, proposed, old @bandwidth, result)
-  claim before Flow.move_to(flow, wanted, hops, shares, limit, end) {
-    (flow, wanted) == (old self, old @bandwidth)
-      and (hops, shares, limit) == (proposed, steps, deadline)
-      and last Clock.monotonic returned start
-      and end == start + window
+  claim before Flow.move_to(flow, wanted, hops, shares, limit, length) {
+    (flow, wanted, hops, shares, limit) == (old self, old @bandwidth, proposed, steps, deadline)
+      and length == window
   }
 
-  window_end = Clock.monotonic() + window
-  new_path = links_of(proposed)
-  outcome = @move_to(@bandwidth, proposed, steps, deadline, window_end)
-  if outcome is :committed { @links = new_path }
+  moved = @once_moved(@bandwidth, proposed)
+  outcome = @move_to(@bandwidth, proposed, steps, deadline, window)
+  if outcome is :committed { self = moved }
   outcome
 }
 
@@ -159,28 +145,26 @@ export fn Flow.resize_within(
   require deadline > 0s, "the deadline must be positive"
   require window > 0s, "the window must be positive"
 
-  claim never uses Signalling except [Flow.move_to]
   claim @has_moved_once(old self, proposed, bandwidth, result)
-  claim before Flow.move_to(flow, wanted, hops, shares, limit, end) {
-    (flow, wanted) == (old self, bandwidth)
-      and (hops, shares, limit) == (proposed, steps, deadline)
-      and last Clock.monotonic returned start
-      and end == start + window
+  claim before Flow.move_to(flow, wanted, hops, shares, limit, length) {
+    (flow, wanted, hops, shares, limit) == (old self, bandwidth, proposed, steps, deadline)
+      and length == window
   }
 
-  window_end = Clock.monotonic() + window
-  new_path = links_of(proposed)
-  outcome = @move_to(bandwidth, proposed, steps, deadline, window_end)
-  if outcome is :committed {
-    @links = new_path
-    @bandwidth = bandwidth
-  }
-
+  moved = @once_moved(bandwidth, proposed)
+  outcome = @move_to(bandwidth, proposed, steps, deadline, window)
+  if outcome is :committed { self = moved }
   outcome
 }
 
-// Whether one move had this outcome. The flow takes the new path and bandwidth if that committed,
-// and otherwise doesn't change.
+// Returns the flow as a commit would leave it. This is made before the cutover, since a limit that
+// aborted the call afterward would give no notice.
+fn Flow.once_moved(self, bandwidth: Bandwidth, proposed: [Hop]) -> Flow {
+  Flow { id: @id, bandwidth, links: links_of(proposed) }
+}
+
+// Whether one move made every request, and had this outcome. The flow takes the new path and
+// bandwidth if that committed, and otherwise doesn't change.
 spec fn Flow.has_moved_once(
   self,
   former: Flow,
@@ -189,6 +173,7 @@ spec fn Flow.has_moved_once(
   outcome: Outcome,
 ) -> Bool {
   Flow.move_to.calls.size == 1
+    and Flow.finish never called
     and Flow.move_to returned outcome
     and if outcome is :committed {
       @id == former.id and @bandwidth == bandwidth and @links == proposed.map(hop => hop.link)
@@ -197,18 +182,18 @@ spec fn Flow.has_moved_once(
     }
 }
 
-// Makes the cutover for each of the exports above.
-//
-// It leaves updating the Flow to them. Passing that as `edit` would count as a write, and then even
-// an error in the first request would close it. They make its new path beforehand, since a limit
-// that aborted them afterward would give no notice.
+// Makes the cutover for each of the four exports above. They can't share the rest:
+// - Only an export's own `require` rejects a bad argument, where a helper's would abort the call.
+// - A `before` claim can't go in a spec function.
+// - Passing the Flow as `edit` counts as a write, even to an inline function, and then an error in
+//   the first request would close it. So this only reads it, and each export updates it.
 fn Flow.move_to(
   self,
   bandwidth: Bandwidth,
   proposed: [Hop],
   steps: [Percent],
   deadline: Duration,
-  window_end: WindowEnd,
+  window: Duration?,
 ) -> Outcome {
   proved require not proposed.is_empty()
     and has_no_repeats(links_of(proposed))
@@ -242,7 +227,10 @@ fn Flow.move_to(
       and plan.new_path == proposed.map(hop => hop.link)
       and plan.steps == steps
       and plan.deadline == deadline
-      and plan.window_end == window_end
+      and match window {
+        none => plan.window_end is none
+        some(length) => last Clock.monotonic returned start and plan.window_end == start + length
+      }
   }
 
   // That cutover makes every request, so its rules hold even for a call that never returns. The
@@ -334,6 +322,7 @@ fn Flow.move_to(
     }
   }
 
+  window_end = window.map(length => Clock.monotonic() + length)
   if first_full_hop(proposed, bandwidth, @links, @bandwidth) is some(hop) {
     return :rolled_back(:no_room(hop.link, hop.spare))
   }
