@@ -399,6 +399,7 @@ fn Cutover.reserve_new_path(edit self, on_next: fn(Next)) fails Cause {
 
 // Takes the operator's steps in order, and stops at the first that isn't applied.
 fn Cutover.shift_traffic(edit self) fails Cause {
+  claim every Signalling.shift(flow, split) returned _ { is_between_paths(@plan, flow, split) }
   claim if @traffic is :never_shifted {
     every Signalling.shift(_, _) returned answer { answer is :refused(_) }
   }

@@ -1,6 +1,7 @@
 // The requests that a cutover is made of, with their deadlines.
 
 import tasks
+import ./history { is_between_paths }
 import ./outcome { Fault }
 import ./paths { LinkId }
 import ./plan { Plan, Stage }
@@ -66,7 +67,9 @@ pub fn move_traffic_back(plan: Plan) -> Bool {
     is_canceled returned true
   }
 
-  claim every Signalling.shift(_, split) returned _ { split.new_percent == 0 }
+  claim every Signalling.shift(flow, split) returned _ {
+    is_between_paths(plan, flow, split) and split.new_percent == 0
+  }
 
   var deadline = plan.deadline
   while not is_canceled() {
@@ -91,6 +94,10 @@ pub fn release(plan: Plan, stage: Stage, links: [LinkId]) {
     not plan.must_release(stage, link) or Signalling.release(link: link) called
   }
 
+  claim every Signalling.release(flow, link) returned _ {
+    flow == plan.flow and plan.must_release(stage, link)
+  }
+
   // A canceled call may only reach the controller from a cleanup.
   as_cleanup(() => {
     for link in links {
@@ -112,6 +119,13 @@ pub fn trim(plan: Plan, stage: Stage, links: [LinkId]) {
     every link in links {
       not plan.old_path.has(link) or Signalling.trim(plan.flow, link, bandwidth) called
     }
+  }
+
+  claim every Signalling.trim(flow, link, amount) returned _ {
+    flow == plan.flow
+      and links.has(link)
+      and plan.old_path.has(link)
+      and plan.shared_trim(stage) == amount
   }
 
   bandwidth = plan.shared_trim(stage) else return
