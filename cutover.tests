@@ -1,5 +1,6 @@
 import sim
 import tasks
+import ./inputs { FewReplies, SmallId }
 import ./network { Network, Reply, bandwidth, flow_id, hops, path, unfinished }
 import ./outcome { Cause, Fault }
 import ./signalling { Signalling }
@@ -9,12 +10,6 @@ with Signalling = Network.new([1, 2])
 
 fn new_flow() -> Flow { Flow.new(flow_id, bandwidth, path([1, 2])) }
 
-fn reply_with(replies: [Reply]) {
-  for reply in replies { Signalling.replies.push_back(reply) }
-}
-
-fn requests() -> Text { Signalling.log.join(", ") }
-
 // Whether the library and the network agree that the flow is on this path, and on no other.
 fn is_on(flow: Flow, ids: [u64]) -> Bool {
   flow.path() == path(ids) and flow.bandwidth() == bandwidth and Signalling.is_only_on(path(ids))
@@ -23,7 +18,7 @@ fn is_on(flow: Flow, ids: [u64]) -> Bool {
 test "the new path is reserved, then traffic moves, and then the old path is released" {
   var flow = new_flow()
   expect flow.cut_over(hops([3, 4]), [100], 1s) == :committed
-  expect requests() == "reserve 3, reserve 4, shift 100, release 1, release 2"
+  expect Signalling.requests() == "reserve 3, reserve 4, shift 100, release 1, release 2"
   expect is_on(flow, [3, 4])
 }
 
@@ -31,7 +26,7 @@ test "a shared link that looks full confirms, and keeps its reservation" {
   var flow = new_flow()
   proposed = [Hop { link: LinkId(1), spare: 0 }, Hop { link: LinkId(3), spare: bandwidth }]
   expect flow.cut_over(proposed, [100], 1s) == :committed
-  expect requests() == "reserve 1, reserve 3, shift 100, release 2"
+  expect Signalling.requests() == "reserve 1, reserve 3, shift 100, release 2"
   expect is_on(flow, [1, 3])
 }
 
@@ -39,7 +34,7 @@ test "nothing is signalled if a link is full" {
   var flow = new_flow()
   proposed = [Hop { link: LinkId(3), spare: 10 }, Hop { link: LinkId(4), spare: 9 }]
   expect flow.cut_over(proposed, [100], 1s) == :rolled_back(:no_room(LinkId(4), 9))
-  expect requests() == ""
+  expect Signalling.requests() == ""
   expect is_on(flow, [1, 2])
 }
 
@@ -49,15 +44,15 @@ test "a hop that fails is named, and only the new links that were asked are rele
     (Reply.slow, Fault.timed_out),
     (Reply.garbled, Fault.malformed),
   )
-  reply_with([:prompt, :prompt, reply])
+  Signalling.reply_with([:prompt, :prompt, reply])
   var flow = new_flow()
   expect flow.cut_over(hops([1, 3, 4, 5]), [100], 1s) == :rolled_back(:hop_failed(LinkId(4), fault))
-  expect requests() == "reserve 1, reserve 3, reserve 4, release 3, release 4"
+  expect Signalling.requests() == "reserve 1, reserve 3, reserve 4, release 3, release 4"
   expect is_on(flow, [1, 2])
 }
 
 test "a shared link that refuses isn't released" {
-  reply_with([:prompt, :refuse])
+  Signalling.reply_with([:prompt, :refuse])
   var flow = new_flow()
   expect flow.cut_over(hops([3, 2]), [100], 1s)
     == :rolled_back(:hop_failed(LinkId(2), :refused("no")))
@@ -65,47 +60,48 @@ test "a shared link that refuses isn't released" {
 }
 
 test "if the first step is refused, there's no traffic to move back" {
-  reply_with([:prompt, :refuse])
+  Signalling.reply_with([:prompt, :refuse])
   var flow = new_flow()
   expect flow.cut_over(hops([3]), [100], 1s) == :rolled_back(:step_failed(100, :refused("no")))
-  expect requests() == "reserve 3, shift 100, release 3"
+  expect Signalling.requests() == "reserve 3, shift 100, release 3"
   expect is_on(flow, [1, 2])
 }
 
 test "after a step times out, the new path stays until the traffic is known to be back" {
-  reply_with([:prompt, :slow, :refuse, :slow, :garbled])
+  Signalling.reply_with([:prompt, :slow, :refuse, :slow, :garbled])
   var flow = new_flow()
   expect flow.cut_over(hops([3]), [100], 1s) == :rolled_back(:step_failed(100, :timed_out))
-  expect requests() == "reserve 3, shift 100, shift 0, shift 0, shift 0, shift 0, release 3"
+  expect Signalling.requests()
+    == "reserve 3, shift 100, shift 0, shift 0, shift 0, shift 0, release 3"
   expect is_on(flow, [1, 2])
 }
 
 test "traffic moves in the operator's steps" {
   var flow = new_flow()
   expect flow.cut_over(hops([1, 3]), [10, 50, 100], 1s) == :committed
-  expect requests() == "reserve 1, reserve 3, shift 10, shift 50, shift 100, release 2"
+  expect Signalling.requests() == "reserve 1, reserve 3, shift 10, shift 50, shift 100, release 2"
   expect is_on(flow, [1, 3])
 }
 
 test "if a later step is refused, the earlier ones are undone" {
-  reply_with([:prompt, :prompt, :refuse])
+  Signalling.reply_with([:prompt, :prompt, :refuse])
   var flow = new_flow()
   expect flow.cut_over(hops([3]), [10, 50, 100], 1s)
     == :rolled_back(:step_failed(50, :refused("no")))
-  expect requests() == "reserve 3, shift 10, shift 50, shift 0, release 3"
+  expect Signalling.requests() == "reserve 3, shift 10, shift 50, shift 0, release 3"
   expect is_on(flow, [1, 2])
 }
 
 test "a rollback doesn't wait to move back traffic that never left" {
   sim.set_max_delay(0ms)
   with Signalling = Network.new([1, 2, 3]) {
-    reply_with(List.filled(4, Reply.prompt) + List.filled(100, Reply.refuse))
+    Signalling.reply_with(List.filled(4, Reply.prompt) + List.filled(100, Reply.refuse))
     var flow = Flow.new(flow_id, bandwidth, path([1, 2, 3]))
     start = Clock.monotonic()
     expect flow.cut_over(hops([1, 4, 3]), [0, 100], 1s)
       == :rolled_back(:step_failed(100, :refused("no")))
     expect Clock.monotonic() == start
-    expect requests() == "reserve 1, reserve 4, reserve 3, shift 0, shift 100, release 4"
+    expect Signalling.requests() == "reserve 1, reserve 4, reserve 3, shift 0, shift 100, release 4"
     expect is_on(flow, [1, 2, 3])
   }
 }
@@ -113,11 +109,11 @@ test "a rollback doesn't wait to move back traffic that never left" {
 test "after a step of 0, a rollback only shifts if a later step may have been applied" {
   (reply, back): (Reply, Text) = each((:refuse, ""), (:slow, "shift 0, "))
   with Signalling = Network.new([1, 2, 3], 15) {
-    reply_with(List.filled(5, Reply.prompt) + [reply])
+    Signalling.reply_with(List.filled(5, Reply.prompt) + [reply])
     var flow = Flow.new(flow_id, bandwidth, path([1, 2, 3]))
     expect flow.resize(15, hops([1, 4, 3], 15), [50, 0, 100], 1s)
       is :rolled_back(:step_failed(100, _))
-    expect requests()
+    expect Signalling.requests()
       == "reserve 1, reserve 4, reserve 3, shift 50, shift 0, shift 100, "
         + "{back}release 4, trim 1 to 10, trim 3 to 10"
     expect is_on(flow, [1, 2, 3])
@@ -143,11 +139,11 @@ test "the next cutover starts from where the last one ended" {
 
 test "each hop has the whole deadline, and no longer" {
   sim.set_max_delay(0ms)
-  reply_with([:slow, :slow])
+  Signalling.reply_with([:slow, :slow])
   var flow = new_flow()
   expect flow.cut_over(hops([3, 4]), [100], 61s) == :committed
 
-  reply_with([:slow])
+  Signalling.reply_with([:slow])
   start = Clock.monotonic()
   expect flow.cut_over(hops([5]), [100], 59s) == :rolled_back(:hop_failed(LinkId(5), :timed_out))
   expect Clock.monotonic() - start == 59s
@@ -160,7 +156,7 @@ test "every hop and every step may take all but a moment of the deadline" {
   sim.set_max_delay(0ms)
   deadline = each(deadlines)
   Signalling.lag = deadline - 1ms
-  reply_with([Reply.slow; 5])
+  Signalling.reply_with([Reply.slow; 5])
   var flow = new_flow()
   expect flow.cut_over(hops([3, 2]), [10, 50, 100], deadline) == :committed
   expect is_on(flow, [3, 2])
@@ -176,7 +172,7 @@ test "any hop or step that takes a moment too long is given up at the deadline" 
     (3, :step_failed(100, :timed_out)),
   )
   Signalling.lag = deadline + 1ms
-  reply_with(List.filled(earlier, Reply.prompt) + [:slow])
+  Signalling.reply_with(List.filled(earlier, Reply.prompt) + [:slow])
   var flow = new_flow()
   start = Clock.monotonic()
   expect flow.cut_over(hops([3, 2]), [50, 100], deadline) == :rolled_back(cause)
@@ -193,7 +189,7 @@ test "the first try at moving the traffic back has the whole deadline, and tries
     (0s, [:refuse, :garbled, :refuse], 300ms),
   )
   Signalling.lag = lag
-  reply_with([Reply.prompt, :prompt, :refuse] + replies)
+  Signalling.reply_with([Reply.prompt, :prompt, :refuse] + replies)
   var flow = new_flow()
   start = Clock.monotonic()
   expect flow.cut_over(hops([3]), [50, 100], deadline)
@@ -204,7 +200,7 @@ test "the first try at moving the traffic back has the whole deadline, and tries
 
 test "a try that runs out of time adds its time to the deadline of those after it" {
   sim.set_max_delay(0ms)
-  reply_with([:prompt, :garbled, :slow, :slow, :refuse, :slow])
+  Signalling.reply_with([:prompt, :garbled, :slow, :slow, :refuse, :slow])
   var flow = new_flow()
   start = Clock.monotonic()
   expect flow.cut_over(hops([3]), [100], 1s) == :rolled_back(:step_failed(100, :malformed))
@@ -213,15 +209,14 @@ test "a try that runs out of time adds its time to the deadline of those after i
 
 test "a rollback ends even if every shift takes longer than the deadline" {
   Signalling.lag = 1500ms
-  reply_with([Reply.prompt] + List.filled(100, Reply.slow))
+  Signalling.reply_with([Reply.prompt] + List.filled(100, Reply.slow))
   var flow = new_flow()
   expect flow.cut_over(hops([3]), [50, 100], 1s) == :rolled_back(:step_failed(50, :timed_out))
-  expect requests() == "reserve 3, shift 50, shift 0, shift 0, release 3"
+  expect Signalling.requests() == "reserve 3, shift 50, shift 0, shift 0, release 3"
   expect is_on(flow, [1, 2])
 }
 
 type Millis = Int where 1 <= it <= 23 * 3_600_000
-type FewReplies = List<Reply> where it.size <= 4
 
 test "a rollback ends if the controller keeps applying requests, however slowly" (
   least_deadline: Millis,
@@ -231,8 +226,8 @@ test "a rollback ends if the controller keeps applying requests, however slowly"
   // It takes a try for each deadline in the lag, so this keeps them to a few hundred.
   deadline = max(least_deadline, lag / 300)
   Signalling.lag = Duration.from_ms(lag)
-  reply_with([:prompt, :garbled])
-  for _ in 0..lag / deadline + 2 { reply_with(others + [:slow]) }
+  Signalling.reply_with([:prompt, :garbled])
+  for _ in 0..lag / deadline + 2 { Signalling.reply_with(others + [:slow]) }
   sim.set_max_delay(0ms)
   var flow = new_flow()
   expect flow.cut_over(hops([3]), [100], Duration.from_ms(deadline))
@@ -272,7 +267,7 @@ test "after any outage, the traffic is back as soon as README.md says" (
 test "however many tries have failed at once, one that gets no answer is given up on time" {
   sim.set_max_delay(0ms)
   reply = each(Reply.refuse, Reply.garbled)
-  reply_with([Reply.prompt, :garbled] + List.filled(100, reply) + [:slow])
+  Signalling.reply_with([Reply.prompt, :garbled] + List.filled(100, reply) + [:slow])
   var flow = new_flow()
   start = Clock.monotonic()
   expect flow.cut_over(hops([3]), [100], 1s) == :rolled_back(:step_failed(100, :malformed))
@@ -280,11 +275,11 @@ test "however many tries have failed at once, one that gets no answer is given u
 }
 
 test "a cutover that's canceled before any shift rolls back, and doesn't blame the network" {
-  reply_with([:slow])
+  Signalling.reply_with([:slow])
   var flow = new_flow()
   expect tasks.limit_waits(1s, () => flow.cut_over(hops([3]), [100], 30s))
     == :rolled_back(:hop_failed(LinkId(3), :canceled))
-  expect requests() == "reserve 3, release 3, notice"
+  expect Signalling.requests() == "reserve 3, release 3, notice"
   expect is_on(flow, [1, 2])
 }
 
@@ -296,8 +291,6 @@ test "whatever is lost or delayed, the flow ends up on one path" {
   expect is_on(flow, if outcome is :committed { [3, 2, 4] } else { [1, 2] })
 }
 
-// There are few links, so that paths often share some.
-type SmallId = u64 where 1 <= it <= 5
 type Attempt { hops: List<(SmallId, Bool)>, steps: List<Percent>, replies: List<Reply> }
 
 test "a series of cutovers commits just those with room and no bad reply" (attempts: [Attempt]) {
@@ -320,7 +313,7 @@ test "a series of cutovers commits just those with room and no bad reply" (attem
     is_smooth = attempt.replies.first_items(ids.size + steps.size).all(reply => reply is :prompt)
 
     Signalling.replies.clear()
-    reply_with(attempt.replies)
+    Signalling.reply_with(attempt.replies)
     expect (flow.cut_over(proposed, steps, 1s) is :committed) == (has_room and is_smooth)
     if has_room and is_smooth { current = ids }
     expect is_on(flow, current)
@@ -331,7 +324,7 @@ test "a shared link keeps the old bandwidth until a smaller one commits, and is 
   with Signalling = Network.new([1, 2, 3], 4) {
     var flow = Flow.new(flow_id, bandwidth, path([1, 2, 3]))
     expect flow.resize(4, hops([3, 4, 1], 4), [100], 1s) == :committed
-    expect requests()
+    expect Signalling.requests()
       == "reserve 3, reserve 4, reserve 1, shift 100, release 2, trim 3 to 4, trim 1 to 4"
     expect flow.bandwidth() == 4 and Signalling.is_only_on(path([3, 4, 1]), 4)
   }
@@ -339,10 +332,11 @@ test "a shared link keeps the old bandwidth until a smaller one commits, and is 
 
 test "a rollback from a larger bandwidth trims the shared links that it asked, and no others" {
   with Signalling = Network.new([1, 2, 3], 15) {
-    reply_with([:prompt, :prompt, each(Reply.refuse, Reply.slow, Reply.garbled)])
+    Signalling.reply_with([:prompt, :prompt, each(Reply.refuse, Reply.slow, Reply.garbled)])
     var flow = Flow.new(flow_id, bandwidth, path([1, 2, 3]))
     expect flow.resize(15, hops([3, 4, 1, 2], 15), [100], 1s) is :rolled_back(_)
-    expect requests() == "reserve 3, reserve 4, reserve 1, release 4, trim 3 to 10, trim 1 to 10"
+    expect Signalling.requests()
+      == "reserve 3, reserve 4, reserve 1, release 4, trim 3 to 10, trim 1 to 10"
     expect is_on(flow, [1, 2, 3])
   }
 }
@@ -379,12 +373,13 @@ test "each of a series of resizes starts from the last, and trims just what it s
     Signalling.replies.clear()
     Signalling.old_bandwidth = held
     Signalling.new_bandwidth = wanted
-    reply_with(replies)
+    Signalling.reply_with(replies)
     outcome = flow.resize(wanted, proposed, [50, 100], 1s)
 
     var trims = List<Text>()
     if full is some(id) {
-      expect outcome == :rolled_back(:no_room(LinkId(id), spare_on[id])) and requests() == ""
+      expect outcome == :rolled_back(:no_room(LinkId(id), spare_on[id]))
+        and Signalling.requests() == ""
     } else if failure is some(at) {
       expect outcome is :rolled_back(_)
       asked = ids.first_items(at + 1).filter(id => current.has(id))
@@ -410,7 +405,7 @@ test "finishing trims as a rollback does" {
   (wanted, trims): (Bandwidth, Text) = each((15, ", trim 3 to 10, trim 1 to 10"), (4, ""))
   with Signalling = Network.between([1, 2, 3], [3, 4, 1], wanted) {
     flow = Flow.finish(unfinished([1, 2, 3], [3, 4, 1], wanted), 1s)
-    expect requests() == "shift 0, release 4" + trims
+    expect Signalling.requests() == "shift 0, release 4" + trims
     expect is_on(flow, [1, 2, 3])
   }
 }
@@ -420,9 +415,9 @@ test "finishing keeps the new path until the traffic is known to be back" {
   failures = each(0, 1, 1500)
   with Signalling = Network.between([1, 2], [3, 2, 4]) {
     Signalling.lag = 48h  // The simulator times an answer out after a day, so this never comes.
-    for _ in 0..failures { Signalling.replies.push_back(reply) }
+    Signalling.reply_with(List.filled(failures, reply))
     flow = Flow.finish(unfinished([1, 2], [3, 2, 4]), 10s)
-    expect requests() == "shift 0, ".repeat(failures + 1) + "release 3, release 4"
+    expect Signalling.requests() == "shift 0, ".repeat(failures + 1) + "release 3, release 4"
     expect is_on(flow, [1, 2])
   }
 }
@@ -431,7 +426,7 @@ test "finishing moves the traffic back however slowly the controller does that" 
   lag = each(11s, 10m, 23h)
   with Signalling = Network.between([1, 2], [3]) {
     Signalling.lag = lag
-    reply_with(List.filled(lag.seconds() / 10 + 2, Reply.slow))
+    Signalling.reply_with(List.filled(lag.seconds() / 10 + 2, Reply.slow))
     expect is_on(Flow.finish(unfinished([1, 2], [3]), 10s), [1, 2])
     expect not Signalling.replies.is_empty()
   }
@@ -440,7 +435,7 @@ test "finishing moves the traffic back however slowly the controller does that" 
 test "finishing times its tries as a rollback does" {
   sim.set_max_delay(0ms)
   with Signalling = Network.between([1, 2], [3]) {
-    reply_with([:slow, :slow, :refuse, :slow])
+    Signalling.reply_with([:slow, :slow, :refuse, :slow])
     start = Clock.monotonic()
     expect is_on(Flow.finish(unfinished([1, 2], [3]), 1s), [1, 2])
     expect Clock.monotonic() - start == 1s + 2s + 3s + 4 * 100ms

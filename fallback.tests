@@ -3,9 +3,9 @@
 import sim
 import tasks
 import ./cutover { Flow }
+import ./inputs { FewReplies, Route, demands, without_repeats }
 import ./network {
   Network, Reply, bandwidth, committed, flow_id, holding, hops, path, rolled_back, unfinished,
-  without_repeats,
 }
 import ./outcome { Outcome }
 import ./paths { Bandwidth, LinkId }
@@ -130,23 +130,14 @@ test "an abort at any request keeps the shared links, wherever they are on the p
 
 test "an abort in a rollback's releases doesn't wait on a router that refuses every shift" {
   with Signalling = Network.new([1, 2]) {
-    for reply in [Reply.prompt, :prompt] + List.filled(100, Reply.refuse) {
-      Signalling.replies.push_back(reply)
-    }
-
+    Signalling.reply_with([Reply.prompt, :prompt] + List.filled(100, Reply.refuse))
     expect is_aborted([1, 2], [3, 4], [100], [4])
     expect Signalling.log.filter(request => request.starts_with("shift")) == ["shift 100"]
     expect Signalling.is_only_on(path([1, 2]))
   }
 }
 
-type SmallId = u64 where 1 <= it <= 9
-type Route = List<SmallId> where not it.is_empty()
 type FewSteps = List<Percent> where it.size <= 3
-
-// Less than the flow holds, the same, and more.
-const demands: List<Bandwidth> = [4, bandwidth, 15]
-
 type Gap = Int where 1 <= it <= 6
 type FewGaps = List<Gap> where it.size <= 3
 
@@ -167,7 +158,7 @@ test "whatever the network answers, an abort at any request ends with one true n
   var fatal = 1
   loop {
     with Signalling = Network.new(from, wanted) {
-      for reply in replies { Signalling.replies.push_back(reply) }
+      Signalling.reply_with(replies)
       was_aborted =
         is_aborted(from, to, steps, [fatal] + later_aborts.map(gap => fatal + gap), wanted: wanted)
       expect was_aborted == (fatal <= Signalling.log.size)
@@ -210,7 +201,7 @@ test "whatever the network answers, only the links whose own requests abort are 
   wanted = each(demands)
   (kept, held) = if is_smooth { (path(to), wanted) } else { (path(from), bandwidth) }
   with Signalling = Network.new(from, wanted) {
-    for reply in replies { Signalling.replies.push_back(reply) }
+    Signalling.reply_with(replies)
     was_aborted = is_aborted(from, to, steps, [], stuck, wanted)
     notice = if is_smooth { committed(to, wanted) } else { rolled_back(from) }
     expect Signalling.notices == if was_aborted { [notice] } else { [] }
@@ -232,7 +223,7 @@ test "however often finishing is aborted, its notices lead to the old path" (
   wanted = each(demands)
   cutover = unfinished(from, to, wanted)
   with Signalling = Network.between(from, to, wanted) {
-    for reply in replies { Signalling.replies.push_back(reply) }
+    Signalling.reply_with(replies)
 
     // There's no request 0, so the last call isn't aborted.
     for fatal in aborts.map(gap => Int(gap)) + [0] {
@@ -276,8 +267,6 @@ fn flow_after_cancel(
 // Each lag, deadline and pause is a multiple of 50 ms, so one of these falls inside every wait.
 fn cancel_time(pass: Int) -> Duration { 25ms + 50ms * pass }
 
-type FewReplies = List<Reply> where it.size <= 12
-
 test "a cancel during any wait ends the cutover at once, with one true notice" (
   old_route: Route,
   new_route: Route,
@@ -295,7 +284,7 @@ test "a cancel during any wait ends the cutover at once, with one true notice" (
   loop {
     with Signalling = Network.new(from, wanted) {
       Signalling.lag = if is_lag_too_long { 150ms } else { 50ms }
-      for reply in replies { Signalling.replies.push_back(reply) }
+      Signalling.reply_with(replies)
       start = Clock.monotonic()
       kept = flow_after_cancel(from, to, wanted, early_steps + [100], cancel_time(pass))
       if Clock.monotonic() - start < cancel_time(pass) {
@@ -333,10 +322,7 @@ test "a cancel leaves the cutover unfinished once a shift is asked, even if it's
   sim.set_max_delay(0ms)
   applied = each(0, 1, 2)
   with Signalling = Network.new([1, 2]) {
-    for reply in List.filled(1 + applied, Reply.prompt) + [:slow] {
-      Signalling.replies.push_back(reply)
-    }
-
+    Signalling.reply_with(List.filled(1 + applied, Reply.prompt) + [:slow])
     expect flow_after_cancel([1, 2], [3], bandwidth, [0, 0, 100], 50ms) is none
     expect Signalling.notices == [:unfinished(unfinished([1, 2], [3]))]
   }
@@ -346,7 +332,7 @@ test "a cancel that ties with a hop's confirmation doesn't release the next hop"
   sim.set_max_delay(0ms)
   with Signalling = Network.new([1, 2]) {
     Signalling.lag = 50ms
-    for _ in 0..2 { Signalling.replies.push_back(:slow) }
+    Signalling.reply_with([:slow, :slow])
     simulate(only: [], () => {
       var flow = Flow.new(flow_id, bandwidth, path([1, 2]))
       _ = tasks.cancel_when(
@@ -366,7 +352,7 @@ test "a cancel that ties with the last hop's confirmation is a rollback, if no s
   after = each(50ms, 51ms)
   with Signalling = Network.new([1, 2]) {
     Signalling.lag = 50ms
-    for _ in 0..2 { Signalling.replies.push_back(:slow) }
+    Signalling.reply_with([:slow, :slow])
     simulate(
       only: [],
       () => tasks.isolated(() => {
@@ -395,7 +381,7 @@ test "however often finishing is canceled, it ends at once with the same notice"
   cutover = unfinished([1, 2], [3, 2], wanted)
   with Signalling = Network.between([1, 2], [3, 2], wanted) {
     Signalling.lag = 150ms
-    for reply in replies { Signalling.replies.push_back(reply) }
+    Signalling.reply_with(replies)
     for after in passes.map(pass => cancel_time(pass - 1)) + [1h] {
       Signalling.notices.clear()
       sim.allow_panics(1)

@@ -10,9 +10,6 @@ pub const bandwidth: Bandwidth = 10
 
 pub fn path(ids: [u64]) -> List<LinkId> { ids.map(id => LinkId(id)) }
 
-// Makes a path of generated ids, by keeping the first of each.
-pub fn without_repeats(ids: [u64]) -> List<u64> { Set.of(ids).keys() }
-
 // Hops that have just enough room for the flow, if they aren't shared.
 pub fn hops(ids: [u64], spare: Bandwidth = bandwidth) -> List<Hop> {
   ids.map(id => Hop { link: LinkId(id), spare })
@@ -83,6 +80,13 @@ pub fn Network.between(from: [u64], to: [u64], new_bandwidth: Bandwidth = bandwi
   carrying = [(path(from), bandwidth), (path(to), new_bandwidth)]
   Network { reserved: needed_by(carrying), carrying, new_bandwidth }
 }
+
+// Queues the replies to the next requests.
+pub fn Network.reply_with(edit self, replies: [Reply]) {
+  for reply in replies { @replies.push_back(reply) }
+}
+
+pub fn Network.requests(self) -> Text { @log.join(", ") }
 
 // Each link needs the most that any path across it does.
 fn needed_by(paths: [(List<LinkId>, Bandwidth)]) -> Map<LinkId, Bandwidth> {

@@ -1,4 +1,4 @@
-fn path(ids: [u64]) -> List<LinkId> { ids.map(id => LinkId(id)) }
+import ./network { path }
 
 fn hop(id: u64, spare: Bandwidth) -> Hop { Hop { link: LinkId(id), spare } }
 

@@ -2,18 +2,13 @@
 
 import sim
 import ./cutover { Flow }
-import ./network { Network, Reply, bandwidth, flow_id, hops, path, without_repeats }
+import ./inputs { FewReplies, Route, demands, without_repeats }
+import ./network { Network, Reply, bandwidth, flow_id, hops, path }
 import ./outcome { Cause, Fault, Outcome }
 import ./paths { Bandwidth, LinkId }
 import ./signalling { Percent, Signalling }
 
 with Signalling = Network.new([1, 2, 3])
-
-fn reply_with(replies: [Reply]) {
-  for reply in replies { Signalling.replies.push_back(reply) }
-}
-
-fn requests() -> Text { Signalling.log.join(", ") }
 
 // Returns the outcome and how long it took, once it has checked that the flow is on one path.
 fn timed_cutover(
@@ -32,34 +27,35 @@ fn timed_cutover(
 
 test "a cutover that's done in time doesn't wait for its window to close" {
   expect timed_cutover(1s, 10s) == (:committed, 0s)
-  expect requests() == "reserve 1, reserve 4, reserve 3, shift 50, shift 100, release 2"
+  expect Signalling.requests() == "reserve 1, reserve 4, reserve 3, shift 50, shift 100, release 2"
 }
 
 test "a silent hop has timed out only if its deadline came before the window closed" {
   (deadline, fault): (Duration, Fault) =
     each((299ms, :timed_out), (300ms, :out_of_time), (301ms, :out_of_time), (10s, :out_of_time))
-  reply_with([:prompt, :slow])
+  Signalling.reply_with([:prompt, :slow])
   expect timed_cutover(deadline, 300ms)
     == (:rolled_back(:hop_failed(LinkId(4), fault)), min(deadline, 300ms))
-  expect requests() == "reserve 1, reserve 4, release 4"
+  expect Signalling.requests() == "reserve 1, reserve 4, release 4"
 }
 
 test "hops that each meet the deadline run out of time together, and the next try has its own" {
   Signalling.lag = 400ms
-  reply_with([Reply.slow; 6])
+  Signalling.reply_with([Reply.slow; 6])
   expect timed_cutover(1s, 1s) == (:rolled_back(:hop_failed(LinkId(3), :out_of_time)), 1s)
-  expect requests() == "reserve 1, reserve 4, reserve 3, release 4"
+  expect Signalling.requests() == "reserve 1, reserve 4, reserve 3, release 4"
   expect timed_cutover(1s, 1201ms) == (:committed, 1200ms)
 }
 
 test "a resize that runs out of time trims the shared links that it asked" {
   with Signalling = Network.new([1, 2, 3], 15) {
     Signalling.lag = 400ms
-    reply_with([Reply.slow; 3])
+    Signalling.reply_with([Reply.slow; 3])
     var flow = Flow.new(flow_id, bandwidth, path([1, 2, 3]))
     expect flow.resize_within(15, hops([1, 4, 3], 15), [50, 100], 1s, 1s)
       == :rolled_back(:hop_failed(LinkId(3), :out_of_time))
-    expect requests() == "reserve 1, reserve 4, reserve 3, release 4, trim 1 to 10, trim 3 to 10"
+    expect Signalling.requests()
+      == "reserve 1, reserve 4, reserve 3, release 4, trim 1 to 10, trim 3 to 10"
     expect flow.bandwidth() == bandwidth and Signalling.is_only_on(flow.path())
   }
 }
@@ -73,15 +69,16 @@ test "if the window closes in a step, the new path stays until the traffic is ba
   (applied, percent, shifts): (Size, Percent, Text) =
     each((3, 50, "shift 50"), (4, 100, "shift 50, shift 100"))
   Signalling.lag = 2s
-  reply_with(List.filled(applied, Reply.prompt) + [:slow, :refuse, :slow])
+  Signalling.reply_with(List.filled(applied, Reply.prompt) + [:slow, :refuse, :slow])
   expect timed_cutover(10s, 1s)
     == (:rolled_back(:step_failed(percent, :out_of_time)), 1s + 100ms + 2s)
-  expect requests() == "reserve 1, reserve 4, reserve 3, {shifts}, shift 0, shift 0, release 4"
+  expect Signalling.requests()
+    == "reserve 1, reserve 4, reserve 3, {shifts}, shift 0, shift 0, release 4"
 }
 
 test "a rollback keeps its cause if the window closes while it moves the traffic back" {
   Signalling.lag = 2s
-  reply_with([:prompt, :prompt, :prompt, :prompt, :refuse, :slow])
+  Signalling.reply_with([:prompt, :prompt, :prompt, :prompt, :refuse, :slow])
   expect timed_cutover(10s, 1s) == (:rolled_back(:step_failed(100, :refused("no"))), 2s)
 }
 
@@ -89,7 +86,7 @@ test "after an outage of 4 s, a rollback asks again within a second" {
   start = Clock.monotonic()
   Signalling.outage_end = start + 4s
   expect timed_cutover(100ms, 5s) == (:rolled_back(:step_failed(50, :timed_out)), 4500ms)
-  expect requests()
+  expect Signalling.requests()
     == "reserve 1, reserve 4, reserve 3, shift 50, " + "shift 0, ".repeat(9) + "release 4"
   expect Signalling.shift_times.map(time => (time - start).ms())
     == [0, 100, 300, 600, 1000, 1500, 2100, 2800, 3600, 4500]
@@ -97,9 +94,9 @@ test "after an outage of 4 s, a rollback asks again within a second" {
 
 test "a router that needs 450 ms gets that on the fifth try, if the deadline is 100 ms" {
   Signalling.lag = 450ms
-  reply_with(List.filled(3, Reply.prompt) + List.filled(10, Reply.slow))
+  Signalling.reply_with(List.filled(3, Reply.prompt) + List.filled(10, Reply.slow))
   expect timed_cutover(100ms, 1h) == (:rolled_back(:step_failed(50, :timed_out)), 1950ms)
-  expect requests()
+  expect Signalling.requests()
     == "reserve 1, reserve 4, reserve 3, shift 50, " + "shift 0, ".repeat(5) + "release 4"
 }
 
@@ -115,28 +112,29 @@ test "a rollback only overruns the window if the new path may have some of the t
     ([50, 0, 100], [:prompt, :garbled, :slow], [50, 0, 0], 2s),
   )
   Signalling.lag = 2s
-  reply_with(List.filled(3, Reply.prompt) + replies)
+  Signalling.reply_with(List.filled(3, Reply.prompt) + replies)
   expect timed_cutover(10s, 1s, steps).1 == took
   expect Signalling.shift.calls.map(call => call.args.split.new_percent) == shifts
 }
 
 test "a step of 0 that fails leaves nothing to move back, even within the window" {
-  reply_with([:prompt, :prompt, :prompt, :garbled, :refuse, :refuse])
+  Signalling.reply_with([:prompt, :prompt, :prompt, :garbled, :refuse, :refuse])
   expect timed_cutover(10s, 150ms, [0, 100]) == (:rolled_back(:step_failed(0, :malformed)), 0s)
-  expect requests() == "reserve 1, reserve 4, reserve 3, shift 0, release 4"
+  expect Signalling.requests() == "reserve 1, reserve 4, reserve 3, shift 0, release 4"
 }
 
 test "a resize on the same path overruns its window too, and its trims wait" {
   sim.set_max_delay(0ms)
   with Signalling = Network.new([1, 2], 15) {
     Signalling.lag = 2s
-    reply_with([:prompt, :prompt, :slow, :slow])
+    Signalling.reply_with([:prompt, :prompt, :slow, :slow])
     var flow = Flow.new(flow_id, bandwidth, path([1, 2]))
     start = Clock.monotonic()
     expect flow.resize_within(15, hops([1, 2], 15), [100], 10s, 1s)
       == :rolled_back(:step_failed(100, :out_of_time))
     expect Clock.monotonic() - start == 3s
-    expect requests() == "reserve 1, reserve 2, shift 100, shift 0, trim 1 to 10, trim 2 to 10"
+    expect Signalling.requests()
+      == "reserve 1, reserve 2, shift 100, shift 0, trim 1 to 10, trim 2 to 10"
   }
 }
 
@@ -145,7 +143,7 @@ test "whatever is lost or delayed, a flow with a window ends up with one path an
   with Signalling = Network.new([1, 2, 3], wanted) {
     // Some of these windows close just as an answer comes.
     Signalling.lag = 100ms
-    reply_with([Reply.slow; 5])
+    Signalling.reply_with([Reply.slow; 5])
     window = each(100ms, 300ms, 450ms, 500ms)
     var flow = Flow.new(flow_id, bandwidth, path([1, 2, 3]))
     outcome = simulate(
@@ -157,11 +155,8 @@ test "whatever is lost or delayed, a flow with a window ends up with one path an
   }
 }
 
-type SmallId = u64 where 1 <= it <= 6
-type Route = List<SmallId> where not it.is_empty()
 type Share = Int where 0 <= it <= 2
 type FewShares = List<Share> where it.size <= 3
-type FewReplies = List<Reply> where it.size <= 12
 
 type Trial {
   from: List<u64>,
@@ -180,7 +175,7 @@ const trial_deadline = 100ms
 fn Trial.run(self, window: Duration?) -> Run {
   with Signalling = Network.new(@from, @wanted) {
     Signalling.lag = @lag
-    reply_with(@replies)
+    Signalling.reply_with(@replies)
     var flow = Flow.new(flow_id, bandwidth, path(@from))
     proposed = hops(@to, @wanted)
     start = Clock.monotonic()
@@ -221,7 +216,7 @@ test "a window changes nothing until it closes, and then the cutover only undoes
   trial = Trial {
     from: without_repeats(old_route),
     to,
-    wanted: each(4, bandwidth, 15),
+    wanted: each(demands),
     steps: shares.map(share => Percent(50 * share)) + [100],
 
     // With a bad reply among the first few, the window would seldom close in a step.
