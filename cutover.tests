@@ -1,41 +1,34 @@
 import sim
 import tasks
-import ./inputs { FewReplies, SmallId }
-import ./network { Network, Reply, bandwidth, flow_id, hops, path, unfinished }
+import ./inputs { SmallId, deadlines }
+import ./network { Network, Reply, bandwidth, hops, new_flow, path, unfinished }
 import ./outcome { Cause, Fault }
 import ./signalling { Signalling }
 
 // Each test's flow starts on links 1 and 2.
 with Signalling = Network.new([1, 2])
 
-fn new_flow() -> Flow { Flow.new(flow_id, bandwidth, path([1, 2])) }
-
-// Whether the library and the network agree that the flow is on this path, and on no other.
-fn is_on(flow: Flow, ids: [u64]) -> Bool {
-  flow.path() == path(ids) and flow.bandwidth() == bandwidth and Signalling.is_only_on(path(ids))
-}
-
 test "the new path is reserved, then traffic moves, and then the old path is released" {
-  var flow = new_flow()
+  var flow = new_flow([1, 2])
   expect flow.cut_over(hops([3, 4]), [100], 1s) == :committed
   expect Signalling.requests() == "reserve 3, reserve 4, shift 100, release 1, release 2"
-  expect is_on(flow, [3, 4])
+  expect Signalling.agrees_on(flow, [3, 4])
 }
 
 test "a shared link that looks full confirms, and keeps its reservation" {
-  var flow = new_flow()
+  var flow = new_flow([1, 2])
   proposed = [Hop { link: LinkId(1), spare: 0 }, Hop { link: LinkId(3), spare: bandwidth }]
   expect flow.cut_over(proposed, [100], 1s) == :committed
   expect Signalling.requests() == "reserve 1, reserve 3, shift 100, release 2"
-  expect is_on(flow, [1, 3])
+  expect Signalling.agrees_on(flow, [1, 3])
 }
 
 test "nothing is signalled if a link is full" {
-  var flow = new_flow()
+  var flow = new_flow([1, 2])
   proposed = [Hop { link: LinkId(3), spare: 10 }, Hop { link: LinkId(4), spare: 9 }]
   expect flow.cut_over(proposed, [100], 1s) == :rolled_back(:no_room(LinkId(4), 9))
   expect Signalling.requests() == ""
-  expect is_on(flow, [1, 2])
+  expect Signalling.agrees_on(flow, [1, 2])
 }
 
 test "a hop that fails is named, and only the new links that were asked are released" {
@@ -45,64 +38,55 @@ test "a hop that fails is named, and only the new links that were asked are rele
     (Reply.garbled, Fault.malformed),
   )
   Signalling.reply_with([:prompt, :prompt, reply])
-  var flow = new_flow()
+  var flow = new_flow([1, 2])
   expect flow.cut_over(hops([1, 3, 4, 5]), [100], 1s) == :rolled_back(:hop_failed(LinkId(4), fault))
   expect Signalling.requests() == "reserve 1, reserve 3, reserve 4, release 3, release 4"
-  expect is_on(flow, [1, 2])
+  expect Signalling.agrees_on(flow, [1, 2])
 }
 
 test "a shared link that refuses isn't released" {
   Signalling.reply_with([:prompt, :refuse])
-  var flow = new_flow()
+  var flow = new_flow([1, 2])
   expect flow.cut_over(hops([3, 2]), [100], 1s)
     == :rolled_back(:hop_failed(LinkId(2), :refused("no")))
-  expect is_on(flow, [1, 2])
+  expect Signalling.agrees_on(flow, [1, 2])
 }
 
 test "if the first step is refused, there's no traffic to move back" {
   Signalling.reply_with([:prompt, :refuse])
-  var flow = new_flow()
+  var flow = new_flow([1, 2])
   expect flow.cut_over(hops([3]), [100], 1s) == :rolled_back(:step_failed(100, :refused("no")))
   expect Signalling.requests() == "reserve 3, shift 100, release 3"
-  expect is_on(flow, [1, 2])
-}
-
-test "after a step times out, the new path stays until the traffic is known to be back" {
-  Signalling.reply_with([:prompt, :slow, :refuse, :slow, :garbled])
-  var flow = new_flow()
-  expect flow.cut_over(hops([3]), [100], 1s) == :rolled_back(:step_failed(100, :timed_out))
-  expect Signalling.requests()
-    == "reserve 3, shift 100, shift 0, shift 0, shift 0, shift 0, release 3"
-  expect is_on(flow, [1, 2])
+  expect Signalling.agrees_on(flow, [1, 2])
 }
 
 test "traffic moves in the operator's steps" {
-  var flow = new_flow()
+  var flow = new_flow([1, 2])
   expect flow.cut_over(hops([1, 3]), [10, 50, 100], 1s) == :committed
   expect Signalling.requests() == "reserve 1, reserve 3, shift 10, shift 50, shift 100, release 2"
-  expect is_on(flow, [1, 3])
+  expect Signalling.agrees_on(flow, [1, 3])
 }
 
 test "if a later step is refused, the earlier ones are undone" {
   Signalling.reply_with([:prompt, :prompt, :refuse])
-  var flow = new_flow()
+  var flow = new_flow([1, 2])
   expect flow.cut_over(hops([3]), [10, 50, 100], 1s)
     == :rolled_back(:step_failed(50, :refused("no")))
   expect Signalling.requests() == "reserve 3, shift 10, shift 50, shift 0, release 3"
-  expect is_on(flow, [1, 2])
+  expect Signalling.agrees_on(flow, [1, 2])
 }
 
 test "a rollback doesn't wait to move back traffic that never left" {
   sim.set_max_delay(0ms)
   with Signalling = Network.new([1, 2, 3]) {
     Signalling.reply_with(List.filled(4, Reply.prompt) + List.filled(100, Reply.refuse))
-    var flow = Flow.new(flow_id, bandwidth, path([1, 2, 3]))
+    var flow = new_flow([1, 2, 3])
     start = Clock.monotonic()
     expect flow.cut_over(hops([1, 4, 3]), [0, 100], 1s)
       == :rolled_back(:step_failed(100, :refused("no")))
     expect Clock.monotonic() == start
     expect Signalling.requests() == "reserve 1, reserve 4, reserve 3, shift 0, shift 100, release 4"
-    expect is_on(flow, [1, 2, 3])
+    expect Signalling.agrees_on(flow, [1, 2, 3])
   }
 }
 
@@ -110,37 +94,37 @@ test "after a step of 0, a rollback only shifts if a later step may have been ap
   (reply, back): (Reply, Text) = each((:refuse, ""), (:slow, "shift 0, "))
   with Signalling = Network.new([1, 2, 3], 15) {
     Signalling.reply_with(List.filled(5, Reply.prompt) + [reply])
-    var flow = Flow.new(flow_id, bandwidth, path([1, 2, 3]))
+    var flow = new_flow([1, 2, 3])
     expect flow.resize(15, hops([1, 4, 3], 15), [50, 0, 100], 1s)
       is :rolled_back(:step_failed(100, _))
     expect Signalling.requests()
       == "reserve 1, reserve 4, reserve 3, shift 50, shift 0, shift 100, "
         + "{back}release 4, trim 1 to 10, trim 3 to 10"
-    expect is_on(flow, [1, 2, 3])
+    expect Signalling.agrees_on(flow, [1, 2, 3])
   }
 }
 
 test "moving to the same links releases none of them" {
-  var flow = new_flow()
+  var flow = new_flow([1, 2])
   ids: List<u64> = each([1, 2], [2, 1])
   expect flow.cut_over(hops(ids), [50, 100], 1s) == :committed
   expect Signalling.release never called
-  expect is_on(flow, ids)
+  expect Signalling.agrees_on(flow, ids)
 }
 
 test "the next cutover starts from where the last one ended" {
-  var flow = new_flow()
+  var flow = new_flow([1, 2])
   expect flow.cut_over(hops([3, 4]), [100], 1s) == :committed
   expect flow.cut_over([Hop { link: LinkId(1), spare: 0 }], [100], 1s)
     == :rolled_back(:no_room(LinkId(1), 0))
   expect flow.cut_over([Hop { link: LinkId(4), spare: 0 }], [100], 1s) == :committed
-  expect is_on(flow, [4])
+  expect Signalling.agrees_on(flow, [4])
 }
 
 test "each hop has the whole deadline, and no longer" {
   sim.set_max_delay(0ms)
   Signalling.reply_with([:slow, :slow])
-  var flow = new_flow()
+  var flow = new_flow([1, 2])
   expect flow.cut_over(hops([3, 4]), [100], 61s) == :committed
 
   Signalling.reply_with([:slow])
@@ -149,17 +133,14 @@ test "each hop has the whole deadline, and no longer" {
   expect Clock.monotonic() - start == 59s
 }
 
-// `Sim.delay` can't hold an answer for over a day, even if the caller has no deadline.
-const deadlines: List<Duration> = [2ms, 1s, 59s, 2h, 23h]
-
 test "every hop and every step may take all but a moment of the deadline" {
   sim.set_max_delay(0ms)
   deadline = each(deadlines)
   Signalling.lag = deadline - 1ms
   Signalling.reply_with([Reply.slow; 5])
-  var flow = new_flow()
+  var flow = new_flow([1, 2])
   expect flow.cut_over(hops([3, 2]), [10, 50, 100], deadline) == :committed
-  expect is_on(flow, [3, 2])
+  expect Signalling.agrees_on(flow, [3, 2])
 }
 
 test "any hop or step that takes a moment too long is given up at the deadline" {
@@ -173,128 +154,34 @@ test "any hop or step that takes a moment too long is given up at the deadline" 
   )
   Signalling.lag = deadline + 1ms
   Signalling.reply_with(List.filled(earlier, Reply.prompt) + [:slow])
-  var flow = new_flow()
+  var flow = new_flow([1, 2])
   start = Clock.monotonic()
   expect flow.cut_over(hops([3, 2]), [50, 100], deadline) == :rolled_back(cause)
   expect Clock.monotonic() - start == deadline
-  expect is_on(flow, [1, 2])
-}
-
-test "the first try at moving the traffic back has the whole deadline, and tries are 100 ms apart" {
-  sim.set_max_delay(0ms)
-  deadline = each(deadlines)
-  (lag, replies, took): (Duration, List<Reply>, Duration) = each(
-    (deadline - 1ms, [:slow], deadline - 1ms),
-    (deadline + 1ms, [:slow], deadline + 100ms),
-    (0s, [:refuse, :garbled, :refuse], 300ms),
-  )
-  Signalling.lag = lag
-  Signalling.reply_with([Reply.prompt, :prompt, :refuse] + replies)
-  var flow = new_flow()
-  start = Clock.monotonic()
-  expect flow.cut_over(hops([3]), [50, 100], deadline)
-    == :rolled_back(:step_failed(100, :refused("no")))
-  expect Clock.monotonic() - start == took
-  expect is_on(flow, [1, 2])
-}
-
-test "a try that runs out of time adds its time to the deadline of those after it" {
-  sim.set_max_delay(0ms)
-  Signalling.reply_with([:prompt, :garbled, :slow, :slow, :refuse, :slow])
-  var flow = new_flow()
-  start = Clock.monotonic()
-  expect flow.cut_over(hops([3]), [100], 1s) == :rolled_back(:step_failed(100, :malformed))
-  expect Clock.monotonic() - start == 1s + 2s + 3s + 4 * 100ms
-}
-
-test "a rollback ends even if every shift takes longer than the deadline" {
-  Signalling.lag = 1500ms
-  Signalling.reply_with([Reply.prompt] + List.filled(100, Reply.slow))
-  var flow = new_flow()
-  expect flow.cut_over(hops([3]), [50, 100], 1s) == :rolled_back(:step_failed(50, :timed_out))
-  expect Signalling.requests() == "reserve 3, shift 50, shift 0, shift 0, release 3"
-  expect is_on(flow, [1, 2])
-}
-
-type Millis = Int where 1 <= it <= 23 * 3_600_000
-
-test "a rollback ends if the controller keeps applying requests, however slowly" (
-  least_deadline: Millis,
-  lag: Millis,
-  others: FewReplies,
-) {
-  // It takes a try for each deadline in the lag, so this keeps them to a few hundred.
-  deadline = max(least_deadline, lag / 300)
-  Signalling.lag = Duration.from_ms(lag)
-  Signalling.reply_with([:prompt, :garbled])
-  for _ in 0..lag / deadline + 2 { Signalling.reply_with(others + [:slow]) }
-  sim.set_max_delay(0ms)
-  var flow = new_flow()
-  expect flow.cut_over(hops([3]), [100], Duration.from_ms(deadline))
-    == :rolled_back(:step_failed(100, :malformed))
-  expect is_on(flow, [1, 2])
-
-  // It didn't just outlast the slow replies.
-  expect not Signalling.replies.is_empty()
-}
-
-type ShortMillis = Int where 1 <= it <= 10_000
-type OutageSeconds = Int where 1 <= it <= 600
-
-test "after any outage, the traffic is back as soon as README.md says" (
-  deadline_ms: ShortMillis,
-  outage_seconds: OutageSeconds,
-  is_finishing: Bool,
-) {
-  sim.set_max_delay(0ms)
-  (deadline, outage) = (deadline_ms * 1ms, outage_seconds * 1s)
-  with Signalling = if is_finishing { Network.between([1, 2], [3]) } else { Network.new([1, 2]) } {
-    recovery = Clock.monotonic() + outage
-    Signalling.outage_end = recovery
-    if is_finishing {
-      _ = Flow.finish(unfinished([1, 2], [3]), deadline)
-    } else {
-      var flow = new_flow()
-      expect flow.cut_over(hops([3]), [100], deadline) is :rolled_back(_)
-    }
-
-    most_lag = deadline + 100ms + (2 * deadline.ms() * outage.ms()).isqrt() * 1ms
-    expect recovery <= Clock.monotonic() <= recovery + most_lag
-    expect Signalling.is_only_on(path([1, 2]))
-  }
-}
-
-test "however many tries have failed at once, one that gets no answer is given up on time" {
-  sim.set_max_delay(0ms)
-  reply = each(Reply.refuse, Reply.garbled)
-  Signalling.reply_with([Reply.prompt, :garbled] + List.filled(100, reply) + [:slow])
-  var flow = new_flow()
-  start = Clock.monotonic()
-  expect flow.cut_over(hops([3]), [100], 1s) == :rolled_back(:step_failed(100, :malformed))
-  expect Clock.monotonic() - start == 101 * 100ms + 1s
+  expect Signalling.agrees_on(flow, [1, 2])
 }
 
 test "a cutover that's canceled before any shift rolls back, and doesn't blame the network" {
   Signalling.reply_with([:slow])
-  var flow = new_flow()
+  var flow = new_flow([1, 2])
   expect tasks.limit_waits(1s, () => flow.cut_over(hops([3]), [100], 30s))
     == :rolled_back(:hop_failed(LinkId(3), :canceled))
   expect Signalling.requests() == "reserve 3, release 3, notice"
-  expect is_on(flow, [1, 2])
+  expect Signalling.agrees_on(flow, [1, 2])
 }
 
 test "whatever is lost or delayed, the flow ends up on one path" {
-  var flow = new_flow()
+  var flow = new_flow([1, 2])
 
   // The port rules out a request that arrives after a later one.
   outcome = simulate(except: [:late_request], () => flow.cut_over(hops([3, 2, 4]), [50, 100], 1s))
-  expect is_on(flow, if outcome is :committed { [3, 2, 4] } else { [1, 2] })
+  expect Signalling.agrees_on(flow, if outcome is :committed { [3, 2, 4] } else { [1, 2] })
 }
 
 type Attempt { hops: List<(SmallId, Bool)>, steps: List<Percent>, replies: List<Reply> }
 
 test "a series of cutovers commits just those with room and no bad reply" (attempts: [Attempt]) {
-  var flow = new_flow(), current: List<u64> = [1, 2]
+  var flow = new_flow([1, 2]), current: List<u64> = [1, 2]
   for attempt in attempts {
     var ids = List<u64>(), proposed = List<Hop>(), has_room = true
     for (id, is_full) in attempt.hops {
@@ -316,13 +203,13 @@ test "a series of cutovers commits just those with room and no bad reply" (attem
     Signalling.reply_with(attempt.replies)
     expect (flow.cut_over(proposed, steps, 1s) is :committed) == (has_room and is_smooth)
     if has_room and is_smooth { current = ids }
-    expect is_on(flow, current)
+    expect Signalling.agrees_on(flow, current)
   }
 }
 
 test "a shared link keeps the old bandwidth until a smaller one commits, and is trimmed last" {
   with Signalling = Network.new([1, 2, 3], 4) {
-    var flow = Flow.new(flow_id, bandwidth, path([1, 2, 3]))
+    var flow = new_flow([1, 2, 3])
     expect flow.resize(4, hops([3, 4, 1], 4), [100], 1s) == :committed
     expect Signalling.requests()
       == "reserve 3, reserve 4, reserve 1, shift 100, release 2, trim 3 to 4, trim 1 to 4"
@@ -333,18 +220,18 @@ test "a shared link keeps the old bandwidth until a smaller one commits, and is 
 test "a rollback from a larger bandwidth trims the shared links that it asked, and no others" {
   with Signalling = Network.new([1, 2, 3], 15) {
     Signalling.reply_with([:prompt, :prompt, each(Reply.refuse, Reply.slow, Reply.garbled)])
-    var flow = Flow.new(flow_id, bandwidth, path([1, 2, 3]))
+    var flow = new_flow([1, 2, 3])
     expect flow.resize(15, hops([3, 4, 1, 2], 15), [100], 1s) is :rolled_back(_)
     expect Signalling.requests()
       == "reserve 3, reserve 4, reserve 1, release 4, trim 3 to 10, trim 1 to 10"
-    expect is_on(flow, [1, 2, 3])
+    expect Signalling.agrees_on(flow, [1, 2, 3])
   }
 }
 
 test "whatever is lost or delayed, a resized flow ends up with one path and its bandwidth" {
   wanted: Bandwidth = each(4, 15)
   with Signalling = Network.new([1, 2], wanted) {
-    var flow = new_flow()
+    var flow = new_flow([1, 2])
     outcome = simulate(
       except: [:late_request],
       () => flow.resize(wanted, hops([3, 2, 4], wanted), [50, 100], 1s),
@@ -360,7 +247,7 @@ type Resize { wanted: Amount, hops: List<(SmallId, Amount)>, replies: List<Reply
 test "each of a series of resizes starts from the last, and trims just what it should" (
   resizes: [Resize],
 ) {
-  var flow = new_flow(), current: List<u64> = [1, 2], held = bandwidth
+  var flow = new_flow([1, 2]), current: List<u64> = [1, 2], held = bandwidth
   for Resize { wanted, hops: spares, replies } in resizes {
     spare_on = Map.of_pairs(spares.map(((id, spare)) => (u64(id), u64(spare))))
     ids = spare_on.keys()
@@ -406,38 +293,6 @@ test "finishing trims as a rollback does" {
   with Signalling = Network.between([1, 2, 3], [3, 4, 1], wanted) {
     flow = Flow.finish(unfinished([1, 2, 3], [3, 4, 1], wanted), 1s)
     expect Signalling.requests() == "shift 0, release 4" + trims
-    expect is_on(flow, [1, 2, 3])
-  }
-}
-
-test "finishing keeps the new path until the traffic is known to be back" {
-  reply = each(Reply.refuse, Reply.slow, Reply.garbled)
-  failures = each(0, 1, 1500)
-  with Signalling = Network.between([1, 2], [3, 2, 4]) {
-    Signalling.lag = 48h  // The simulator times an answer out after a day, so this never comes.
-    Signalling.reply_with(List.filled(failures, reply))
-    flow = Flow.finish(unfinished([1, 2], [3, 2, 4]), 10s)
-    expect Signalling.requests() == "shift 0, ".repeat(failures + 1) + "release 3, release 4"
-    expect is_on(flow, [1, 2])
-  }
-}
-
-test "finishing moves the traffic back however slowly the controller does that" {
-  lag = each(11s, 10m, 23h)
-  with Signalling = Network.between([1, 2], [3]) {
-    Signalling.lag = lag
-    Signalling.reply_with(List.filled(lag.seconds() / 10 + 2, Reply.slow))
-    expect is_on(Flow.finish(unfinished([1, 2], [3]), 10s), [1, 2])
-    expect not Signalling.replies.is_empty()
-  }
-}
-
-test "finishing times its tries as a rollback does" {
-  sim.set_max_delay(0ms)
-  with Signalling = Network.between([1, 2], [3]) {
-    Signalling.reply_with([:slow, :slow, :refuse, :slow])
-    start = Clock.monotonic()
-    expect is_on(Flow.finish(unfinished([1, 2], [3]), 1s), [1, 2])
-    expect Clock.monotonic() - start == 1s + 2s + 3s + 4 * 100ms
+    expect Signalling.agrees_on(flow, [1, 2, 3])
   }
 }

@@ -5,7 +5,7 @@ import tasks
 import ./cutover { Flow }
 import ./inputs { FewReplies, Route, demands, without_repeats }
 import ./network {
-  Network, Reply, bandwidth, committed, flow_id, holding, hops, path, rolled_back, unfinished,
+  Network, Reply, bandwidth, committed, holding, hops, new_flow, path, rolled_back, unfinished,
 }
 import ./outcome { Outcome }
 import ./paths { Bandwidth, LinkId }
@@ -89,7 +89,7 @@ fn is_aborted(
   sim.allow_panics(fatal.size + 2 * stuck.size)
   with Bugs = BugsAt { fatal, stuck: path(stuck) }, Signalling = Buggy {} {
     tasks.isolated(() => {
-      var flow = Flow.new(flow_id, bandwidth, path(from))
+      var flow = new_flow(from)
       _ = move(edit flow, to, wanted, steps, 10s)
       false
     }) catch _ {
@@ -256,7 +256,7 @@ fn flow_after_cancel(
 ) -> Flow? {
   sim.allow_panics(1)
   tasks.isolated(() => {
-    var flow = Flow.new(flow_id, bandwidth, path(from))
+    var flow = new_flow(from)
     _ = tasks.limit_waits(after, () => move(edit flow, to, wanted, steps, 100ms))
     some(flow)
   }) catch _ {
@@ -299,8 +299,7 @@ test "a cancel during any wait ends the cutover at once, with one true notice" (
       if Signalling.log.any(request => request.starts_with("shift")) {
         expect kept is none and Signalling.notices == [:unfinished(unfinished(from, to, wanted))]
       } else {
-        expect kept == Flow.new(flow_id, bandwidth, path(from))
-          and Signalling.is_only_on(path(from))
+        expect kept == new_flow(from) and Signalling.is_only_on(path(from))
         expect Signalling.notices == [rolled_back(from)]
       }
     }
@@ -311,7 +310,7 @@ test "a cancel during any wait ends the cutover at once, with one true notice" (
 
 test "a cutover that's canceled before its first request signals nothing" {
   with Signalling = Network.new([1, 2], 15) {
-    var flow = Flow.new(flow_id, bandwidth, path([1, 2]))
+    var flow = new_flow([1, 2])
     expect tasks.limit_waits(0s, () => move(edit flow, [1, 3], 15, [100], 1s))
       == :rolled_back(:hop_failed(LinkId(1), :canceled))
     expect Signalling.log == []
@@ -334,7 +333,7 @@ test "a cancel that ties with a hop's confirmation doesn't release the next hop"
     Signalling.lag = 50ms
     Signalling.reply_with([:slow, :slow])
     simulate(only: [], () => {
-      var flow = Flow.new(flow_id, bandwidth, path([1, 2]))
+      var flow = new_flow([1, 2])
       _ = tasks.cancel_when(
         () => flow.cut_over(hops([3, 4]), [100], 1s),
         () => { _ = tasks.sleep(50ms) },
@@ -356,7 +355,7 @@ test "a cancel that ties with the last hop's confirmation is a rollback, if no s
     simulate(
       only: [],
       () => tasks.isolated(() => {
-        var flow = Flow.new(flow_id, bandwidth, path([1, 2]))
+        var flow = new_flow([1, 2])
         _ = tasks.cancel_when(
           () => flow.cut_over(hops([3]), [100], 1s),
           () => { _ = tasks.sleep(after) },
@@ -412,33 +411,5 @@ test "however many releases abort, the other links are released and then the not
     expect is_aborted(from, [99], [100], [], stuck)
     expect Signalling.reserved == holding(path(stuck + [99]), bandwidth)
     expect Signalling.notices == [committed([99])] and Signalling.log.last() == "notice"
-  }
-}
-
-// A test can't aim a stop at the loops that this covers, so it runs the cleanup by dropping it.
-test "what stands in between two stages leaves shared links just enough, wherever they are" (
-  old_route: Route,
-  new_route: Route,
-) {
-  from = without_repeats(old_route)
-  to = without_repeats(new_route)
-  wanted = each(demands)
-  plan = Plan {
-    flow: flow_id,
-    old_bandwidth: bandwidth,
-    old_path: path(from),
-    new_bandwidth: wanted,
-    new_path: path(to),
-    steps: [100],
-    deadline: 1s,
-  }
-
-  stage = each(Stage.reserving, Stage.committing, Stage.rolling_back)
-  (kept, held) = if stage is :committing { (path(to), wanted) } else { (path(from), bandwidth) }
-  with Signalling = Network.between(from, to, wanted) {
-    Signalling.carrying = [(kept, held)]
-    stand_in = ReleaseStandIn.new(plan, stage)
-    _ = take stand_in
-    expect Signalling.is_only_on(kept, held)
   }
 }

@@ -16,3 +16,6 @@ pub type FewReplies = List<Reply> where it.size <= 12
 
 // Less than the flow holds, the same, and more.
 pub const demands: List<Bandwidth> = [4, bandwidth, 15]
+
+// `Sim.delay` can't hold an answer for over a day, even if the caller has no deadline.
+pub const deadlines: List<Duration> = [2ms, 1s, 59s, 2h, 23h]

@@ -2,6 +2,7 @@
 // drop, a shift names a path that isn't up, or a notice is false.
 
 import sim
+import ./cutover { Flow }
 import ./paths { Bandwidth, Hop, LinkId }
 import ./signalling { FlowId, Notice, Percent, Signalling, Split, Unfinished }
 
@@ -9,6 +10,8 @@ pub const flow_id = FlowId(7)
 pub const bandwidth: Bandwidth = 10
 
 pub fn path(ids: [u64]) -> List<LinkId> { ids.map(id => LinkId(id)) }
+
+pub fn new_flow(ids: [u64]) -> Flow { Flow.new(flow_id, bandwidth, path(ids)) }
 
 // Hops that have just enough room for the flow, if they aren't shared.
 pub fn hops(ids: [u64], spare: Bandwidth = bandwidth) -> List<Hop> {
@@ -101,6 +104,11 @@ fn needed_by(paths: [(List<LinkId>, Bandwidth)]) -> Map<LinkId, Bandwidth> {
 // Whether the flow is wholly on this path, holds just this much there, and nothing anywhere else.
 pub fn Network.is_only_on(self, links: [LinkId], amount: Bandwidth = bandwidth) -> Bool {
   @carrying == [(copy links, amount)] and @reserved == holding(links, amount)
+}
+
+// Whether the library and the network agree that the flow is on this path, and on no other.
+pub fn Network.agrees_on(self, flow: Flow, ids: [u64]) -> Bool {
+  flow.path() == path(ids) and flow.bandwidth() == bandwidth and @is_only_on(path(ids))
 }
 
 // Whether the flow holds just these two paths, and has no traffic anywhere else.

@@ -3,7 +3,7 @@
 import sim
 import ./cutover { Flow }
 import ./inputs { FewReplies, Route, demands, without_repeats }
-import ./network { Network, Reply, bandwidth, flow_id, hops, path }
+import ./network { Network, Reply, bandwidth, hops, new_flow, path }
 import ./outcome { Cause, Fault, Outcome }
 import ./paths { Bandwidth, LinkId }
 import ./signalling { Percent, Signalling }
@@ -11,13 +11,13 @@ import ./signalling { Percent, Signalling }
 with Signalling = Network.new([1, 2, 3])
 
 // Returns the outcome and how long it took, once it has checked that the flow is on one path.
-fn timed_cutover(
+pub fn timed_cutover(
   deadline: Duration,
   window: Duration,
   steps: [Percent] = [50, 100],
 ) -> (Outcome, Duration) {
   sim.set_max_delay(0ms)
-  var flow = Flow.new(flow_id, bandwidth, path([1, 2, 3]))
+  var flow = new_flow([1, 2, 3])
   start = Clock.monotonic()
   outcome = flow.cut_over_within(hops([1, 4, 3]), steps, deadline, window)
   expect flow.path() == path(if outcome is :committed { [1, 4, 3] } else { [1, 2, 3] })
@@ -51,7 +51,7 @@ test "a resize that runs out of time trims the shared links that it asked" {
   with Signalling = Network.new([1, 2, 3], 15) {
     Signalling.lag = 400ms
     Signalling.reply_with([Reply.slow; 3])
-    var flow = Flow.new(flow_id, bandwidth, path([1, 2, 3]))
+    var flow = new_flow([1, 2, 3])
     expect flow.resize_within(15, hops([1, 4, 3], 15), [50, 100], 1s, 1s)
       == :rolled_back(:hop_failed(LinkId(3), :out_of_time))
     expect Signalling.requests()
@@ -82,24 +82,6 @@ test "a rollback keeps its cause if the window closes while it moves the traffic
   expect timed_cutover(10s, 1s) == (:rolled_back(:step_failed(100, :refused("no"))), 2s)
 }
 
-test "after an outage of 4 s, a rollback asks again within a second" {
-  start = Clock.monotonic()
-  Signalling.outage_end = start + 4s
-  expect timed_cutover(100ms, 5s) == (:rolled_back(:step_failed(50, :timed_out)), 4500ms)
-  expect Signalling.requests()
-    == "reserve 1, reserve 4, reserve 3, shift 50, " + "shift 0, ".repeat(9) + "release 4"
-  expect Signalling.shift_times.map(time => (time - start).ms())
-    == [0, 100, 300, 600, 1000, 1500, 2100, 2800, 3600, 4500]
-}
-
-test "a router that needs 450 ms gets that on the fifth try, if the deadline is 100 ms" {
-  Signalling.lag = 450ms
-  Signalling.reply_with(List.filled(3, Reply.prompt) + List.filled(10, Reply.slow))
-  expect timed_cutover(100ms, 1h) == (:rolled_back(:step_failed(50, :timed_out)), 1950ms)
-  expect Signalling.requests()
-    == "reserve 1, reserve 4, reserve 3, shift 50, " + "shift 0, ".repeat(5) + "release 4"
-}
-
 test "a rollback only overruns the window if the new path may have some of the traffic" {
   // Each slow answer takes 2 s, so the window closes during the first.
   (steps, replies, shifts, took): (List<Percent>, List<Reply>, List<Percent>, Duration) = each(
@@ -128,7 +110,7 @@ test "a resize on the same path overruns its window too, and its trims wait" {
   with Signalling = Network.new([1, 2], 15) {
     Signalling.lag = 2s
     Signalling.reply_with([:prompt, :prompt, :slow, :slow])
-    var flow = Flow.new(flow_id, bandwidth, path([1, 2]))
+    var flow = new_flow([1, 2])
     start = Clock.monotonic()
     expect flow.resize_within(15, hops([1, 2], 15), [100], 10s, 1s)
       == :rolled_back(:step_failed(100, :out_of_time))
@@ -145,7 +127,7 @@ test "whatever is lost or delayed, a flow with a window ends up with one path an
     Signalling.lag = 100ms
     Signalling.reply_with([Reply.slow; 5])
     window = each(100ms, 300ms, 450ms, 500ms)
-    var flow = Flow.new(flow_id, bandwidth, path([1, 2, 3]))
+    var flow = new_flow([1, 2, 3])
     outcome = simulate(
       except: [:late_request],
       () => flow.resize_within(wanted, hops([1, 4, 3], wanted), [50, 100], 200ms, window),
@@ -176,7 +158,7 @@ fn Trial.run(self, window: Duration?) -> Run {
   with Signalling = Network.new(@from, @wanted) {
     Signalling.lag = @lag
     Signalling.reply_with(@replies)
-    var flow = Flow.new(flow_id, bandwidth, path(@from))
+    var flow = new_flow(@from)
     proposed = hops(@to, @wanted)
     start = Clock.monotonic()
     outcome = match window {
