@@ -130,3 +130,8 @@ impl Signalling for Controller {
         Ok(())
     }
 }
+
+/// Makes `cargo test` compile and run the examples in README.md.
+#[cfg(doctest)]
+#[doc = include_str!("../../../README.md")]
+struct ReadmeExamples;
