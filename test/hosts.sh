@@ -12,5 +12,5 @@ sed -n '/^```text$/,/^```$/p' README.md | grep -v '^```' | diff - dist/demo.txt
 
 # To keep this under a minute, slow/polls.sh runs the tests of late polls on this second build.
 stet build --lib rust --cancelable cutover.stet -o dist/rust
-cargo test --offline --quiet --manifest-path hosts/rust/Cargo.toml --features cancelable \
+cargo test --offline --quiet --manifest-path hosts/rust/Cargo.toml --features cancelable --tests \
   -- --skip a_long_move --skip wherever_a_poll_ends

@@ -133,10 +133,17 @@ fn a_cutover_that_runs_out_of_memory_keeps_its_traffic_and_gives_no_false_notice
 
 #[test]
 fn a_cutover_that_runs_out_of_memory_only_signals_if_it_has_reserved_something() {
-    let limited = LimitedMove::new(0..10_000, 10_000..20_000);
-    assert!(limited.is_aborted(Limits::new().memory(500_000)));
-    let log = limited.controller.requests();
-    assert!(log.is_empty() || log[0] == "reserve 60 on 10000", "it made {} requests", log.len());
+    let logs = [300_000, 400_000, 500_000].map(|limit| {
+        let limited = LimitedMove::new(0..10_000, 10_000..20_000);
+        assert!(limited.is_aborted(Limits::new().memory(limit)));
+        limited.controller.requests()
+    });
+    for log in &logs {
+        assert!(log.is_empty() || log[0] == "reserve 60 on 10000", "made {} requests", log.len());
+    }
+
+    // Without this, a library that needed less memory would leave the silent case untested.
+    assert!(logs.iter().any(|log| log.is_empty()));
 }
 
 #[test]
