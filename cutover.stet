@@ -233,6 +233,11 @@ fn Flow.move_to(
       }
   }
 
+  // The window has begun by the time that it looks for room, which can be slow on a long path.
+  claim before make_before_break(_, _) {
+    after first_full_hop(_, _, _, _) returned _ { Clock.monotonic never called }
+  }
+
   // That cutover makes every request, so its rules hold even for a call that never returns. The
   // only other way to the controller is the fallback, which does nothing unless it's interrupted.
   claim never uses Signalling except [
